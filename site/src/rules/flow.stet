@@ -1,16 +1,41 @@
 // Everything that's in the drains. Only this file can change it, so its claims hold for the page.
 import ./calendar { Time }
+import ./clog { Clog, Corner, Layer }
 import ./drains { Drains }
 import ./speck { Speck }
 import ./sweeping { Source, Sweeping }
+import ./things { Cause }
 
 pub type Flow {
   pub readonly drains: Drains,
   pub readonly now: Time = 0,
   pub readonly sweepings: List<Sweeping> = [],
+  pub readonly clogs: Map<Size, Clog> = Map(),  // The key is the corner's junction.
 }
-  // Each sweeping's specks are all accounted for.
-  claim every sweeping in @sweepings { sweeping.moving.size + sweeping.washed_out == sweeping.size }
+  // Every speck that was swept in is moving, stuck or washed out, and still counts to its own
+  // source.
+  claim every id, sweeping in @sweepings {
+    sweeping.moving.size + stuck_count(@clogs, id) + sweeping.washed_out == sweeping.size
+  }
+  // A house is never blamed for a speck in a clog that its water doesn't pass.
+  claim every junction, clog in @clogs {
+    every layer in clog.layers {
+      layer.sweeping < @sweepings.size
+        and @drains.leads(@sweepings[layer.sweeping].source.yard, junction)
+    }
+  }
+  claim every junction, clog in @clogs { clog.corner.junction == junction }
+
+spec fn stuck_count(clogs: Map<Size, Clog>, id: Int) -> Int {
+  clogs.values().sum(clog => clog.layers.count(layer => layer.sweeping == id))
+}
+
+// Nobody's sweeping has been put down to another house, material or day, or has changed in size.
+spec fn keeps_sources(before: [Sweeping], after: [Sweeping]) -> Bool {
+  after.size == before.size and every id, sweeping in before {
+    after[id].source == sweeping.source and after[id].size == sweeping.size
+  }
+}
 
 pub fn Flow.new(take drains: Drains) -> Flow { Flow { drains } }
 
@@ -23,8 +48,59 @@ pub fn Flow.sweep_in(edit self, source: Source, take specks: List<Speck>) {
 
 // Time never runs backward, since that would carry every speck uphill.
 pub fn Flow.run_until(edit self, time: Time) {
-  claim @now == max(old @now, time)
+  claim identical(self, Flow { ..old self, now: max(old @now, time), sweepings: @sweepings })
+  claim keeps_sources(old @sweepings, @sweepings)
+  claim every id, sweeping in old @sweepings {
+    @sweepings[id].moving == sweeping.moving.filter(speck => speck.height_at(@now) > 0)
+  }
 
   @now = max(@now, time)
   for edit sweeping in @sweepings { sweeping.wash_out(@now) }
+}
+
+// Starts a clog, unless the corner has one already.
+pub fn Flow.block(edit self, corner: Corner, cause: Cause) -> ignorable Bool {
+  claim result == not (old @clogs).has(corner.junction)
+  claim if result { @clogs.get(corner.junction) == Clog(corner, cause) }
+  claim every junction, clog in old @clogs { @clogs.get(junction) == clog }
+  claim identical(self, Flow { ..old self, clogs: @clogs })
+
+  if @clogs.has(corner.junction) { return false }
+  @clogs[corner.junction] = Clog(corner, cause)
+  true
+}
+
+// Moves a speck to the top of a clog. It's refused unless the speck really comes down to the clog's
+// face between now and the time that it's said to arrive.
+pub fn Flow.lodge(edit self, junction: Size, layer: Layer) -> ignorable Bool {
+  claim keeps_sources(old @sweepings, @sweepings) and @now == old @now
+  claim every other, clog in old @clogs {
+    @clogs.get(other) is some(after)
+      and after.layers
+        == if result and other == junction { clog.layers + [layer] } else { clog.layers }
+  }
+
+  // The speck was moving, and settling doesn't lift it.
+  claim if result {
+    (old @clogs).get(junction) is some(clog)
+      and any speck in (old @sweepings)[layer.sweeping].moving {
+        speck.number == layer.number
+          and speck.height_at(layer.arrived) <= clog.face() <= speck.height_at(@now)
+      }
+  }
+
+  // Those that are still moving are just as they were.
+  claim every id, sweeping in @sweepings {
+    every speck in sweeping.moving { (old @sweepings)[id].moving.has(speck) }
+  }
+
+  edit clog = @clogs.get(junction) else return false
+  edit sweeping = @sweepings[layer.sweeping]
+  at = sweeping.moving.find_where(speck => speck.number == layer.number) else return false
+  speck = sweeping.moving[at]
+  if not @drains.passes(sweeping.source.yard, junction) { return false }
+  if not (speck.height_at(layer.arrived) <= clog.face() <= speck.height_at(@now)) { return false }
+  if not clog.add(layer) { return false }
+  _ = sweeping.moving.swap_remove(at)
+  true
 }
