@@ -3,8 +3,8 @@ import ./drains { Height }
 import ./things { Cause }
 
 // A place where a drain turns and things can catch. A clog there builds upstream from `foot`, by
-// `rise` for each speck, until it holds `room` of them.
-pub data Corner { name: Text, junction: Size, foot: Height, rise: u16, room: u16 }
+// `rise` for each speck, until it holds `room` of them. It catches `grip` in every hundred.
+pub data Corner { name: Text, junction: Size, foot: Height, rise: u16, room: u16, grip: u8 = 100 }
 
 // One stuck speck.
 pub data Layer { sweeping: Size, number: Size, arrived: Time }
