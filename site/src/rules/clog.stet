@@ -1,5 +1,6 @@
 import ./calendar { Time }
 import ./drains { Height }
+import ./speck { Speck, usual_pace }
 import ./things { Cause }
 
 // A place where a drain turns and things can catch. A clog there builds upstream from `foot`, by
@@ -39,4 +40,20 @@ pub fn Clog.add(edit self, layer: Layer) -> Bool {
   if @layers.last() is some(top) and top.arrived > layer.arrived { return false }
   @layers.push(layer)
   true
+}
+
+// The speck that a layer becomes when the clog gives way. The water that was held back hurries the
+// oldest layers most, so the stripes draw out in order and don't slide off in a lump.
+pub fn Clog.loosened(self, depth: Size, now: Time) -> Speck {
+  require depth < @layers.size
+  claim result.number == @layers[depth].number
+  claim result.height_at(now) == @corner.height_of(depth)
+
+  Speck {
+    number: @layers[depth].number,
+    started: now,
+    start_height: @corner.height_of(depth),
+    pace: usual_pace + 2 * usual_pace * (@layers.size - depth) / @layers.size,
+    is_caked: depth % 3 == 0,
+  }
 }

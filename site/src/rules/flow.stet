@@ -104,3 +104,56 @@ pub fn Flow.lodge(edit self, junction: Size, layer: Layer) -> ignorable Bool {
   _ = sweeping.moving.swap_remove(at)
   true
 }
+
+// Takes a clog away, and sets each of its specks moving from just where it lay.
+pub fn Flow.pluck(edit self, junction: Size) {
+  claim keeps_sources(old @sweepings, @sweepings) and @now == old @now
+  claim not @clogs.has(junction)
+  claim every other, clog in old @clogs { other == junction or @clogs.get(other) == clog }
+  claim if (old @clogs).get(junction) is some(clog) {
+    every depth, layer in clog.layers {
+      @sweepings[layer.sweeping].moving.has(clog.loosened(depth, @now))
+    }
+  }
+
+  // Those that were already moving are just as they were.
+  claim every id, sweeping in old @sweepings {
+    every speck in sweeping.moving { @sweepings[id].moving.has(speck) }
+  }
+
+  clog = @clogs.swap_remove(junction) else return
+  loosen(clog, @now, edit @sweepings)
+}
+
+fn loosen(clog: Clog, now: Time, edit sweepings: List<Sweeping>) {
+  claim has_loosened(clog, clog.layers.size, now, old sweepings, sweepings)
+
+  for depth, layer in clog.layers {
+    invariant has_loosened(clog, depth, now, old sweepings, sweepings)
+
+    sweepings[layer.sweeping].moving.push(clog.loosened(depth, now))
+  }
+}
+
+// The clog's first `count` specks have gone back to their own sweepings, and nothing else has
+// changed.
+spec fn has_loosened(
+  clog: Clog,
+  count: Size,
+  now: Time,
+  before: [Sweeping],
+  after: [Sweeping],
+) -> Bool {
+  count <= clog.layers.size
+    and keeps_sources(before, after)
+    and (every depth in 0..count {
+      id = clog.layers[depth].sweeping
+      id < after.size and after[id].moving.has(clog.loosened(depth, now))
+    })
+    and every id, sweeping in before {
+      freed = clog.layers[..count].count(layer => layer.sweeping == id)
+      after[id].moving.size == sweeping.moving.size + freed
+        and after[id].washed_out == sweeping.washed_out
+        and every speck in sweeping.moving { after[id].moving.has(speck) }
+    }
+}

@@ -1,7 +1,7 @@
 // Works out which specks each clog catches, and in what order. The Flow checks each one again.
 import ./calendar { Time }
 import ./chance
-import ./clog { Clog, Layer }
+import ./clog { Clog, Corner, Layer }
 import ./flow { Flow }
 import ./speck { Speck }
 
@@ -46,5 +46,28 @@ fn arrivals_at(clog: Clog, flow: Flow, until: Time) -> List<Arrival> {
 
 // The specks that aren't caught seep through.
 fn catches(clog: Clog, sweeping: Size, speck: Speck) -> Bool {
+  if speck.is_caked { return true }
+  if clog.cause is :clod(_) { return false }
   chance.roll(100, clog.corner.junction, sweeping, speck.number) < clog.corner.grip
+}
+
+// Plucks a clog, and returns the corner where some of it will lodge. If that corner is clear, a
+// clod is left there for the caked specks to cling to.
+pub fn unravel(edit flow: Flow, junction: Size, corners: [Corner]) -> Corner? {
+  clog = try flow.clogs.get(junction)
+  (thing, was_bare) = (clog.cause.thing(), clog.layers.is_empty())
+  flow.pluck(junction)
+  if was_bare { return none }
+  corner = try next_corner_with_room(flow, junction, corners)
+  flow.block(corner, :clod(thing))
+  corner
+}
+
+fn next_corner_with_room(flow: Flow, from: Size, corners: [Corner]) -> Corner? {
+  for junction in flow.drains.route(from)[1..] {
+    corner = corners.first_where(corner => corner.junction == junction) else continue
+    if not (flow.clogs.get(junction)?.is_full() else false) { return corner }
+  }
+
+  none
 }

@@ -12,6 +12,8 @@ pub data Speck {
   started: Time,
   start_height: Height,
   pace: Pace,
+  // It's sticky from an old clog, and will cling to the next that it meets.
+  is_caked: Bool = false,
 }
 
 pub fn Speck.height_at(self, time: Time) -> Int { @start_height - @pace * (time - @started) }
