@@ -82,7 +82,7 @@ fn City.lay_corner(
 table grip_of(channel: Channel) -> u8 {
   :main   => 12
   :street => 35
-  else    => 55
+  else    => 50
 }
 
 fn City.lay_street(edit self, street: Street, crossing: Size) {

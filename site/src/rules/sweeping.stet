@@ -9,7 +9,13 @@ pub table Material | label: Str {
 }
 
 // Who swept what, and when. `yard` is the junction where it entered the drains.
-pub data Source { house: Size, yard: Size, material: Material, day: Int }
+pub data Source {
+  house: Size,
+  yard: Size,
+  material: Material,
+  day: Int,
+  is_after_feast: Bool = false,
+}
 
 // The specks that went down a drain together. Those that are stuck are kept by their clogs.
 pub data Sweeping { source: Source, size: Size, moving: List<Speck>, washed_out: Int = 0 }

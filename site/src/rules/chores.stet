@@ -1,0 +1,72 @@
+// Who sweeps what into the drains, and when.
+import ./calendar { Time, hour }
+import ./chance { roll }
+import ./city { city }
+import ./speck { Speck, usual_pace }
+import ./sweeping { Material, Source }
+
+pub data Chore { time: Time, source: Source, size: Size }
+
+const first_feast = 9
+const days_between_feasts = 14
+
+// The house that gives a feast on the evening of this day, if any does.
+pub fn host_on(day: Int) -> Size? {
+  if day % days_between_feasts != first_feast { return none }
+
+  // The first host lives in Carters' Lane, and this stride gets round to every other house.
+  (36 + day / days_between_feasts * 27) % city.houses.size
+}
+
+// A house sweeps every other day, and on the morning after a feast that it has cooked for.
+pub fn on_day(day: Int) -> List<Chore> {
+  var chores = List<Chore>()
+  for house in 0..city.houses.size {
+    if host_on(day - 1) is some(host) and (house == host or roll(7, house, day, 1) == 0) {
+      chores.append(after_feast(house, day, is_host: house == host))
+    } else if (house + day) % 2 == 0 {
+      chores.push(everyday(house, day))
+    }
+  }
+
+  chores.sort_by(chore => chore.time)
+  chores
+}
+
+// It's mostly the waste of the household's trade, but everyone winnows a little grain.
+fn everyday(house: Size, day: Int) -> Chore {
+  material = if roll(12, house, day, 3) == 0 {
+    Material.chaff
+  } else {
+    city.houses[house].trade.waste
+  }
+
+  Chore {
+    time: calendar.start_of(day) + 1 + roll(22 * hour, house, day, 4),
+    source: Source { house, yard: city.houses[house].yard, material, day },
+    size: 426 + roll(340, house, day, 5),
+  }
+}
+
+// Everyone who cooked rakes out the hearth at dawn, and then sweeps up the broken clay cups.
+fn after_feast(house: Size, day: Int, is_host: Bool = false) -> List<Chore> {
+  ash = Source { house, yard: city.houses[house].yard, material: :ash, day, is_after_feast: true }
+  dawn = calendar.start_of(day) + 1 + roll(2 * hour, house, day, 6)
+  size = if is_host { 1400 } else { 600 + roll(300, house, day, 7) }
+  [
+    Chore { time: dawn, source: ash, size },
+    Chore { time: dawn + 5 * hour, source: Source { ..ash, material: :clay }, size: size / 2 },
+  ]
+}
+
+// The specks start out scattered over the back of the yard.
+pub fn Chore.specks(self) -> List<Speck> {
+  yard = city.drains.junctions[@source.yard]
+  fall = yard.height - city.drains.junctions[yard.next].height
+  List.filled_by(@size, number => Speck {
+    number,
+    started: @time,
+    start_height: yard.height - fall * roll(600, @time, number, 8) / 1000,
+    pace: usual_pace - 60 + roll(121, @time, number, 9),
+  })
+}

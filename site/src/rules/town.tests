@@ -1,0 +1,71 @@
+import ./calendar { day_length }
+
+fn moving_count(town: Town) -> Int { town.flow.sweepings.sum(sweeping => sweeping.moving.size) }
+
+test "about a hundred thousand specks are on the move, day after day" {
+  var town = at_opening()
+  expect 99_000 < moving_count(town) < 104_000
+  for _ in 0..30 {
+    town.run_for(day_length)
+    expect 85_000 < moving_count(town) < 125_000
+  }
+}
+
+test "each chore is done once, however time is cut up" {
+  var town = Town()
+  for _ in 0..2 * day_length / 16 { town.run_for(16) }
+  expected = (chores.on_day(1) + chores.on_day(2)).map(chore => (chore.source, chore.size))
+  expect town.flow.sweepings.map(sweeping => (sweeping.source, sweeping.size)) == expected
+}
+
+test "a thing can be dropped in only once it's found, and only at a clear corner" {
+  var town = at_opening()
+  expect town.finds() == [] and not town.drop_in(:wheel, corner_named("Salt Lane"))
+  expect town.pluck(corner_named("Carters' Lane").junction)?.name == "Market Street"
+  expect town.finds() == [:wheel] and not town.drop_in(:wheel, corner_named("Fish Lane"))
+  expect town.drop_in(:wheel, corner_named("Salt Lane")) and town.finds() == []
+}
+
+test "a thing whose corner is taken is lost later" {
+  var town = at_opening()
+  corner = corner_named("Dancers' Lane")
+  _ = town.pluck(corner_named("Carters' Lane").junction)
+  expect town.drop_in(:wheel, corner)
+  town.run_for(4 * day_length)
+  expect town.flow.clogs.get(corner.junction)?.cause == some(:lost(:wheel))
+  _ = town.pluck(corner.junction)
+  town.run_for(1)
+  expect town.flow.clogs.get(corner.junction)?.cause == some(:lost(:bead))
+}
+
+// The height of each speck in the drains, by its sweeping and its number.
+fn heights(flow: Flow) -> Map<(Int, Int), Int> {
+  var seen = List<((Int, Int), Int)>()
+  for id, sweeping in flow.sweepings {
+    for speck in sweeping.moving { seen.push(((id, speck.number), speck.height_at(flow.now))) }
+  }
+
+  for _, clog in flow.clogs {
+    for depth, layer in clog.layers {
+      seen.push(((layer.sweeping, layer.number), clog.corner.height_of(depth)))
+    }
+  }
+
+  by_speck = Map.of(seen, entry => entry)
+  expect by_speck.size == seen.size
+  by_speck
+}
+
+test "followed one by one through days of plucking, no speck climbs, doubles or comes back" {
+  set_time_limit(120s)
+  var town = at_opening()
+  for name in ["Carters' Lane", "Granary Street", "Market Street", "Fish Lane", "Great Drain"] {
+    for span in [0, 16, 9000] {
+      (before, sweepings) = (heights(town.flow), town.flow.sweepings.size)
+      if span == 0 { _ = town.pluck(corner_named(name).junction) } else { town.run_for(span) }
+      for speck, height in heights(town.flow) {
+        expect if before.get(speck) is some(was) { height <= was } else { speck.0 >= sweepings }
+      }
+    }
+  }
+}
