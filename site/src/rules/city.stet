@@ -9,7 +9,7 @@ import ./households { House, Trade }
 pub data City { drains: Drains, houses: List<House> = [], corners: List<Corner> = [] }
 
 pub const city = lay_out()
-pub const bounds = Area { left: 10.0, top: 0.0, right: 1530.0, bottom: 1120.0 }
+pub const bounds = Area { left: 10.0, top: 0.0, right: 1550.0, bottom: 1120.0 }
 pub const river_bank = 1480.0
 pub const bath_house = Area { left: 42.0, top: 272.0, right: 398.0, bottom: 518.0 }
 
@@ -48,7 +48,7 @@ fn lay_out() -> City {
   }
 
   head = plan.drains.lay(Point(150.0, main_y), crossing, :street)
-  _ = plan.drains.lay(Point(150.0, 450.0), head, :lane)
+  _ = plan.drains.lay(Point(150.0, 471.0), head, :lane)
   plan
 }
 

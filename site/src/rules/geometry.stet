@@ -11,6 +11,8 @@ pub fn Point.distance_to(self, other: Point) -> F64 {
 
 expect Point(1.0, 1.0).distance_to(Point(4.0, 5.0)) == 5.0
 
+pub fn Point.moved(self, dx: F64, dy: F64) -> Point { Point(@x + dx, @y + dy) }
+
 // The point that's this share of the way to another.
 pub fn Point.toward(self, other: Point, share: F64) -> Point {
   Point(@x + (other.x - @x) * share, @y + (other.y - @y) * share)
@@ -33,4 +35,21 @@ pub fn Area.has(self, point: Point) -> Bool {
 
 pub fn Area.grown(self, by: F64) -> Area {
   Area { left: @left - by, top: @top - by, right: @right + by, bottom: @bottom + by }
+}
+
+pub fn Area.moved(self, dx: F64, dy: F64) -> Area {
+  Area { left: @left + dx, top: @top + dy, right: @right + dx, bottom: @bottom + dy }
+}
+
+pub fn Area.overlaps(self, other: Area) -> Bool {
+  @left < other.right and other.left < @right and @top < other.bottom and other.top < @bottom
+}
+
+// The piece of this area that's between these shares of its width and its height.
+pub fn Area.part(self, left: F64, top: F64, right: F64, bottom: F64) -> Area {
+  Area(@spot(left, top), @spot(right, bottom))
+}
+
+pub fn Area.spot(self, across: F64, down: F64) -> Point {
+  Point(@left + @width() * across, @top + @height() * down)
 }

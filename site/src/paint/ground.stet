@@ -1,0 +1,61 @@
+// Everything that stands still. It's painted again only when the view of it changes.
+import browser
+import ../rules/chance { between }
+import ../rules/city { city, river_bank }
+import ../rules/drains { outfall }
+import ../rules/geometry { Area, Point }
+import ./buildings
+import ./camera { Camera }
+import ./channels
+import ./colors
+import ./shapes { Pen, fill, line }
+
+pub fn draw(pen: Pen, camera: Camera) {
+  seen = camera.seen().grown(8.0)
+  fill(pen, seen, colors.sand)
+  river(pen)
+  groves(pen)
+  buildings.great_bath(pen)
+  for id, house in city.houses {
+    if house.plot.overlaps(seen) { buildings.house(pen, id) }
+  }
+
+  channels.draw(pen, List.filled_by(city.drains.junctions.size, reach => reach), camera)
+  open_outfall(pen)
+}
+
+// The river covers the last reach's end wall, and the drain's paler water spreads into it.
+fn open_outfall(pen: Pen) {
+  mouth = city.drains.junctions[outfall].at
+  fill(pen, Area(mouth.moved(2.0, -27.0), mouth.moved(30.0, 27.0)), colors.deep_water)
+  plume = pen.create_radial_gradient(mouth.x, mouth.y, 16, mouth.x, mouth.y, 60)
+  plume.add_color_stop(0, colors.water)
+  plume.add_color_stop(1, "{colors.water}00")
+  pen.fill_style = plume
+  pen.fill_rect(mouth.x + 1.0, mouth.y - 60.0, 60, 120)
+}
+
+fn river(pen: Pen) {
+  course = List.filled_by(100, i => {
+    y = F64(i) * 50.0 - 1900.0
+    Point(river_bank + 172.0 - ((y - 730.0) / 170.0).cos() * 22.0, y)
+  })
+
+  for (width, color) in [(350.0, "#dcd6a6"), (310.0, "#b4dcd4"), (270.0, colors.deep_water)] {
+    line(pen, course, color, width)
+  }
+
+  for i in 0..110 {
+    ripple = Point(river_bank + between(64.0, 280.0, i, 1), between(-700.0, 1800.0, i, 2))
+    line(pen, [ripple, ripple.moved(0.0, between(14.0, 44.0, i, 3))], "#a9d8d2", 2.0)
+  }
+}
+
+// Trees stand between the city and the river, clear of the Great Drain, and beyond the west side.
+fn groves(pen: Pen) {
+  for i in 0..16 {
+    buildings.tree(pen, Point(between(1325.0, 1450.0, i, 4), between(-150.0, 480.0, i, 5)), i)
+    buildings.tree(pen, Point(between(1325.0, 1450.0, i, 6), between(800.0, 1300.0, i, 7)), i)
+    buildings.tree(pen, Point(between(-300.0, 5.0, i, 8), between(-100.0, 1200.0, i, 9)), i)
+  }
+}
