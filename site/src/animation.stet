@@ -1,48 +1,27 @@
 // The loop that runs once a frame, and paints whatever has changed.
 import browser
 import ./paint/camera { Camera }
-import ./paint/ground
-import ./paint/shapes { Pen }
-import ./rules/geometry { Point }
+import ./paint/stage { Stage }
 import ./viewpoint
+import ./world
 
-// Every pixel is written in every frame, so a very large screen gets a slightly coarser picture.
-const most_pixels = 3_500_000.0
+// A hidden tab gets no frames, so a longer gap than this counts as this.
+const longest_frame = 250.0
 
 pub fn run(canvas: HTMLCanvasElement) {
-  pen = canvas.get_context("2d") else return
+  below = document.element("canvas#ground").get_context("2d") else return
+  var stage = Stage(below, canvas.get_context("2d") else return)
   var painted: Camera? = none
+  var last_frame = await Window.next_frame()
   loop {
     viewpoint.resize(F64(max(canvas.client_width, 1)), F64(max(canvas.client_height, 1)))
-    if painted != viewpoint.camera {
-      aim(pen, viewpoint.camera)
-      ground.draw(pen, viewpoint.camera)
-      painted = viewpoint.camera
-    }
+    has_moved = painted != viewpoint.camera
+    if has_moved { stage.paint_ground(viewpoint.camera) }
+    if has_moved or world.speed != :paused { stage.paint_specks(world.town.flow, viewpoint.camera) }
+    painted = viewpoint.camera
 
-    _ = await Window.next_frame()
-  }
-}
-
-// Sizes the pen's canvas for the screen, and has the pen draw in the plan's units.
-fn aim(pen: Pen, camera: Camera) {
-  sharp = in_device_pixels(camera)
-  (width, height) = sharp.pixel_size()
-  if (pen.canvas.width, pen.canvas.height) != (width, height) {
-    pen.canvas.width = width
-    pen.canvas.height = height
-  }
-
-  origin = sharp.to_screen(Point(0.0, 0.0))
-  pen.set_transform(sharp.scale, 0, 0, sharp.scale, origin.x, origin.y)
-}
-
-fn in_device_pixels(camera: Camera) -> Camera {
-  ratio = min(window.device_pixel_ratio, (most_pixels / (camera.width * camera.height)).sqrt())
-  Camera {
-    ..camera,
-    scale: camera.scale * ratio,
-    width: camera.width * ratio,
-    height: camera.height * ratio,
+    now = await Window.next_frame()
+    world.pass_time(min(now - last_frame, longest_frame))
+    last_frame = now
   }
 }

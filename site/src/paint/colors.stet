@@ -4,6 +4,15 @@ pub data Color { red: u8, green: u8, blue: u8 }
 
 pub fn Color.css(self) -> Text { "rgb({@red} {@green} {@blue})" }
 
+// Mixes in this share of white, or of black if it's negative.
+pub fn Color.lightened(self, by: F64) -> Color {
+  Color { red: lighten(@red, by), green: lighten(@green, by), blue: lighten(@blue, by) }
+}
+
+fn lighten(level: u8, by: F64) -> u8 {
+  u8((F64(level) * (1.0 - by.abs()) + 255.0 * max(by, 0.0)).to_int_clamped(0, 255))
+}
+
 // style.css has the same four colors.
 pub table of(material: Material) -> Color {
   :clay  => Color { red: 206, green: 58, blue: 32 }

@@ -1,0 +1,78 @@
+// Puts specks straight into a picture's bytes. A canvas can't draw this many shapes in a frame.
+import ../rules/geometry { Point }
+import ./camera { Camera }
+import ./colors { Color }
+
+const speck_radius = 0.3
+
+// From far off a speck is much smaller than a pixel, and would be too faint to see.
+const least_radius = 0.42
+
+// A speck's shape at one zoom: where each of its pixels is from its middle, and how solid it is.
+pub type Brush {
+  origin: Point,
+  scale: F64,
+  width: i32,
+  height: i32,
+  margin: F64,
+  offsets: List<i32> = [],
+  strengths: List<u8> = [],
+}
+
+pub fn Brush.new(camera: Camera, opacity: F64) -> Brush {
+  (width, height) = camera.pixel_size()
+  radius = max(speck_radius * camera.scale, least_radius)
+  reach = (radius + 0.25).to_int_clamped(0, 100)
+  var brush = Brush {
+    origin: camera.to_screen(Point(0.0, 0.0)),
+    scale: camera.scale,
+    width: i32(width),
+    height: i32(height),
+    margin: F64(reach),
+  }
+
+  for dy in -reach..=reach {
+    for dx in -reach..=reach {
+      cover = min(radius + 0.4 - F64(dx * dx + dy * dy).sqrt(), 1.0)
+      if cover < 0.1 { continue }
+      brush.offsets.push(i32((dy * width + dx) * 4))
+      brush.strengths.push(u8((cover * opacity * 255.0).to_int_clamped(1, 255)))
+    }
+  }
+
+  brush
+}
+
+pub fn Brush.dab(self, edit pixels: [u8], at: Point, color: Color) {
+  (x, y) = (at.x * @scale + @origin.x, at.y * @scale + @origin.y)
+  if x < @margin or y < @margin or x >= F64(@width) - @margin or y >= F64(@height) - @margin {
+    return
+  }
+
+  middle = (y.to_int_clamped(0, 16_384) * @width + x.to_int_clamped(0, 16_384)) * 4
+  for i, offset in @offsets { blend(edit pixels, middle + offset, color, @strengths[i]) }
+}
+
+fn blend(edit pixels: [u8], at: Int, color: Color, strength: u8) {
+  under = (Int(pixels[at + 3]) * (255 - Int(strength))) >> 8
+  share = if under == 0 { 256 } else { Int(strength) * 256 / (under + strength) }
+  pixels[at] = mix(pixels[at], color.red, share)
+  pixels[at + 1] = mix(pixels[at + 1], color.green, share)
+  pixels[at + 2] = mix(pixels[at + 2], color.blue, share)
+  pixels[at + 3] = u8(under + strength)
+}
+
+type Share = Int where 0 <= it <= 256
+
+fn mix(from: u8, to: u8, share: Share) -> u8 {
+  u8((Int(from) * (256 - share) + Int(to) * share) >> 8)
+}
+
+test "a speck is a solid dot where it's put, and one off the edge doesn't wrap round" {
+  brush = Brush(Camera { middle: Point(1.0, 1.0), scale: 5.0, width: 10.0, height: 10.0 }, 1.0)
+  var pixels = List.filled(400, u8(0))
+  brush.dab(edit pixels, Point(2.1, 1.0), colors.of(:ash))
+  expect pixels.all(byte => byte == 0)
+  brush.dab(edit pixels, Point(1.5, 0.5), colors.of(:clay))
+  expect pixels[27 * 4..28 * 4] == [206, 58, 32, 255] and pixels[72 * 4 + 3] == 0
+}
