@@ -8,15 +8,17 @@ const speck_radius = 0.3
 // From far off a speck is much smaller than a pixel, and would be too faint to see.
 const least_radius = 0.42
 
-// A speck's shape at one zoom: where each of its pixels is from its middle, and how solid it is.
+// One pixel of a speck: how many bytes it is from the middle one, and how solid it is.
+data Dot { offset: i32, strength: u8 }
+
+// A speck's shape at one zoom.
 pub type Brush {
   origin: Point,
   scale: F64,
   width: i32,
   height: i32,
   margin: F64,
-  offsets: List<i32> = [],
-  strengths: List<u8> = [],
+  dots: List<Dot> = [],
 }
 
 pub fn Brush.new(camera: Camera, opacity: F64) -> Brush {
@@ -35,37 +37,31 @@ pub fn Brush.new(camera: Camera, opacity: F64) -> Brush {
     for dx in -reach..=reach {
       cover = min(radius + 0.4 - F64(dx * dx + dy * dy).sqrt(), 1.0)
       if cover < 0.1 { continue }
-      brush.offsets.push(i32((dy * width + dx) * 4))
-      brush.strengths.push(u8((cover * opacity * 255.0).to_int_clamped(1, 255)))
+      strength = u8((cover * opacity * 255.0).to_int_clamped(1, 255))
+      brush.dots.push(Dot { offset: i32((dy * width + dx) * 4), strength })
     }
   }
 
   brush
 }
 
-pub fn Brush.dab(self, edit pixels: [u8], at: Point, color: Color) {
+pub inline fn Brush.dab(self, edit pixels: [u8], at: Point, color: Color) {
   (x, y) = (at.x * @scale + @origin.x, at.y * @scale + @origin.y)
   if x < @margin or y < @margin or x >= F64(@width) - @margin or y >= F64(@height) - @margin {
     return
   }
 
   middle = (y.to_int_clamped(0, 16_384) * @width + x.to_int_clamped(0, 16_384)) * 4
-  for i, offset in @offsets { blend(edit pixels, middle + offset, color, @strengths[i]) }
-}
-
-fn blend(edit pixels: [u8], at: Int, color: Color, strength: u8) {
-  under = (Int(pixels[at + 3]) * (255 - Int(strength))) >> 8
-  share = if under == 0 { 256 } else { Int(strength) * 256 / (under + strength) }
-  pixels[at] = mix(pixels[at], color.red, share)
-  pixels[at + 1] = mix(pixels[at + 1], color.green, share)
-  pixels[at + 2] = mix(pixels[at + 2], color.blue, share)
-  pixels[at + 3] = u8(under + strength)
-}
-
-type Share = Int where 0 <= it <= 256
-
-fn mix(from: u8, to: u8, share: Share) -> u8 {
-  u8((Int(from) * (256 - share) + Int(to) * share) >> 8)
+  for dot in @dots {
+    // Colors aren't mixed. The more solid one has the pixel, so a faint speck never hides a bright
+    // one.
+    byte = middle + dot.offset
+    if dot.strength < pixels[byte + 3] { continue }
+    pixels[byte] = color.red
+    pixels[byte + 1] = color.green
+    pixels[byte + 2] = color.blue
+    pixels[byte + 3] = dot.strength
+  }
 }
 
 test "a speck is a solid dot where it's put, and one off the edge doesn't wrap round" {

@@ -16,13 +16,13 @@ pub const from_houses = city.houses.map(house => legs_along(city.drains.route(ho
 const yard_width = 34.0
 
 // `side` runs from -1 at the left bank to 1 at the right.
-pub fn Leg.place(self, height: F64, side: F64) -> Point {
+pub inline fn Leg.place(self, height: F64, side: F64) -> Point {
   down = (@top.height - height) / (@top.height - @foot.height)
   (top_x, top_y) = (@top.middle.x + @top.bank.x * side, @top.middle.y + @top.bank.y * side)
-  Point(
-    top_x + (@foot.middle.x + @foot.bank.x * side - top_x) * down,
-    top_y + (@foot.middle.y + @foot.bank.y * side - top_y) * down,
-  )
+  Point {
+    x: top_x + (@foot.middle.x + @foot.bank.x * side - top_x) * down,
+    y: top_y + (@foot.middle.y + @foot.bank.y * side - top_y) * down,
+  }
 }
 
 // The leg in which a clog at this corner lies.

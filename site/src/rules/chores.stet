@@ -59,14 +59,14 @@ fn after_feast(house: Size, day: Int, is_host: Bool = false) -> List<Chore> {
   ]
 }
 
-// The specks start out scattered over the back of the yard.
+// The specks start out scattered over the yard. Most keep together, and a few trail well behind.
 pub fn Chore.specks(self) -> List<Speck> {
   yard = city.drains.junctions[@source.yard]
   fall = yard.height - city.drains.junctions[yard.next].height
   List.filled_by(@size, number => Speck {
     number,
     started: @time,
-    start_height: yard.height - fall * roll(600, @time, number, 8) / 1000,
-    pace: usual_pace - 60 + roll(121, @time, number, 9),
+    start_height: yard.height - fall * roll(800, @time, number, 8) / 1000,
+    pace: usual_pace + 160 - roll(28, @time, number, 9) * roll(28, @time, number, 10),
   })
 }
