@@ -21,7 +21,9 @@ pub fn run(canvas: HTMLCanvasElement) {
     painted = viewpoint.camera
 
     now = await Window.next_frame()
-    world.pass_time(min(now - last_frame, longest_frame))
+    elapsed = min(now - last_frame, longest_frame)
+    world.pass_time(elapsed)
+    viewpoint.glide(elapsed)
     last_frame = now
   }
 }

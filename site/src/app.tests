@@ -1,22 +1,46 @@
-import test_tabs { TestColor, css, open_tab, wait }
+import test_tabs { css, open_tab, wait }
+import ./visitor { ground_at, on_canvas, open_paused, settle, water }
 
 with test_tabs
 
 test "the page draws the city, and says that it's invented" {
-  tab = open_tab("/")
+  tab = open_paused()
   expect tab.is_visible("An imagined Mohenjo-daro. The streets and households are invented.")
-
-  // The Great Drain runs through the middle.
-  box = tab.bounding_box(css("#ground"))
-  expect tab.color_at(css("#ground"), box.width / 2.0, box.height / 2.0)
-    == TestColor { r: 227, g: 243, b: 238, a: 255 }
+  (x, y) = on_canvas(tab, 640.0, 560.0)
+  expect ground_at(tab, x, y) == water and ground_at(tab, x, y + 40.0) != water
 }
 
 test "specks move along the Great Drain" {
   tab = open_tab("/")
-  box = tab.bounding_box(css("#specks"))
-  spots = List.filled_by(12, i => box.width * 0.7 + F64(i) * 3.0)
-  before = spots.map(x => tab.color_at(css("#specks"), x, box.height / 2.0))
-  wait(1s)
-  expect spots.map(x => tab.color_at(css("#specks"), x, box.height / 2.0)) != before
+  wait(100ms)
+  (x, y) = on_canvas(tab, 1150.0, 560.0)
+  spots = List.filled_by(12, i => x + F64(i) * 3.0)
+  before = spots.map(spot => tab.color_at(css("#specks"), spot, y))
+  wait(300ms)
+  expect before.any(color => color.a > 0)
+  expect spots.map(spot => tab.color_at(css("#specks"), spot, y)) != before
+}
+
+test "the city follows a drag, and stays put once the touch is canceled" {
+  tab = open_paused()
+  (x, y) = on_canvas(tab, 640.0, 560.0)
+  tab.finger_down(css("#specks"), x, y)
+  tab.finger_move(css("#specks"), x, y + 40.0)
+  tab.cancel_touch()
+  tab.point_at(css("#specks"), x, y + 150.0)
+  settle()
+  expect ground_at(tab, x, y) != water and ground_at(tab, x, y + 40.0) == water
+}
+
+test "zooming in widens the Great Drain, and 0 shows the whole city again" {
+  tab = open_paused()
+  (x, y) = on_canvas(tab, 780.0, 560.0)
+  expect tab.is_disabled("Zoom out")
+  tab.click("Zoom in")
+  tab.click("Zoom in")
+  settle()
+  expect ground_at(tab, x, y + 40.0) == water
+  tab.press_in(css("#specks"), "0")
+  settle()
+  expect ground_at(tab, x, y + 40.0) != water and tab.is_disabled("Zoom out")
 }

@@ -1,0 +1,29 @@
+// What the page tests share.
+import test_tabs { BrowserTab, TestColor, css, open_blank_tab, wait }
+
+pub const water = TestColor { r: 227, g: 243, b: 238, a: 255 }
+
+// For someone who asks for less motion, the city opens paused and the camera doesn't glide.
+pub fn open_paused(width: Int = 1280, height: Int = 800) -> BrowserTab {
+  tab = open_blank_tab()
+  tab.resize(width, height)
+  tab.set_reduced_motion(true)
+  tab.set_frame_rate(4)
+  tab.visit("/")
+  settle()
+  tab
+}
+
+// Waits until the canvases have been painted.
+pub fn settle() { wait(600ms) }
+
+// Where a point of the plan is on the canvas, while the whole city is in view.
+pub fn on_canvas(tab: BrowserTab, x: F64, y: F64) -> (F64, F64) {
+  box = tab.bounding_box(css("#specks"))
+  scale = min(box.width / 1540.0, box.height / 1120.0)
+  (box.width / 2.0 + (x - 780.0) * scale, box.height / 2.0 + (y - 560.0) * scale)
+}
+
+pub fn ground_at(tab: BrowserTab, x: F64, y: F64) -> TestColor {
+  tab.color_at(css("#ground"), x, y)
+}
