@@ -26,21 +26,3 @@
   background: var(--paper);
   color: var(--ink);
 }
-
-.masthead {
-  grid-area: masthead;
-  display: flex;
-  flex-wrap: wrap;
-  align-items: center;
-  justify-content: space-between;
-  gap: 0.5rem 1.5rem;
-  padding: 0.6rem 1.1rem;
-  border-bottom: 1px solid var(--rule);
-}
-.masthead h1 { margin: 0; font-size: 1.6rem; line-height: 1.15 }
-.masthead hgroup p { margin: 0; font-size: 0.8rem; color: var(--faint-ink) }
-
-.map { grid-area: map; position: relative; overflow: clip; background: #ecdcb9 }
-.map canvas { position: absolute; inset: 0; width: 100%; height: 100% }
-#specks { touch-action: none; cursor: grab; outline-offset: -3px }
-#specks:active { cursor: grabbing }

@@ -1,13 +1,11 @@
+import widgets/tooltips
 import ./views/city_map { CityMap }
+import ./views/masthead { Masthead }
 
 view Page() {
   <main class="app light">
-    <header class="masthead">
-      <hgroup>
-        <h1>"What Blocked the Drain"</h1>
-        <p>"An imagined Mohenjo-daro. The streets and households are invented."</p>
-      </hgroup>
-    </header>
+    <Masthead/>
     <CityMap/>
+    <tooltips.Tooltips/>
   </main>
 }

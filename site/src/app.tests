@@ -1,5 +1,6 @@
 import test_tabs { css, open_tab, wait }
-import ./visitor { ground_at, on_canvas, open_paused, settle, water }
+import ./rules/town
+import ./visitor { ground_at, ledger, on_canvas, open_paused, settle, water }
 
 with test_tabs
 
@@ -12,11 +13,12 @@ test "the page draws the city, and says that it's invented" {
 
 test "specks move along the Great Drain" {
   tab = open_tab("/")
-  wait(100ms)
+  tab.set_frame_rate(4)
+  settle()
   (x, y) = on_canvas(tab, 1150.0, 560.0)
   spots = List.filled_by(12, i => x + F64(i) * 3.0)
   before = spots.map(spot => tab.color_at(css("#specks"), spot, y))
-  wait(300ms)
+  settle()
   expect before.any(color => color.a > 0)
   expect spots.map(spot => tab.color_at(css("#specks"), spot, y)) != before
 }
@@ -43,4 +45,22 @@ test "zooming in widens the Great Drain, and 0 shows the whole city again" {
   tab.press_in(css("#specks"), "0")
   settle()
   expect ground_at(tab, x, y + 40.0) != water and tab.is_disabled("Zoom out")
+}
+
+test "the ledger counts every speck, and stands still only while time does" {
+  flow = town.at_opening().flow
+  tab = open_paused()
+  at_first = ledger(tab)
+  expect at_first[0] == flow.sweepings.sum(sweeping => sweeping.moving.size)
+  expect at_first[1] == flow.clogs.values().sum(clog => clog.layers.size)
+  expect at_first[3] == flow.sweepings.sum(sweeping => sweeping.size)
+  expect tab.is_visible("Day 13, morning")
+
+  tab.click("Hurry")
+  wait(3s)
+  tab.click("Pause")
+  a_day_on = ledger(tab)
+  expect tab.is_visible("Day 14, morning") and a_day_on[2] > at_first[2]
+  wait(2s)
+  expect ledger(tab) == a_day_on
 }

@@ -3,6 +3,7 @@ import extra/gestures { Motion }
 import ./paint/camera { Camera }
 import ./rules/city { bounds }
 import ./rules/geometry { Area, Point }
+import ./world
 
 // The camera covers about two thirds of the way that's left in this many milliseconds.
 const glide_time = 220.0
@@ -32,8 +33,7 @@ pub fn zoom_by(factor: F64) {
 pub fn glide(milliseconds: F64) {
   target = @camera.framing(@goal else return)
   if @camera == target { return }
-  is_calm = Window.matches_media("(prefers-reduced-motion: reduce)")
-  @camera = if is_calm {
+  @camera = if world.prefers_stillness() {
     target
   } else {
     @camera.toward(target, 1.0 - (-milliseconds / glide_time).exp())

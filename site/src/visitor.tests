@@ -27,3 +27,15 @@ pub fn on_canvas(tab: BrowserTab, x: F64, y: F64) -> (F64, F64) {
 pub fn ground_at(tab: BrowserTab, x: F64, y: F64) -> TestColor {
   tab.color_at(css("#ground"), x, y)
 }
+
+pub fn numbers(tab: BrowserTab, selector: Str) -> List<Int> {
+  tab.texts(css(selector))
+    .map(text => text.replace(",", "").to_int() else panic("not a number: {text}"))
+}
+
+// Moving, stuck, washed out and swept in, which have to add up.
+pub fn ledger(tab: BrowserTab) -> List<Int> {
+  figures = numbers(tab, ".ledger dd")
+  expect figures[..3].sum() == figures[3]
+  figures
+}

@@ -1,5 +1,7 @@
 // The town that's being watched, and how fast its time runs.
-import ./rules/town { at_opening }
+import ./rules/calendar { Time }
+import ./rules/census { Entry }
+import ./rules/town { Town, at_opening }
 
 pub table Speed | label: Str | factor: F64 {
   paused        | "Pause"    | 0.0
@@ -7,17 +9,31 @@ pub table Speed | label: Str | factor: F64 {
   fast          | "Hurry"    | 4.0
 }
 
-pub var town = at_opening()
+// The words and figures are read from a survey, which is taken a few times a second. Nobody could
+// read them if they changed in every frame.
+pub data Survey { now: Time, entries: List<Entry> }
 
-pub var speed = if Window.matches_media("(prefers-reduced-motion: reduce)") {
-  Speed.paused
-} else {
-  Speed.usual
+const survey_interval = 250.0
+
+pub var town = at_opening()
+pub var survey = survey_of(@town)
+pub var speed = if prefers_stillness() { Speed.paused } else { Speed.usual }
+
+pub fn prefers_stillness() -> Bool { Window.matches_media("(prefers-reduced-motion: reduce)") }
+
+fn survey_of(surveyed: Town) -> Survey {
+  Survey { now: surveyed.flow.now, entries: census.of(surveyed.flow) }
 }
 
-pub fn set_speed(chosen: Speed) { @speed = chosen }
+fn take_survey() { @survey = survey_of(@town) }
+
+pub fn set_speed(chosen: Speed) {
+  @speed = chosen
+  take_survey()
+}
 
 pub fn pass_time(milliseconds: F64) {
   if @speed == :paused { return }
   @town.run_for((milliseconds * @speed.factor).round().to_int_clamped(0, 10_000))
+  if F64(@town.flow.now - @survey.now) >= survey_interval * @speed.factor { take_survey() }
 }

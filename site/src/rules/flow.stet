@@ -26,7 +26,7 @@ pub type Flow {
   }
   claim every junction, clog in @clogs { clog.corner.junction == junction }
 
-spec fn stuck_count(clogs: Map<Size, Clog>, id: Int) -> Int {
+pub spec fn stuck_count(clogs: Map<Size, Clog>, id: Int) -> Int {
   clogs.values().sum(clog => clog.layers.count(layer => layer.sweeping == id))
 }
 

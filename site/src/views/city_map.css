@@ -1,0 +1,4 @@
+.map { grid-area: map; position: relative; overflow: clip; background: #ecdcb9 }
+.map canvas { position: absolute; inset: 0; width: 100%; height: 100% }
+#specks { touch-action: none; cursor: grab; outline-offset: -3px }
+#specks:active { cursor: grabbing }
