@@ -17,7 +17,10 @@ pub fn run(canvas: HTMLCanvasElement) {
     viewpoint.resize(F64(max(canvas.client_width, 1)), F64(max(canvas.client_height, 1)))
     has_moved = painted != viewpoint.camera
     if has_moved { stage.paint_ground(viewpoint.camera) }
-    if has_moved or world.speed != :paused { stage.paint_specks(world.town.flow, viewpoint.camera) }
+    if has_moved or world.speed != :paused {
+      stage.paint_specks(world.town.flow, world.survey.diaries, viewpoint.camera)
+    }
+
     painted = viewpoint.camera
 
     now = await Window.next_frame()

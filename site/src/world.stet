@@ -1,6 +1,7 @@
 // The town that's being watched, and how fast its time runs.
 import ./rules/calendar { Time }
 import ./rules/census { Entry }
+import ./rules/diary { Diary }
 import ./rules/town { Town, at_opening }
 
 pub table Speed | label: Str | factor: F64 {
@@ -11,7 +12,7 @@ pub table Speed | label: Str | factor: F64 {
 
 // The words and figures are read from a survey, which is taken a few times a second. Nobody could
 // read them if they changed in every frame.
-pub data Survey { now: Time, entries: List<Entry> }
+pub data Survey { now: Time, entries: List<Entry>, diaries: List<Diary> }
 
 const survey_interval = 250.0
 
@@ -22,7 +23,9 @@ pub var speed = if prefers_stillness() { Speed.paused } else { Speed.usual }
 pub fn prefers_stillness() -> Bool { Window.matches_media("(prefers-reduced-motion: reduce)") }
 
 fn survey_of(surveyed: Town) -> Survey {
-  Survey { now: surveyed.flow.now, entries: census.of(surveyed.flow) }
+  flow = surveyed.flow
+  diaries = flow.clogs.map((_, clog) => diary.of(clog, flow.sweepings))
+  Survey { now: flow.now, entries: census.of(flow), diaries }
 }
 
 fn take_survey() { @survey = survey_of(@town) }

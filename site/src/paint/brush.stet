@@ -1,5 +1,5 @@
 // Puts specks straight into a picture's bytes. A canvas can't draw this many shapes in a frame.
-import ../rules/geometry { Point }
+import ../rules/geometry { Area, Point }
 import ./camera { Camera }
 import ./colors { Color }
 
@@ -61,6 +61,16 @@ pub inline fn Brush.dab(self, edit pixels: [u8], at: Point, color: Color) {
     pixels[byte + 1] = color.green
     pixels[byte + 2] = color.blue
     pixels[byte + 3] = dot.strength
+  }
+}
+
+pub fn Brush.erase(self, edit pixels: [u8], area: Area) {
+  left = (area.left * @scale + @origin.x).to_int_clamped(0, @width)
+  right = (area.right * @scale + @origin.x).to_int_clamped(0, @width)
+  top = (area.top * @scale + @origin.y).to_int_clamped(0, @height)
+  bottom = (area.bottom * @scale + @origin.y).to_int_clamped(0, @height)
+  for y in top..bottom {
+    pixels[(y * @width + left) * 4..(y * @width + right) * 4].fill(0)
   }
 }
 

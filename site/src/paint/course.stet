@@ -38,6 +38,22 @@ pub fn area_of(corner: Corner, from: Size, to: Size) -> Area {
   Area(leg.place(F64(corner.height_of(from)), -1.0), leg.place(F64(corner.height_of(to)), 1.0))
 }
 
+// Where the cause of a clog lies, with its near edge under the oldest layers.
+pub fn snag_at(corner: Corner) -> Area {
+  leg = above(corner)
+  radius = city.drains.junctions[corner.junction].channel.width / 2.0
+  middle = leg.foot.middle.toward(
+    leg.top.middle,
+    -0.75 * radius / leg.foot.middle.distance_to(leg.top.middle),
+  )
+  Area(middle, middle).grown(radius)
+}
+
+// What to show of a corner, so that a full clog and its cause are both in view.
+pub fn surroundings(corner: Corner) -> Area {
+  area_of(corner, 0, corner.room).joined(snag_at(corner)).grown(12.0)
+}
+
 // A turn is crossed on the diagonal, so that a speck near either bank rounds it without a jump.
 fn legs_along(route: [Size]) -> List<Leg> {
   var crossings: List<Crossing> = [crossing(route[0], bank_of(route[0]))]

@@ -52,6 +52,8 @@ fn draw_moving(edit pixels: [u8], sweeping: Sweeping, id: Size, now: Time, brush
 }
 
 fn draw_stuck(edit pixels: [u8], clog: Clog, flow: Flow, brush: Brush) {
+  // The specks that seep through a clog are out of sight until they come out below it.
+  brush.erase(edit pixels, course.area_of(clog.corner, 0, clog.layers.size))
   leg = course.above(clog.corner)
   for depth, layer in clog.layers {
     source = flow.sweepings[layer.sweeping].source

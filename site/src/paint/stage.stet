@@ -1,7 +1,9 @@
 // The two canvases: the ground, and over it the specks, which change in every frame.
 import browser
+import ../rules/diary { Diary }
 import ../rules/flow { Flow }
 import ../rules/geometry { Point }
+import ./backing
 import ./camera { Camera }
 import ./ground
 import ./shapes { Pen }
@@ -21,13 +23,14 @@ pub fn Stage.paint_ground(self, camera: Camera) {
   ground.draw(@below, camera)
 }
 
-pub fn Stage.paint_specks(edit self, flow: Flow, camera: Camera) {
+pub fn Stage.paint_specks(edit self, flow: Flow, diaries: [Diary], camera: Camera) {
   sharp = in_device_pixels(camera)
   (width, height) = sharp.pixel_size()
   if (@picture.width, @picture.height) != (width, height) { @picture = ImageData(width, height) }
   @picture.data.update((edit pixels) => specks.draw(edit pixels, flow, sharp))
   aim(@above, sharp)
   @above.put_image_data(@picture, 0, 0)
+  backing.draw(@above, diaries)
 }
 
 // Sizes the pen's canvas for the screen, and has the pen draw in the plan's units.

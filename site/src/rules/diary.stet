@@ -68,6 +68,9 @@ fn shares_in(layers: [Layer], sweepings: [Sweeping]) -> List<Share> {
     .sorted_by(share => -share.count)
 }
 
+// A clod isn't there to be seen until the first of its specks has come.
+pub fn Diary.has_formed(self) -> Bool { @size > 0 or @cause is :lost(_) }
+
 pub fn Stripe.size(self) -> Int { @to - @from }
 
 pub fn Stripe.count(self, is_wanted: fn(Source) -> Bool) -> Int {

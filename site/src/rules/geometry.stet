@@ -53,3 +53,13 @@ pub fn Area.part(self, left: F64, top: F64, right: F64, bottom: F64) -> Area {
 pub fn Area.spot(self, across: F64, down: F64) -> Point {
   Point(@left + @width() * across, @top + @height() * down)
 }
+
+// The least area that holds both.
+pub fn Area.joined(self, other: Area) -> Area {
+  Area {
+    left: min(@left, other.left),
+    top: min(@top, other.top),
+    right: max(@right, other.right),
+    bottom: max(@bottom, other.bottom),
+  }
+}

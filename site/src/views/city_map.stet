@@ -4,6 +4,7 @@ import extra/zoomable/buttons
 import ../animation
 import ../paint/camera { max_scale }
 import ../viewpoint
+import ./pins { Pins }
 
 pub view CityMap() {
   var pointers = gestures.Pointers.new()
@@ -32,6 +33,7 @@ pub view CityMap() {
       on.pointercancel={@pointers.cancel(event)}
       on.keydown={press_key(event)}
     ></canvas>
+    <Pins/>
     <buttons.Buttons
       can_zoom_in={viewpoint.camera.scale < max_scale * 0.99}
       can_zoom_out={viewpoint.is_zoomed_in}

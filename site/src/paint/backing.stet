@@ -1,0 +1,36 @@
+// What lies behind a clog's specks: the mud of each stripe, and under the oldest, the cause of it
+// all. It's painted after the specks and beneath them, so the nearest things come first.
+import browser
+import ../rules/diary { Diary }
+import ./art
+import ./colors
+import ./course
+import ./shapes { Pen, fill }
+
+pub fn draw(pen: Pen, diaries: [Diary]) {
+  pen.save()
+  pen.global_composite_operation = :destination_over
+  for clog in diaries {
+    for stripe in clog.stripes {
+      mud = colors.of(stripe.materials().0).lightened(0.42)
+      fill(pen, course.area_of(clog.corner, stripe.from, stripe.to), mud.css())
+    }
+
+    if clog.has_formed() { draw_cause(pen, clog) }
+  }
+
+  pen.restore()
+}
+
+fn draw_cause(pen: Pen, clog: Diary) {
+  place = course.snag_at(clog.corner)
+  pen.save()
+  pen.translate(place.middle().x, place.middle().y)
+  pen.scale(place.width() / 20.0, place.width() / 20.0)
+  for shape in reverse art.of(clog.cause) {
+    pen.fill_style = "{shape.color}"
+    pen.fill(Path2D(shape.path), :evenodd)
+  }
+
+  pen.restore()
+}

@@ -1,0 +1,26 @@
+.blockages { margin: 0 -0.5rem; padding: 0; list-style: none }
+.blockages li { margin: 0 }
+.blockages button {
+  display: grid;
+  grid-template-columns: 1fr auto;
+  align-items: baseline;
+  gap: 0.25rem;
+  width: 100%;
+  padding: 0.55rem 0.5rem;
+  border-radius: var(--radius);
+  text-align: left;
+}
+.blockages button:hover { background: var(--shade) }
+.blockages strong { font: 600 1.1rem var(--font-heading) }
+small { color: var(--faint-ink); font-variant-numeric: tabular-nums }
+
+/* As in the lanes, the oldest stripe is at the right. */
+.core {
+  grid-column: 1 / -1;
+  display: flex;
+  flex-direction: row-reverse;
+  height: 1.7rem;
+  border-block: 3px solid #b97550;
+  background: #e3f3ee;
+}
+.core i { background: var(--material) }

@@ -1,0 +1,20 @@
+import test_tabs { css }
+import ../rules/town
+import ../visitor { open_paused, settle }
+
+with test_tabs
+
+test "every clog is listed with its size and its age, and has a pin that zooms in on it" {
+  flow = town.at_opening().flow
+  tab = open_paused()
+  names = flow.clogs.values().map(clog => clog.corner.name)
+  expect names.size == 6
+  expect tab.texts(css(".blockages strong")) == names and tab.texts(css(".pin button")) == names
+  expect tab.texts(css(".blockages small")) == flow.clogs.values().map(clog => {
+    "{clog.layers.size.with_commas()} stuck since day {clog.layers[0].arrived / 12_000 + 1}"
+  })
+
+  tab.click(css(".pin button", text: "Carters' Lane"))
+  settle()
+  expect tab.is_enabled("Zoom out") and tab.count(css(".pin button")) == 0
+}

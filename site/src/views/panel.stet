@@ -1,0 +1,5 @@
+import ./blockages { Blockages }
+
+pub view Panel() {
+  <aside class="panel"><Blockages/></aside>
+}

@@ -1,0 +1,16 @@
+.pin { position: absolute; display: flex; translate: -50% calc(-100% - 7px); white-space: nowrap; pointer-events: none }
+.pin button { pointer-events: auto }
+
+.tag {
+  --tag: var(--ink);
+  position: relative;
+  padding: 0.15rem 0.55rem;
+  border-radius: 1rem;
+  background: var(--tag);
+  color: var(--paper);
+  font-size: 0.75rem;
+  font-weight: 600;
+  white-space: nowrap;
+}
+.tag::after { content: ""; position: absolute; top: calc(100% - 1px); left: calc(50% - 5px); border: 5px solid transparent; border-top-color: var(--tag) }
+button.tag:hover { --tag: var(--primary) }

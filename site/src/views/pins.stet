@@ -1,0 +1,28 @@
+// Labels and buttons that stand on the map, and move with it.
+import ../paint/course
+import ../reading
+import ../rules/clog { Corner }
+import ../rules/geometry { Point }
+import ../viewpoint
+import ../world
+
+pub view Pins() {
+  for clog in world.survey.diaries key clog.corner.junction {
+    if clog.has_formed() and clog.corner != reading.corner {
+      <Pin at={over(clog.corner, clog.size)}>
+        <button class="plain tag" on.click={reading.open(clog.corner)}>{clog.corner.name}</button>
+      </Pin>
+    }
+  }
+}
+
+fn over(corner: Corner, size: Size) -> Point { course.area_of(corner, 0, size).spot(0.5, 0.0) }
+
+// One that's off the map isn't drawn, so that the Tab key doesn't stop there.
+view Pin(at: Point, children: view()) {
+  live spot = viewpoint.camera.to_screen(at)
+
+  if viewpoint.camera.seen().has(at) {
+    <div class="pin" style.left="{@spot.x}px" style.top="{@spot.y}px">children()</div>
+  }
+}
