@@ -15,6 +15,9 @@ var goal: Area? = bounds
 
 pub live is_zoomed_in = @camera.scale > @camera.framing(bounds).scale * 1.01
 
+// Whether the camera is close enough to tell one stripe from the next.
+pub live shows_stripes = @camera.scale > 2.0
+
 pub fn look_at(area: Area) { @goal = area }
 
 pub fn follow(motion: Motion) {

@@ -10,7 +10,16 @@ pub data Share { source: Source, count: Int }
 // The layers from `from` up to `to`. Its largest share is first.
 pub data Stripe { from: Size, to: Size, arrived: Time, shares: List<Share> }
 
-pub data Diary { corner: Corner, cause: Cause, size: Size, stripes: List<Stripe> }
+// The layers that arrived on one day.
+pub data DaySpan { day: Int, from: Size, to: Size }
+
+pub data Diary {
+  corner: Corner,
+  cause: Cause,
+  size: Size,
+  stripes: List<Stripe>,
+  days: List<DaySpan>,
+}
 
 // Specks that arrive together are mixed, so a clog is judged a course at a time. A course is about
 // one row of specks across a lane.
@@ -37,7 +46,25 @@ pub fn of(clog: Clog, sweepings: [Sweeping]) -> Diary {
     from = to
   }
 
-  Diary { corner: clog.corner, cause: clog.cause, size: clog.layers.size, stripes: found }
+  Diary {
+    corner: clog.corner,
+    cause: clog.cause,
+    size: clog.layers.size,
+    stripes: found,
+    days: days_in(clog.layers),
+  }
+}
+
+fn days_in(layers: [Layer]) -> List<DaySpan> {
+  var spans = List<DaySpan>(), from: Size = 0
+  while from < layers.size {
+    day = calendar.day_of(layers[from].arrived)
+    to = layers.partition_point(layer => calendar.day_of(layer.arrived) <= day)
+    spans.push(DaySpan { day, from, to })
+    from = to
+  }
+
+  spans
 }
 
 // A stripe goes on while its material, as swept on one day, leads a course or makes up a third of
@@ -85,3 +112,13 @@ pub fn Stripe.materials(self) -> (Material, Material?) {
 }
 
 pub fn Stripe.is_after_feast(self) -> Bool { 2 * @count(source => source.is_after_feast) > @size() }
+
+// The houses that have specks in the stripe, from most to fewest.
+pub fn Stripe.houses(self) -> List<Size> {
+  var houses = List<Size>()
+  for share in @shares {
+    if not houses.has(share.source.house) { houses.push(share.source.house) }
+  }
+
+  houses.sorted_by(house => -@count(source => source.house == house))
+}

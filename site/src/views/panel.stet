@@ -1,5 +1,13 @@
+import ../reading
 import ./blockages { Blockages }
+import ./diary_sheet { DiarySheet }
 
 pub view Panel() {
-  <aside class="panel"><Blockages/></aside>
+  <aside class="panel">
+    if reading.diary is some(clog) {
+      <DiarySheet key={clog.corner.junction} clog={clog}/>
+    } else {
+      <Blockages/>
+    }
+  </aside>
 }

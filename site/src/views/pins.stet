@@ -5,9 +5,12 @@ import ../rules/clog { Corner }
 import ../rules/geometry { Point }
 import ../viewpoint
 import ../world
+import ./ruler { Ruler }
 
 pub view Pins() {
   for clog in world.survey.diaries key clog.corner.junction {
+    is_in_view = course.area_of(clog.corner, 0, clog.size).overlaps(viewpoint.camera.seen())
+    if viewpoint.shows_stripes and is_in_view { <Ruler clog={clog}/> }
     if clog.has_formed() and clog.corner != reading.corner {
       <Pin at={over(clog.corner, clog.size)}>
         <button class="plain tag" on.click={reading.open(clog.corner)}>{clog.corner.name}</button>

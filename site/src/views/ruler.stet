@@ -1,0 +1,39 @@
+// Marks along the side of a clog that show on which day each part of it arrived.
+import ../paint/course
+import ../rules/diary { Diary }
+import ../rules/geometry { Area }
+import ../viewpoint
+
+pub view Ruler(clog: Diary) {
+  live runs_east = course.above(clog.corner).foot.bank.x == 0.0
+
+  for span in clog.days key span.day {
+    area = course.area_of(clog.corner, span.from, span.to)
+    box = Area(
+      viewpoint.camera.to_screen(area.spot(0.0, 0.0)),
+      viewpoint.camera.to_screen(area.spot(1.0, 1.0)),
+    )
+    wall = 4.0 * viewpoint.camera.scale
+    if @runs_east {
+      <div
+        class="mark"
+        aria-hidden="true"
+        style.left="{box.left}px"
+        style.top="{box.bottom + wall}px"
+        style.width="{box.width()}px"
+      >
+        if box.width() > 46.0 { "Day {span.day}" } else if box.width() > 18.0 { "{span.day}" }
+      </div>
+    } else {
+      <div
+        class="mark"
+        aria-hidden="true"
+        style.left="{box.right + wall}px"
+        style.top="{box.top}px"
+        style.height="{box.height()}px"
+      >
+        if box.height() > 14.0 { "Day {span.day}" }
+      </div>
+    }
+  }
+}

@@ -1,0 +1,44 @@
+// The sentences that describe a clog.
+import ../rules/city { city }
+import ../rules/diary { Diary, Stripe }
+import ../rules/things { Cause }
+
+pub fn summary(clog: Diary) -> Text {
+  if clog.size == 0 { return "Nothing has stuck here yet." }
+  count =
+    "{clog.size.with_noun("speck", "specks")} in {clog.stripes.size.with_noun("stripe", "stripes")}"
+  if clog.size == clog.corner.room {
+    "{count}, and packed full."
+  } else {
+    "{count}, newest on top."
+  }
+}
+
+pub fn title(stripe: Stripe) -> Text {
+  match stripe.materials() {
+    (first, none) => first.label
+    (first, some(second)) => "{first.label} and {second.label.lower_ascii()}"
+  }
+}
+
+pub fn sweepers(stripe: Stripe) -> Text {
+  houses = stripe.houses()
+  name = city.houses[houses[0]].name
+  if houses.size == 1 {
+    name
+  } else {
+    "{name} and {(houses.size - 1).with_noun("other", "others")}"
+  }
+}
+
+pub fn name_of(cause: Cause) -> Text {
+  if cause is :lost(thing) { thing.label } else { "Clod of old silt" }
+}
+
+pub fn story_of(cause: Cause) -> Text {
+  match cause {
+    :lost(thing) => thing.story
+    :clod(thing) =>
+      "It broke away when the {thing.label.lower_ascii()} came out. Only old silt clings to it."
+  }
+}
