@@ -31,3 +31,4 @@
 .sheet { display: flex; flex-direction: column; gap: 0.7rem; padding: 1rem 1.1rem; overflow-y: auto }
 .lede { margin: 0; font: 1.08rem / 1.4 var(--font-heading) }
 .hint { margin: 0; font-size: 0.82rem; color: var(--faint-ink) }
+.dot { flex: none; display: inline-block; width: 0.7em; height: 0.7em; border-radius: 50%; background: var(--material) }

@@ -1,32 +1,40 @@
 // The loop that runs once a frame, and paints whatever has changed.
 import browser
-import ./paint/camera { Camera }
+import ./paint/scene { Scene }
 import ./paint/stage { Stage }
+import ./reading
 import ./viewpoint
 import ./world
 
-// A hidden tab gets no frames, so a longer gap than this counts as this.
+// These are in milliseconds. A hidden tab gets no frames, so a long gap counts as a short one.
 const longest_frame = 250.0
+const fade_time = 300.0
 
 pub fn run(canvas: HTMLCanvasElement) {
   below = document.element("canvas#ground").get_context("2d") else return
   var stage = Stage(below, canvas.get_context("2d") else return)
-  var painted: Camera? = none
+  var painted: Scene? = none, fade = 0.0
   var last_frame = await Window.next_frame()
   loop {
     viewpoint.resize(F64(max(canvas.client_width, 1)), F64(max(canvas.client_height, 1)))
-    has_moved = painted != viewpoint.camera
-    if has_moved { stage.paint_ground(viewpoint.camera) }
-    if has_moved or world.speed != :paused {
-      stage.paint_specks(world.town.flow, world.survey.diaries, viewpoint.camera)
+    scene = Scene { camera: viewpoint.camera, lit: reading.lit, fade }
+    if painted != scene { stage.paint_ground(scene) }
+    if painted != scene or world.speed != :paused {
+      stage.paint_specks(scene, world.town.flow, world.survey.diaries)
     }
 
-    painted = viewpoint.camera
+    painted = scene
 
     now = await Window.next_frame()
     elapsed = min(now - last_frame, longest_frame)
+    last_frame = now
     world.pass_time(elapsed)
     viewpoint.glide(elapsed)
-    last_frame = now
+    fade = next_fade(fade, elapsed)
   }
+}
+
+fn next_fade(fade: F64, elapsed: F64) -> F64 {
+  change = if reading.lit is :everything { -elapsed } else { elapsed }
+  (fade + change / fade_time).clamp(0.0, 1.0)
 }

@@ -5,17 +5,21 @@ import ../rules/diary { Diary }
 import ./art
 import ./colors
 import ./course
+import ./scene { Scene }
 import ./shapes { Pen, fill }
 
-pub fn draw(pen: Pen, diaries: [Diary]) {
+pub fn draw(pen: Pen, diaries: [Diary], scene: Scene) {
   pen.save()
   pen.global_composite_operation = :destination_over
   for clog in diaries {
     for stripe in clog.stripes {
+      is_lit = scene.lit.lights_stuck(clog.corner.junction, stripe.from)
+      pen.global_alpha = if is_lit { 1.0 } else { scene.faintness() }
       mud = colors.of(stripe.materials().0).lightened(0.42)
       fill(pen, course.area_of(clog.corner, stripe.from, stripe.to), mud.css())
     }
 
+    pen.global_alpha = scene.faintness()
     if clog.has_formed() { draw_cause(pen, clog) }
   }
 

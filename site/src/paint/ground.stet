@@ -5,12 +5,13 @@ import ../rules/city { city, river_bank }
 import ../rules/drains { outfall }
 import ../rules/geometry { Area, Point }
 import ./buildings
-import ./camera { Camera }
 import ./channels
 import ./colors
+import ./scene { Scene }
 import ./shapes { Pen, fill, line }
 
-pub fn draw(pen: Pen, camera: Camera) {
+pub fn draw(pen: Pen, scene: Scene) {
+  camera = scene.camera
   seen = camera.seen().grown(8.0)
   fill(pen, seen, colors.sand)
   river(pen)
@@ -22,6 +23,16 @@ pub fn draw(pen: Pen, camera: Camera) {
 
   channels.draw(pen, List.filled_by(city.drains.junctions.size, reach => reach), camera)
   open_outfall(pen)
+  if scene.fade > 0.0 { fade_unlit(pen, scene) }
+}
+
+// Draws a veil over everything, and then what's lit over that.
+fn fade_unlit(pen: Pen, scene: Scene) {
+  pen.global_alpha = 0.8 * scene.fade
+  fill(pen, scene.camera.seen().grown(8.0), colors.paper)
+  pen.global_alpha = 1
+  for house in scene.lit.houses() { buildings.house(pen, house) }
+  channels.draw(pen, scene.lit.reaches(), scene.camera)
 }
 
 // The river covers the last reach's end wall, and the drain's paler water spreads into it.

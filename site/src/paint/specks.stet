@@ -4,11 +4,12 @@ import ../rules/calendar { Time }
 import ../rules/chance
 import ../rules/clog { Clog }
 import ../rules/flow { Flow }
+import ../rules/spotlight { Spotlight }
 import ../rules/sweeping { Material, Sweeping }
 import ./brush { Brush }
-import ./camera { Camera }
 import ./colors { Color }
 import ./course
+import ./scene { Scene }
 
 // A speck starts anywhere between the banks. Over this much of a fall, the current gathers it into
 // a thread with the rest of its sweeping, which winds from bank to bank.
@@ -23,14 +24,18 @@ const winding = List.filled_by(2048, i => 0.56 * (F64(i) * tau / 2048.0).sin())
 const shades =
   Material.all.map(material => [0.0, 0.1, 0.22, -0.14].map(by => colors.of(material).lightened(by)))
 
-pub fn draw(edit pixels: [u8], flow: Flow, camera: Camera) {
+pub fn draw(edit pixels: [u8], flow: Flow, scene: Scene) {
   pixels.fill(0)
-  bright = Brush(camera, 1.0)
+  (bright, faint) = (Brush(scene.camera, 1.0), Brush(scene.camera, scene.faintness()))
   for id, sweeping in flow.sweepings {
-    if not sweeping.moving.is_empty() { draw_moving(edit pixels, sweeping, id, flow.now, bright) }
+    if sweeping.moving.is_empty() { continue }
+    brush = if scene.lit.lights_moving() { bright } else { faint }
+    draw_moving(edit pixels, sweeping, id, flow.now, brush)
   }
 
-  for _, clog in flow.clogs { draw_stuck(edit pixels, clog, flow, bright) }
+  for _, clog in flow.clogs {
+    draw_stuck(edit pixels, clog, flow, scene.lit, bright, faint)
+  }
 }
 
 fn draw_moving(edit pixels: [u8], sweeping: Sweeping, id: Size, now: Time, brush: Brush) {
@@ -51,14 +56,22 @@ fn draw_moving(edit pixels: [u8], sweeping: Sweeping, id: Size, now: Time, brush
   }
 }
 
-fn draw_stuck(edit pixels: [u8], clog: Clog, flow: Flow, brush: Brush) {
+fn draw_stuck(
+  edit pixels: [u8],
+  clog: Clog,
+  flow: Flow,
+  lit: Spotlight,
+  bright: Brush,
+  faint: Brush,
+) {
   // The specks that seep through a clog are out of sight until they come out below it.
-  brush.erase(edit pixels, course.area_of(clog.corner, 0, clog.layers.size))
+  bright.erase(edit pixels, course.area_of(clog.corner, 0, clog.layers.size))
   leg = course.above(clog.corner)
   for depth, layer in clog.layers {
     source = flow.sweepings[layer.sweeping].source
     grain = grain_of(layer.sweeping, layer.number)
     at = leg.place(F64(clog.corner.height_of(depth)), anywhere[grain])
+    brush = if lit.lights_stuck(clog.corner.junction, depth) { bright } else { faint }
     brush.dab(edit pixels, at, shades[Int(source.material)][grain & 3])
   }
 }

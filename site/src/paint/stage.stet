@@ -6,8 +6,10 @@ import ../rules/geometry { Point }
 import ./backing
 import ./camera { Camera }
 import ./ground
+import ./scene { Scene }
 import ./shapes { Pen }
 import ./specks
+import ./trails
 
 // Every pixel is written in every frame, so a very large screen gets a slightly coarser picture.
 const most_pixels = 3_500_000.0
@@ -18,19 +20,24 @@ pub fn Stage.new(below: Pen, above: Pen) -> Stage {
   Stage { below, above, picture: ImageData(1, 1) }
 }
 
-pub fn Stage.paint_ground(self, camera: Camera) {
-  aim(@below, in_device_pixels(camera))
-  ground.draw(@below, camera)
+pub fn Stage.paint_ground(self, scene: Scene) {
+  aim(@below, in_device_pixels(scene.camera))
+  ground.draw(@below, scene)
 }
 
-pub fn Stage.paint_specks(edit self, flow: Flow, diaries: [Diary], camera: Camera) {
-  sharp = in_device_pixels(camera)
+pub fn Stage.paint_specks(edit self, scene: Scene, flow: Flow, diaries: [Diary]) {
+  sharp = in_device_pixels(scene.camera)
   (width, height) = sharp.pixel_size()
   if (@picture.width, @picture.height) != (width, height) { @picture = ImageData(width, height) }
-  @picture.data.update((edit pixels) => specks.draw(edit pixels, flow, sharp))
+  @picture.data.update((edit pixels) => specks.draw(edit pixels, flow, Scene {
+    ..scene,
+    camera: sharp,
+  }))
+
   aim(@above, sharp)
   @above.put_image_data(@picture, 0, 0)
-  backing.draw(@above, diaries)
+  backing.draw(@above, diaries, scene)
+  if scene.lit is :stripe(corner, stripe) { trails.draw(@above, corner, stripe, flow.now) }
 }
 
 // Sizes the pen's canvas for the screen, and has the pen draw in the plan's units.

@@ -53,3 +53,11 @@ footer {
   background: var(--shade);
   line-height: 1.35;
 }
+
+.entry:hover, .stripes > li.picked { background: var(--shade) }
+.entry:focus-visible { outline-offset: -2px }
+.picked .band { left: 0; width: 4.7rem }
+
+.shares { margin: 0; padding: 0.1rem 1.1rem 0.5rem 5.5rem; font-size: 0.82rem; list-style: none }
+.shares li { display: flex; align-items: baseline; gap: 0.4rem; margin: 0 }
+.shares .count { margin-left: auto; font-variant-numeric: tabular-nums }

@@ -2,6 +2,7 @@
 import icons { Icon }
 import ../reading
 import ../rules/calendar
+import ../rules/city { city }
 import ../rules/diary { Diary, Stripe }
 import ./picture { Picture }
 import ./wording
@@ -20,7 +21,9 @@ pub view DiarySheet(clog: Diary) {
     <div><h2>{clog.corner.name}</h2><p class="hint summary">{wording.summary(clog)}</p></div>
   </header>
   <ol class="stripes" aria-label="Stripes, oldest first">
-    for stripe in clog.stripes key stripe.from { <StripeRow stripe={stripe}/> }
+    for stripe in clog.stripes key stripe.from {
+      <StripeRow stripe={stripe} on.pick={reading.toggle_stripe(clog.corner, stripe.from)}/>
+    }
   </ol>
   <footer>
     <Picture cause={clog.cause}/>
@@ -32,14 +35,15 @@ pub view DiarySheet(clog: Diary) {
   </footer>
 }
 
-view StripeRow(stripe: Stripe) {
+view StripeRow(stripe: Stripe, on.pick) {
   live materials = stripe.materials()
+  live is_picked = reading.stripe?.from == stripe.from
 
-  <li>
+  <li class.picked={@is_picked}>
     <span class="band of-{@materials.0.name}">
       if @materials.1 is some(second) { <i class="of-{second.name}"></i> }
     </span>
-    <div class="entry">
+    <button class="plain entry" aria-expanded={@is_picked} on.click={on.pick()}>
       <span>
         <strong>{wording.title(stripe)}</strong>
         if stripe.is_after_feast() { <em>"after a feast"</em> }
@@ -47,6 +51,24 @@ view StripeRow(stripe: Stripe) {
       <span class="size">{stripe.size().with_commas()}</span>
       <small class="who">{wording.sweepers(stripe)}</small>
       <small class="when">{calendar.describe(stripe.arrived)}</small>
-    </div>
+    </button>
+    if @is_picked { <Shares stripe={stripe}/> }
   </li>
+}
+
+view Shares(stripe: Stripe) {
+  <ul class="shares" aria-label="Where it came from">
+    for i, share in stripe.shares key i {
+      source = share.source
+      <li>
+        <span
+          class="dot of-{source.material.name}"
+          role="img"
+          aria-label={source.material.label}
+        ></span>
+        <span class="source">"{city.houses[source.house].name}, swept on day {source.day}"</span>
+        <span class="count">{share.count.with_commas()}</span>
+      </li>
+    }
+  </ul>
 }

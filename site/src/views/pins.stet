@@ -1,13 +1,33 @@
 // Labels and buttons that stand on the map, and move with it.
 import ../paint/course
 import ../reading
+import ../rules/city { city }
 import ../rules/clog { Corner }
 import ../rules/geometry { Point }
 import ../viewpoint
 import ../world
+import ./doorsteps
 import ./ruler { Ruler }
 
 pub view Pins() {
+  if reading.stripe is some(stripe) {
+    for house in doorsteps.with_room_for_tags(stripe.houses(), viewpoint.camera) {
+      <HouseTag house={house} count={stripe.count(source => source.house == house)}/>
+    }
+  } else {
+    <ClogTags/>
+  }
+}
+
+view HouseTag(house: Size, count: Int) {
+  <Pin at={doorsteps.anchor(house)}>
+    <div class="tag house">
+      <span>{city.houses[house].name}</span><small>{count.with_commas()}</small>
+    </div>
+  </Pin>
+}
+
+view ClogTags() {
   for clog in world.survey.diaries key clog.corner.junction {
     is_in_view = course.area_of(clog.corner, 0, clog.size).overlaps(viewpoint.camera.seen())
     if viewpoint.shows_stripes and is_in_view { <Ruler clog={clog}/> }
