@@ -1,5 +1,6 @@
 // What the visitor has chosen to look into.
 import ./paint/course
+import ./paint/target { Target }
 import ./rules/city { city }
 import ./rules/clog { Corner }
 import ./rules/spotlight { Spotlight }
@@ -38,4 +39,13 @@ pub fn toggle_stripe(chosen: Corner, from: Size) {
   var area = course.surroundings(chosen)
   for house in @lit.houses() { area = area.joined(city.houses[house].plot) }
   viewpoint.look_at(area.grown(area.width() * 0.06))
+}
+
+// Acts on a click or a tap on the map.
+pub fn choose(chosen: Target) {
+  match chosen {
+    :clog(place) | :cause(place) => open(place)
+    :stripe(place, band) => toggle_stripe(place, band.from)
+    :house(_) | :ground => if @lit is :stripe(place, _) { open(place) }
+  }
 }

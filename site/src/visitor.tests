@@ -1,5 +1,7 @@
 // What the page tests share.
 import test_tabs { BrowserTab, TestColor, css, open_blank_tab, wait }
+import ./rules/city { bounds }
+import ./rules/geometry { Area, Point }
 
 pub const water = TestColor { r: 227, g: 243, b: 238, a: 255 }
 
@@ -17,11 +19,22 @@ pub fn open_paused(width: Int = 1280, height: Int = 800) -> BrowserTab {
 // Waits until the canvases have been painted.
 pub fn settle() { wait(600ms) }
 
-// Where a point of the plan is on the canvas, while the whole city is in view.
-pub fn on_canvas(tab: BrowserTab, x: F64, y: F64) -> (F64, F64) {
+// Where a point of the plan is on the canvas, while the camera is framing `shown`.
+pub fn on_canvas(tab: BrowserTab, x: F64, y: F64, shown: Area = bounds) -> (F64, F64) {
   box = tab.bounding_box(css("#specks"))
-  scale = min(box.width / 1540.0, box.height / 1120.0)
-  (box.width / 2.0 + (x - 780.0) * scale, box.height / 2.0 + (y - 560.0) * scale)
+  scale = min(box.width / shown.width(), box.height / shown.height())
+  (
+    box.width / 2.0 + (x - shown.middle().x) * scale,
+    box.height / 2.0 + (y - shown.middle().y) * scale,
+  )
+}
+
+pub fn click_map(tab: BrowserTab, point: Point, shown: Area = bounds) {
+  settle()
+  (x, y) = on_canvas(tab, point.x, point.y, shown: shown)
+  tab.point_at(css("#specks"), x, y)
+  tab.pointer_down()
+  tab.pointer_up()
 }
 
 pub fn ground_at(tab: BrowserTab, x: F64, y: F64) -> TestColor {

@@ -19,6 +19,10 @@ pub fn Camera.to_screen(self, point: Point) -> Point {
   )
 }
 
+pub fn Camera.area_on_screen(self, area: Area) -> Area {
+  Area(@to_screen(area.spot(0.0, 0.0)), @to_screen(area.spot(1.0, 1.0)))
+}
+
 pub fn Camera.to_plan(self, x: F64, y: F64) -> Point {
   Point((x - @width / 2.0) / @scale + @middle.x, (y - @height / 2.0) / @scale + @middle.y)
 }

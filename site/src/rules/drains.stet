@@ -68,10 +68,10 @@ pub fn Drains.passes(self, from: Size, to: Size) -> Bool {
   here == to
 }
 
-// The junctions on the way down from `from`, as far as `to` or else the outfall.
-pub fn Drains.route(self, from: Size, to: Size = outfall) -> List<Size> {
+// The junctions on the way down from `from` to the outfall.
+pub fn Drains.route(self, from: Size) -> List<Size> {
   var route: List<Size> = [from], here = from
-  while here != to and here != outfall {
+  while here != outfall {
     here = @junctions[here].next
     route.push(here)
   }

@@ -6,7 +6,6 @@ test "two branches share a trunk, and neither leads to the other" {
   expect drains.junctions.map(junction => junction.height)
     == [0, 11_800_000, 13_900_000, 13_400_000]
   expect drains.route(right) == [right, fork, outfall]
-  expect drains.route(right, to: fork) == [right, fork]
   expect drains.passes(left, fork) and not drains.passes(fork, left)
   expect not drains.passes(right, left)
 }

@@ -27,8 +27,8 @@ pub fn Spotlight.reaches(self) -> List<Size> {
   end = if self is :stripe(corner, _) { corner.junction } else { drains.outfall }
   var reaches = List<Size>()
   for house in @houses() {
-    for reach in city.drains.route(city.houses[house].yard, to: end) {
-      if reaches.has(reach) { break }
+    for reach in city.drains.route(city.houses[house].yard) {
+      if reach == end or reaches.has(reach) { break }
       reaches.push(reach)
     }
   }

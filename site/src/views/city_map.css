@@ -2,3 +2,4 @@
 .map canvas { position: absolute; inset: 0; width: 100%; height: 100% }
 #specks { touch-action: none; cursor: grab; outline-offset: -3px }
 #specks:active { cursor: grabbing }
+#specks.pointing { cursor: pointer }

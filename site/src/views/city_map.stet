@@ -3,11 +3,29 @@ import extra/gestures
 import extra/zoomable/buttons
 import ../animation
 import ../paint/camera { max_scale }
+import ../paint/target { Target }
+import ../reading
+import ../rules/geometry { Point }
 import ../viewpoint
+import ../world
 import ./pins { Pins }
 
 pub view CityMap() {
   var pointers = gestures.Pointers.new()
+
+  // Where on the canvas a mouse is resting.
+  var hover: Point? = none
+  live pointed = if @hover is some(spot) { target_under(spot) } else { Target.ground }
+
+  fn move(event: PointerEvent) {
+    if @pointers.move(event) is some(motion) { viewpoint.follow(motion) }
+    @hover = if @pointers.count() == 0 and not event.touch { Point(event.x, event.y) } else { none }
+  }
+
+  fn lift(event: PointerEvent) {
+    @hover = none
+    if @pointers.lift(event) { reading.choose(target_under(Point(event.x, event.y))) }
+  }
 
   fn press_key(event: KeyEvent) {
     motion = gestures.key(event, viewpoint.camera.width, viewpoint.camera.height) else return
@@ -26,18 +44,24 @@ pub view CityMap() {
       role="img"
       aria-label="The city from above. The arrow keys move it, and plus and minus zoom."
       tabindex="0"
+      class.pointing={@pointed is not :ground}
       on.mount={await animation.run(element)}
       on.pointerdown={if event.button == 0 { @pointers.press(event) }}
-      on.pointermove={if @pointers.move(event) is some(motion) { viewpoint.follow(motion) }}
-      on.pointerup={@pointers.lift(event)}
+      on.pointermove={move(event)}
+      on.pointerup={lift(event)}
+      on.pointerleave={@hover = none}
       on.pointercancel={@pointers.cancel(event)}
       on.keydown={press_key(event)}
     ></canvas>
-    <Pins/>
+    <Pins pointed={@pointed}/>
     <buttons.Buttons
       can_zoom_in={viewpoint.camera.scale < max_scale * 0.99}
       can_zoom_out={viewpoint.is_zoomed_in}
       on.zoom={viewpoint.zoom_by(value)}
     />
   </section>
+}
+
+fn target_under(spot: Point) -> Target {
+  target.at(viewpoint.camera.to_plan(spot.x, spot.y), world.survey.diaries, viewpoint.shows_stripes)
 }

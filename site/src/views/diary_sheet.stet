@@ -39,7 +39,15 @@ view StripeRow(stripe: Stripe, on.pick) {
   live materials = stripe.materials()
   live is_picked = reading.stripe?.from == stripe.from
 
-  <li class.picked={@is_picked}>
+  // A stripe that's picked on the map may be out of sight in the list.
+  task come_into_view {
+    run while @is_picked
+
+    await next_draw()
+    Window.scroll_into_view("stripe-{stripe.from}")
+  }
+
+  <li id="stripe-{stripe.from}" class.picked={@is_picked}>
     <span class="band of-{@materials.0.name}">
       if @materials.1 is some(second) { <i class="of-{second.name}"></i> }
     </span>

@@ -16,3 +16,5 @@
 button.tag:hover { --tag: var(--primary) }
 .tag.house { background: white; color: var(--ink); box-shadow: 0 0 0 1px var(--ink) }
 .tag.house small { margin-left: 0.35rem; font-size: inherit; font-weight: 400 }
+
+.outline { position: absolute; border-radius: 1px; box-shadow: 0 0 0 2px white, 0 0 0 3.5px var(--ink); pointer-events: none }

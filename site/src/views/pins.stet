@@ -1,45 +1,80 @@
 // Labels and buttons that stand on the map, and move with it.
 import ../paint/course
+import ../paint/target { Target }
 import ../reading
+import ../rules/calendar
 import ../rules/city { city }
 import ../rules/clog { Corner }
-import ../rules/geometry { Point }
+import ../rules/diary { Stripe }
+import ../rules/geometry { Area, Point }
 import ../viewpoint
 import ../world
 import ./doorsteps
 import ./ruler { Ruler }
+import ./wording
 
-pub view Pins() {
-  if reading.stripe is some(stripe) {
+pub view Pins(pointed: Target) {
+  if reading.lit is :stripe(corner, stripe) {
     for house in doorsteps.with_room_for_tags(stripe.houses(), viewpoint.camera) {
-      <HouseTag house={house} count={stripe.count(source => source.house == house)}/>
+      <HouseTag house={house} note={stripe.count(source => source.house == house).with_commas()}/>
     }
+    <StripeTag corner={corner} stripe={stripe} words={stripe.size().with_noun("speck", "specks")}/>
   } else {
     <ClogTags/>
   }
+
+  match pointed {
+    :house(house) => {
+      <Outline area={city.houses[house].plot}/>
+      <HouseTag house={house} note={city.houses[house].trade.label}/>
+    }
+    :stripe(corner, stripe) if stripe != reading.stripe => {
+      <StripeTag
+        corner={corner}
+        stripe={stripe}
+        words="{wording.title(stripe)} · {calendar.describe(stripe.arrived)}"
+      />
+    }
+    else => {}
+  }
 }
 
-view HouseTag(house: Size, count: Int) {
+view HouseTag(house: Size, note: Str) {
   <Pin at={doorsteps.anchor(house)}>
-    <div class="tag house">
-      <span>{city.houses[house].name}</span><small>{count.with_commas()}</small>
-    </div>
+    <div class="tag house"><span>{city.houses[house].name}</span><small>{note}</small></div>
   </Pin>
+}
+
+view StripeTag(corner: Corner, stripe: Stripe, words: Str) {
+  live area = course.area_of(corner, stripe.from, stripe.to)
+
+  <Outline area={@area}/>
+  <Pin at={@area.spot(0.5, 0.0)}><div class="tag stripe">{words}</div></Pin>
 }
 
 view ClogTags() {
   for clog in world.survey.diaries key clog.corner.junction {
-    is_in_view = course.area_of(clog.corner, 0, clog.size).overlaps(viewpoint.camera.seen())
-    if viewpoint.shows_stripes and is_in_view { <Ruler clog={clog}/> }
+    area = course.area_of(clog.corner, 0, clog.size)
+    if viewpoint.shows_stripes and area.overlaps(viewpoint.camera.seen()) { <Ruler clog={clog}/> }
     if clog.has_formed() and clog.corner != reading.corner {
-      <Pin at={over(clog.corner, clog.size)}>
+      <Pin at={area.spot(0.5, 0.0)}>
         <button class="plain tag" on.click={reading.open(clog.corner)}>{clog.corner.name}</button>
       </Pin>
     }
   }
 }
 
-fn over(corner: Corner, size: Size) -> Point { course.area_of(corner, 0, size).spot(0.5, 0.0) }
+view Outline(area: Area) {
+  live box = viewpoint.camera.area_on_screen(area)
+
+  <div
+    class="outline"
+    style.left="{@box.left}px"
+    style.top="{@box.top}px"
+    style.width="{@box.width()}px"
+    style.height="{@box.height()}px"
+  ></div>
+}
 
 // One that's off the map isn't drawn, so that the Tab key doesn't stop there.
 view Pin(at: Point, children: view()) {

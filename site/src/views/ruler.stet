@@ -1,18 +1,13 @@
 // Marks along the side of a clog that show on which day each part of it arrived.
 import ../paint/course
 import ../rules/diary { Diary }
-import ../rules/geometry { Area }
 import ../viewpoint
 
 pub view Ruler(clog: Diary) {
   live runs_east = course.above(clog.corner).foot.bank.x == 0.0
 
   for span in clog.days key span.day {
-    area = course.area_of(clog.corner, span.from, span.to)
-    box = Area(
-      viewpoint.camera.to_screen(area.spot(0.0, 0.0)),
-      viewpoint.camera.to_screen(area.spot(1.0, 1.0)),
-    )
+    box = viewpoint.camera.area_on_screen(course.area_of(clog.corner, span.from, span.to))
     wall = 4.0 * viewpoint.camera.scale
     if @runs_east {
       <div

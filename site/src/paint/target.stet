@@ -1,0 +1,27 @@
+// What's under the pointer.
+import ../rules/city { city }
+import ../rules/clog { Corner }
+import ../rules/diary { Diary, Stripe }
+import ../rules/geometry { Point }
+import ./course
+
+pub type Target = ground | house(Size) | clog(Corner) | cause(Corner) | stripe(Corner, Stripe)
+
+// From far off a clog is one target, with room around it for a finger.
+pub fn at(point: Point, diaries: [Diary], shows_stripes: Bool) -> Target {
+  for clog in diaries {
+    if not clog.has_formed() { continue }
+    (corner, snag) = (clog.corner, course.snag_at(clog.corner))
+    if not course.area_of(corner, 0, clog.size).joined(snag).grown(12.0).has(point) { continue }
+    if not shows_stripes { return :clog(corner) }
+    for stripe in clog.stripes {
+      if course.area_of(corner, stripe.from, stripe.to).has(point) {
+        return :stripe(corner, stripe)
+      }
+    }
+
+    if snag.has(point) { return :cause(corner) }
+  }
+
+  :house(city.houses.find_where(house => house.plot.has(point)) else return :ground)
+}
