@@ -13,17 +13,17 @@ const fade_time = 300.0
 pub fn run(canvas: HTMLCanvasElement) {
   below = document.element("canvas#ground").get_context("2d") else return
   var stage = Stage(below, canvas.get_context("2d") else return)
-  var painted: Scene? = none, fade = 0.0
+  var painted: Scene? = none, fade = 0.0, painted_revision = -1
   var last_frame = await Window.next_frame()
   loop {
     viewpoint.resize(F64(max(canvas.client_width, 1)), F64(max(canvas.client_height, 1)))
     scene = Scene { camera: viewpoint.camera, lit: reading.lit, fade }
     if painted != scene { stage.paint_ground(scene) }
-    if painted != scene or world.speed != :paused {
+    if painted != scene or painted_revision != world.revision {
       stage.paint_specks(scene, world.town.flow, world.survey.diaries)
     }
 
-    painted = scene
+    (painted, painted_revision) = (scene, world.revision)
 
     now = await Window.next_frame()
     elapsed = min(now - last_frame, longest_frame)

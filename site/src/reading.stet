@@ -3,16 +3,23 @@ import ./paint/course
 import ./paint/target { Target }
 import ./rules/city { city }
 import ./rules/clog { Corner }
+import ./rules/drains { outfall }
+import ./rules/geometry { Area }
 import ./rules/spotlight { Spotlight }
+import ./rules/things { Cause }
 import ./viewpoint
 import ./world
 
-// The corner whose clog is open.
-pub var corner: Corner? = none
+// `next` is the corner where some of the clog's `size` specks will lodge.
+pub data Plucked { cause: Cause, size: Size, next: Corner? }
 
-// The first layer of the stripe that's picked in it.
-var picked: Size? = none
+// A picked stripe is known by its first layer, which stays the same as the clog grows.
+pub type Subject = city | clog(corner: Corner, picked: Size?) | plucked(Plucked)
 
+pub var subject = Subject.city
+
+pub live corner: Corner? = if @subject is :clog(place, _) { place } else { none }
+live picked: Size? = if @subject is :clog(_, from) { from } else { none }
 pub live diary = world.survey.diaries.first_where(clog => clog.corner == @corner)
 pub live stripe = @diary?.stripes.first_where(band => band.from == @picked)
 
@@ -23,27 +30,38 @@ pub live lit: Spotlight = if (@corner, @stripe) is (some(corner), some(stripe)) 
 }
 
 pub fn open(chosen: Corner) {
-  (@corner, @picked) = (chosen, none)
+  @subject = :clog(chosen, none)
   viewpoint.look_at(course.surroundings(chosen))
 }
 
 pub fn close() {
-  (@corner, @picked) = (none, none)
+  @subject = :city
   viewpoint.zoom_by(0.0)
 }
 
 // Picks a stripe and draws back to show where it came from. Picking it again lets it go.
 pub fn toggle_stripe(chosen: Corner, from: Size) {
   if @corner == chosen and @picked == from { return open(chosen) }
-  (@corner, @picked) = (chosen, from)
+  @subject = :clog(chosen, from)
   var area = course.surroundings(chosen)
   for house in @lit.houses() { area = area.joined(city.houses[house].plot) }
   viewpoint.look_at(area.grown(area.width() * 0.06))
 }
 
+// Plucks the open clog, and draws back to watch it go down the street.
+pub fn pluck() {
+  clog = copy (@diary else return)
+  if not clog.has_formed() { return }
+  next = world.pluck(clog.corner)
+  @subject = :plucked(Plucked { cause: clog.cause, size: clog.size, next })
+  end = city.drains.junctions[next?.junction else outfall].at
+  viewpoint.look_at(course.surroundings(clog.corner).joined(Area(end, end).grown(70.0)).grown(20.0))
+}
+
 // Acts on a click or a tap on the map.
 pub fn choose(chosen: Target) {
   match chosen {
+    :cause(place) if place == @corner => pluck()
     :clog(place) | :cause(place) => open(place)
     :stripe(place, band) => toggle_stripe(place, band.from)
     :house(_) | :ground => if @lit is :stripe(place, _) { open(place) }

@@ -1,6 +1,7 @@
 // The town that's being watched, and how fast its time runs.
 import ./rules/calendar { Time }
 import ./rules/census { Entry }
+import ./rules/clog { Corner }
 import ./rules/diary { Diary }
 import ./rules/town { Town, at_opening }
 
@@ -20,6 +21,9 @@ pub var town = at_opening()
 pub var survey = survey_of(@town)
 pub var speed = if prefers_stillness() { Speed.paused } else { Speed.usual }
 
+// This goes up whenever the town changes, which is far quicker to compare than the town is.
+pub var revision = 0
+
 pub fn prefers_stillness() -> Bool { Window.matches_media("(prefers-reduced-motion: reduce)") }
 
 fn survey_of(surveyed: Town) -> Survey {
@@ -38,5 +42,14 @@ pub fn set_speed(chosen: Speed) {
 pub fn pass_time(milliseconds: F64) {
   if @speed == :paused { return }
   @town.run_for((milliseconds * @speed.factor).round().to_int_clamped(0, 10_000))
+  @revision += 1
   if F64(@town.flow.now - @survey.now) >= survey_interval * @speed.factor { take_survey() }
+}
+
+// Returns the corner where some of the clog will lodge. Time has to run for it to unravel.
+pub fn pluck(corner: Corner) -> Corner? {
+  next = @town.pluck(corner.junction)
+  @revision += 1
+  set_speed(:usual)
+  next
 }

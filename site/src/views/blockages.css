@@ -1,6 +1,6 @@
 .blockages { margin: 0 -0.5rem; padding: 0; list-style: none }
 .blockages li { margin: 0 }
-.blockages button {
+.blockage {
   display: grid;
   grid-template-columns: 1fr auto;
   align-items: baseline;
@@ -10,8 +10,8 @@
   border-radius: var(--radius);
   text-align: left;
 }
-.blockages button:hover { background: var(--shade) }
-.blockages strong { font: 600 1.1rem var(--font-heading) }
+.blockage:hover { background: var(--shade) }
+.blockage strong { font: 600 1.1rem var(--font-heading) }
 small { color: var(--faint-ink); font-variant-numeric: tabular-nums }
 
 /* As in the lanes, the oldest stripe is at the right. */

@@ -18,8 +18,12 @@ pub view Blockages() {
   </div>
 }
 
-view Blockage(clog: Diary) {
-  <button class="plain" aria-label="Read {clog.corner.name}" on.click={reading.open(clog.corner)}>
+pub view Blockage(clog: Diary) {
+  <button
+    class="plain blockage"
+    aria-label="Read {clog.corner.name}"
+    on.click={reading.open(clog.corner)}
+  >
     <strong>{clog.corner.name}</strong>
     <small>
       if clog.stripes.first() is some(oldest) {

@@ -16,5 +16,5 @@ test "every clog is listed with its size and its age, and has a pin that zooms i
 
   tab.click(css(".pin button", text: "Carters' Lane"))
   settle()
-  expect tab.is_enabled("Zoom out") and tab.count(css(".pin button")) == 0
+  expect tab.is_enabled("Zoom out") and tab.texts(css(".pin button")) == ["Pluck"]
 }

@@ -53,6 +53,7 @@ footer {
   background: var(--shade);
   line-height: 1.35;
 }
+footer button { grid-column: 1 / -1 }
 
 .entry:hover, .stripes > li.picked { background: var(--shade) }
 .entry:focus-visible { outline-offset: -2px }

@@ -32,6 +32,9 @@ pub view DiarySheet(clog: Diary) {
       <h3>{wording.name_of(clog.cause)}</h3>
       <p>{wording.story_of(clog.cause)}</p>
     </div>
+    <button class="primary" disabled={not clog.has_formed()} on.click={reading.pluck()}>
+      <Icon name={icons.hand_grab}/>"Pluck it out"
+    </button>
   </footer>
 }
 

@@ -13,7 +13,8 @@
   white-space: nowrap;
 }
 .tag::after { content: ""; position: absolute; top: calc(100% - 1px); left: calc(50% - 5px); border: 5px solid transparent; border-top-color: var(--tag) }
-button.tag:hover { --tag: var(--primary) }
+.tag.urgent { padding: 0.25rem 0.9rem; font-size: 0.9rem }
+button.tag:hover, .tag.urgent { --tag: var(--primary) }
 .tag.house { background: white; color: var(--ink); box-shadow: 0 0 0 1px var(--ink) }
 .tag.house small { margin-left: 0.35rem; font-size: inherit; font-weight: 400 }
 

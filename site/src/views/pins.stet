@@ -62,6 +62,12 @@ view ClogTags() {
       </Pin>
     }
   }
+
+  if reading.diary is some(clog) and clog.has_formed() and viewpoint.shows_stripes {
+    <Pin at={course.snag_at(clog.corner).spot(0.5, 0.0)}>
+      <button class="plain tag urgent" on.click={reading.pluck()}>"Pluck"</button>
+    </Pin>
+  }
 }
 
 view Outline(area: Area) {

@@ -1,0 +1,30 @@
+// What the panel says while a plucked clog unravels.
+import icons { Icon }
+import ../reading { Plucked }
+import ../world
+import ./blockages { Blockage }
+import ./picture { Picture }
+import ./wording
+
+pub view Aftermath(plucked: Plucked) {
+  live next = world.survey.diaries.first_where(clog => clog.corner == plucked.next)
+
+  <div class="sheet">
+    <button class="ghost back" autofocus on.click={reading.close()}>
+      <Icon name={icons.arrow_left}/>"All blockages"
+    </button>
+    <div class="prize"><Picture cause={plucked.cause}/></div>
+    <h2>"Out comes the {wording.name_of(plucked.cause).lower_ascii()}"</h2>
+    <p class="lede" role="status">{outcome(plucked)}</p>
+    if @next is some(clog) { <Blockage clog={clog}/> }
+  </div>
+}
+
+fn outcome(plucked: Plucked) -> Text {
+  if plucked.size == 0 { return "Nothing had stuck to it yet." }
+  freed = "That set {plucked.size.with_noun("speck", "specks")} loose, oldest first."
+  match plucked.next {
+    some(_) => "{freed} Some are caked together, and won't get far."
+    none => "{freed} No corner below has room for them, so they're bound for the river."
+  }
+}
