@@ -6,7 +6,7 @@ import ./rules/clog { Corner }
 import ./rules/drains { outfall }
 import ./rules/geometry { Area }
 import ./rules/spotlight { Spotlight }
-import ./rules/things { Cause }
+import ./rules/things { Cause, Thing }
 import ./viewpoint
 import ./world
 
@@ -14,7 +14,7 @@ import ./world
 pub data Plucked { cause: Cause, size: Size, next: Corner? }
 
 // A picked stripe is known by its first layer, which stays the same as the clog grows.
-pub type Subject = city | clog(corner: Corner, picked: Size?) | plucked(Plucked)
+pub type Subject = city | clog(corner: Corner, picked: Size?) | plucked(Plucked) | holding(Thing)
 
 pub var subject = Subject.city
 
@@ -36,7 +36,7 @@ pub fn open(chosen: Corner) {
 
 pub fn close() {
   @subject = :city
-  viewpoint.zoom_by(0.0)
+  viewpoint.show_all()
 }
 
 // Picks a stripe and draws back to show where it came from. Picking it again lets it go.
@@ -56,6 +56,15 @@ pub fn pluck() {
   @subject = :plucked(Plucked { cause: clog.cause, size: clog.size, next })
   end = city.drains.junctions[next?.junction else outfall].at
   viewpoint.look_at(course.surroundings(clog.corner).joined(Area(end, end).grown(70.0)).grown(20.0))
+}
+
+pub fn toggle_holding(thing: Thing) {
+  @subject = if @subject == :holding(thing) { :city } else { :holding(thing) }
+  viewpoint.show_all()
+}
+
+pub fn drop_at(chosen: Corner) {
+  if @subject is :holding(thing) and world.drop_in(thing, chosen) { open(chosen) }
 }
 
 // Acts on a click or a tap on the map.

@@ -19,6 +19,7 @@ pub live is_zoomed_in = @camera.scale > @camera.framing(bounds).scale * 1.01
 pub live shows_stripes = @camera.scale > 2.0
 
 pub fn look_at(area: Area) { @goal = area }
+pub fn show_all() { @goal = bounds }
 
 pub fn follow(motion: Motion) {
   @goal = none

@@ -3,6 +3,7 @@ import ./rules/calendar { Time }
 import ./rules/census { Entry }
 import ./rules/clog { Corner }
 import ./rules/diary { Diary }
+import ./rules/things { Thing }
 import ./rules/town { Town, at_opening }
 
 pub table Speed | label: Str | factor: F64 {
@@ -13,7 +14,7 @@ pub table Speed | label: Str | factor: F64 {
 
 // The words and figures are read from a survey, which is taken a few times a second. Nobody could
 // read them if they changed in every frame.
-pub data Survey { now: Time, entries: List<Entry>, diaries: List<Diary> }
+pub data Survey { now: Time, entries: List<Entry>, diaries: List<Diary>, finds: List<Thing> }
 
 const survey_interval = 250.0
 
@@ -29,7 +30,7 @@ pub fn prefers_stillness() -> Bool { Window.matches_media("(prefers-reduced-moti
 fn survey_of(surveyed: Town) -> Survey {
   flow = surveyed.flow
   diaries = flow.clogs.map((_, clog) => diary.of(clog, flow.sweepings))
-  Survey { now: flow.now, entries: census.of(flow), diaries }
+  Survey { now: flow.now, entries: census.of(flow), diaries, finds: surveyed.finds() }
 }
 
 fn take_survey() { @survey = survey_of(@town) }
@@ -52,4 +53,11 @@ pub fn pluck(corner: Corner) -> Corner? {
   @revision += 1
   set_speed(:usual)
   next
+}
+
+pub fn drop_in(thing: Thing, corner: Corner) -> Bool {
+  is_dropped = @town.drop_in(thing, corner)
+  @revision += 1
+  take_survey()
+  is_dropped
 }

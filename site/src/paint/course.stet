@@ -32,6 +32,8 @@ pub fn above(corner: Corner) -> Leg {
   Leg { top: crossing(inlet, bank_of(inlet)), foot: crossing(corner.junction, bank_of(inlet)) }
 }
 
+pub fn runs_east(corner: Corner) -> Bool { above(corner).foot.bank.x == 0.0 }
+
 // Where these layers of a clog lie, from bank to bank.
 pub fn area_of(corner: Corner, from: Size, to: Size) -> Area {
   leg = above(corner)

@@ -3,6 +3,7 @@ import icons { Icon }
 import ../reading { Plucked }
 import ../world
 import ./blockages { Blockage }
+import ./finds { Finds }
 import ./picture { Picture }
 import ./wording
 
@@ -17,6 +18,7 @@ pub view Aftermath(plucked: Plucked) {
     <h2>"Out comes the {wording.name_of(plucked.cause).lower_ascii()}"</h2>
     <p class="lede" role="status">{outcome(plucked)}</p>
     if @next is some(clog) { <Blockage clog={clog}/> }
+    <Finds/>
   </div>
 }
 

@@ -3,6 +3,7 @@ import ../reading
 import ../rules/calendar
 import ../rules/diary { Diary }
 import ../world
+import ./finds { Finds }
 
 pub view Blockages() {
   live clogs = world.survey.diaries.filter(clog => clog.has_formed())
@@ -15,6 +16,7 @@ pub view Blockages() {
     <ul class="blockages">
       for clog in @clogs key clog.corner.junction { <li><Blockage clog={clog}/></li> }
     </ul>
+    <Finds/>
   </div>
 }
 

@@ -13,6 +13,7 @@
   white-space: nowrap;
 }
 .tag::after { content: ""; position: absolute; top: calc(100% - 1px); left: calc(50% - 5px); border: 5px solid transparent; border-top-color: var(--tag) }
+.tag.drop { --tag: var(--primary); display: grid; padding: 0.35rem; font-size: 1rem }
 .tag.urgent { padding: 0.25rem 0.9rem; font-size: 0.9rem }
 button.tag:hover, .tag.urgent { --tag: var(--primary) }
 .tag.house { background: white; color: var(--ink); box-shadow: 0 0 0 1px var(--ink) }

@@ -1,4 +1,5 @@
 // Labels and buttons that stand on the map, and move with it.
+import icons { Icon }
 import ../paint/course
 import ../paint/target { Target }
 import ../reading
@@ -19,6 +20,8 @@ pub view Pins(pointed: Target) {
       <HouseTag house={house} note={stripe.count(source => source.house == house).with_commas()}/>
     }
     <StripeTag corner={corner} stripe={stripe} words={stripe.size().with_noun("speck", "specks")}/>
+  } else if reading.subject is :holding(_) {
+    <ClearCorners/>
   } else {
     <ClogTags/>
   }
@@ -64,9 +67,32 @@ view ClogTags() {
   }
 
   if reading.diary is some(clog) and clog.has_formed() and viewpoint.shows_stripes {
-    <Pin at={course.snag_at(clog.corner).spot(0.5, 0.0)}>
+    <Pin at={beside_cause(clog.corner)}>
       <button class="plain tag urgent" on.click={reading.pluck()}>"Pluck"</button>
     </Pin>
+  }
+}
+
+// In a street, a pin that stood above the cause would hide some of the stripes.
+fn beside_cause(corner: Corner) -> Point {
+  snag = course.snag_at(corner)
+  if course.runs_east(corner) { snag.spot(0.5, 0.0) } else { snag.spot(-0.3, 0.6) }
+}
+
+view ClearCorners() {
+  for corner in city.corners key corner.junction {
+    if not world.survey.diaries.any(clog => clog.corner == corner) {
+      <Pin at={course.snag_at(corner).middle()}>
+        <button
+          class="plain tag drop"
+          aria-label="Drop it in {corner.name}"
+          data-tip={corner.name}
+          on.click={reading.drop_at(corner)}
+        >
+          <Icon name={icons.arrow_down}/>
+        </button>
+      </Pin>
+    }
   }
 }
 

@@ -4,12 +4,10 @@ import ../rules/diary { Diary }
 import ../viewpoint
 
 pub view Ruler(clog: Diary) {
-  live runs_east = course.above(clog.corner).foot.bank.x == 0.0
-
   for span in clog.days key span.day {
     box = viewpoint.camera.area_on_screen(course.area_of(clog.corner, span.from, span.to))
     wall = 4.0 * viewpoint.camera.scale
-    if @runs_east {
+    if course.runs_east(clog.corner) {
       <div
         class="mark"
         aria-hidden="true"
