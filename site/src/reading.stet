@@ -7,6 +7,7 @@ import ./rules/drains { outfall }
 import ./rules/geometry { Area }
 import ./rules/spotlight { Spotlight }
 import ./rules/things { Cause, Thing }
+import ./sifting
 import ./viewpoint
 import ./world
 
@@ -25,6 +26,8 @@ pub live stripe = @diary?.stripes.first_where(band => band.from == @picked)
 
 pub live lit: Spotlight = if (@corner, @stripe) is (some(corner), some(stripe)) {
   :stripe(corner, stripe)
+} else if sifting.is_on {
+  :sifted(sifting.filter, sifting.sweepers.map(sweeper => sweeper.house).sorted())
 } else {
   :everything
 }
@@ -46,6 +49,10 @@ pub fn toggle_stripe(chosen: Corner, from: Size) {
   var area = course.surroundings(chosen)
   for house in @lit.houses() { area = area.joined(city.houses[house].plot) }
   viewpoint.look_at(area.grown(area.width() * 0.06))
+}
+
+pub fn unpick() {
+  if @corner is some(place) { @subject = :clog(place, none) }
 }
 
 // Plucks the open clog, and draws back to watch it go down the street.
@@ -73,6 +80,7 @@ pub fn choose(chosen: Target) {
     :cause(place) if place == @corner => pluck()
     :clog(place) | :cause(place) => open(place)
     :stripe(place, band) => toggle_stripe(place, band.from)
-    :house(_) | :ground => if @lit is :stripe(place, _) { open(place) }
+    :house(house) => sifting.toggle_house(house)
+    :ground => if @lit is :stripe(place, _) { open(place) }
   }
 }

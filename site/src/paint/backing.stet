@@ -13,7 +13,9 @@ pub fn draw(pen: Pen, diaries: [Diary], scene: Scene) {
   pen.global_composite_operation = :destination_over
   for clog in diaries {
     for stripe in clog.stripes {
-      is_lit = scene.lit.lights_stuck(clog.corner.junction, stripe.from)
+      is_lit = stripe.shares.all(
+        share => scene.lit.lights_stuck(share.source, clog.corner.junction, stripe.from)
+      )
       pen.global_alpha = if is_lit { 1.0 } else { scene.faintness() }
       mud = colors.of(stripe.materials().0).lightened(0.42)
       fill(pen, course.area_of(clog.corner, stripe.from, stripe.to), mud.css())

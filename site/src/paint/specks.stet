@@ -29,7 +29,7 @@ pub fn draw(edit pixels: [u8], flow: Flow, scene: Scene) {
   (bright, faint) = (Brush(scene.camera, 1.0), Brush(scene.camera, scene.faintness()))
   for id, sweeping in flow.sweepings {
     if sweeping.moving.is_empty() { continue }
-    brush = if scene.lit.lights_moving() { bright } else { faint }
+    brush = if scene.lit.lights_moving(sweeping.source) { bright } else { faint }
     draw_moving(edit pixels, sweeping, id, flow.now, brush)
   }
 
@@ -71,7 +71,7 @@ fn draw_stuck(
     source = flow.sweepings[layer.sweeping].source
     grain = grain_of(layer.sweeping, layer.number)
     at = leg.place(F64(clog.corner.height_of(depth)), anywhere[grain])
-    brush = if lit.lights_stuck(clog.corner.junction, depth) { bright } else { faint }
+    brush = if lit.lights_stuck(source, clog.corner.junction, depth) { bright } else { faint }
     brush.dab(edit pixels, at, shades[Int(source.material)][grain & 3])
   }
 }

@@ -75,6 +75,20 @@ pub fn total(entries: [Entry], filter: Filter) -> Tally {
   sum
 }
 
+pub data Sweeper { house: Size, tally: Tally }
+
+// The houses that swept anything that the filter admits, from most to least.
+pub fn by_house(entries: [Entry], filter: Filter, house_count: Size) -> List<Sweeper> {
+  var sweepers = List.filled_by(house_count, house => Sweeper { house, tally: Tally {} })
+  for entry in entries {
+    if filter.admits(entry.source) { sweepers[entry.source.house].tally.add(entry.tally) }
+  }
+
+  sweepers.retain(sweeper => sweeper.tally.swept > 0)
+  sweepers.sort_by(sweeper => -sweeper.tally.swept)
+  sweepers
+}
+
 fn Tally.add(edit self, other: Tally) {
   @swept += other.swept
   @moving += other.moving

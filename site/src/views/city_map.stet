@@ -9,6 +9,7 @@ import ../rules/geometry { Point }
 import ../viewpoint
 import ../world
 import ./pins { Pins }
+import ./sieve { Sifted }
 
 pub view CityMap() {
   var pointers = gestures.Pointers.new()
@@ -54,6 +55,7 @@ pub view CityMap() {
       on.keydown={press_key(event)}
     ></canvas>
     <Pins pointed={@pointed}/>
+    if reading.lit is :sifted(_, _) { <Sifted/> }
     <buttons.Buttons
       can_zoom_in={viewpoint.camera.scale < max_scale * 0.99}
       can_zoom_out={viewpoint.is_zoomed_in}

@@ -57,6 +57,8 @@ footer button { grid-column: 1 / -1 }
 
 .entry:hover, .stripes > li.picked { background: var(--shade) }
 .entry:focus-visible { outline-offset: -2px }
+.dimmed .band { opacity: 0.15 }
+.dimmed .entry { opacity: 0.5 }
 .picked .band { left: 0; width: 4.7rem }
 
 .shares { margin: 0; padding: 0.1rem 1.1rem 0.5rem 5.5rem; font-size: 0.82rem; list-style: none }

@@ -4,6 +4,7 @@ import ../reading
 import ../rules/calendar
 import ../rules/city { city }
 import ../rules/diary { Diary, Stripe }
+import ../sifting
 import ./picture { Picture }
 import ./wording
 
@@ -40,6 +41,7 @@ pub view DiarySheet(clog: Diary) {
 
 view StripeRow(stripe: Stripe, on.pick) {
   live materials = stripe.materials()
+  live is_sifted_out = stripe.count(source => sifting.filter.admits(source)) == 0
   live is_picked = reading.stripe?.from == stripe.from
 
   // A stripe that's picked on the map may be out of sight in the list.
@@ -50,7 +52,11 @@ view StripeRow(stripe: Stripe, on.pick) {
     Window.scroll_into_view("stripe-{stripe.from}")
   }
 
-  <li id="stripe-{stripe.from}" class.picked={@is_picked}>
+  <li
+    id="stripe-{stripe.from}"
+    class.picked={@is_picked}
+    class.dimmed={@is_sifted_out and not @is_picked}
+  >
     <span class="band of-{@materials.0.name}">
       if @materials.1 is some(second) { <i class="of-{second.name}"></i> }
     </span>

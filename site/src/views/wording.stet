@@ -1,4 +1,5 @@
-// The sentences that describe a clog.
+// The sentences that describe clogs, houses and filters.
+import ../rules/census { Filter, Tally }
 import ../rules/city { city }
 import ../rules/diary { Diary, Stripe }
 import ../rules/things { Cause }
@@ -41,4 +42,21 @@ pub fn story_of(cause: Cause) -> Text {
     :clod(thing) =>
       "It broke away when the {thing.label.lower_ascii()} came out. Only old silt clings to it."
   }
+}
+
+pub fn address(house: Size) -> Text {
+  "{city.houses[house].trade.label}, {city.houses[house].lane}"
+}
+
+pub fn sifted(filter: Filter) -> Text {
+  var words: Text = filter.material?.label else "Everything"
+  if filter.house is some(house) { words.add(" from {city.houses[house].name}") }
+  if filter.day is some(day) { words.add(" swept on day {day}") }
+  words
+}
+
+pub fn fates(tally: Tally) -> Text {
+  if tally.swept == 0 { return "There's none of that." }
+  "{tally.moving.with_commas()} moving + {tally.stuck.with_commas()} stuck"
+    + " + {tally.washed_out.with_commas()} washed out = {tally.swept.with_commas()}"
 }

@@ -1,0 +1,26 @@
+.sieve { grid-area: sieve; display: flex; flex-wrap: wrap; gap: 0.5rem 1.4rem; padding: 0.55rem 1.1rem 0.7rem; border-top: 1px solid var(--rule) }
+h2 { grid-column: 1 / -1; margin: 0; font: italic 1rem / 1.3 var(--font-heading); letter-spacing: 0 }
+
+.materials, .house { display: grid; align-content: start; gap: 0.25rem }
+.materials { grid-template-columns: auto auto }
+.materials button { justify-content: start; gap: 0.4rem; padding-inline: 0.55rem }
+.materials button[aria-pressed="true"] { background: white; box-shadow: 0 0 0 2px var(--material) }
+
+.house { flex: 1 1 8.6rem; max-width: 11rem }
+.option { display: grid; line-height: 1.3 }
+.option small { color: var(--faint-ink) }
+
+.sifted {
+  position: absolute;
+  bottom: 0.6rem;
+  left: 0.6rem;
+  display: flex;
+  align-items: center;
+  gap: 0.4rem;
+  max-width: calc(100% - 8.6rem);
+  padding: 0.3rem 0.3rem 0.3rem 0.7rem;
+  border-radius: var(--radius);
+  background: white;
+  box-shadow: 0 1px 6px rgb(80 50 20 / 0.35);
+}
+.sifted p { display: grid; margin: 0; font-size: 0.82rem; font-variant-numeric: tabular-nums; line-height: 1.35 }
