@@ -6,6 +6,7 @@ import ../rules/city { city }
 import ../rules/sweeping { Material }
 import ../sifting
 import ../world
+import ./days { Days }
 import ./wording
 
 pub view Sieve() {
@@ -23,6 +24,7 @@ pub view Sieve() {
       }
     </div>
     <div class="house"><h2>"by house"</h2><HouseField/></div>
+    <div class="when"><h2>"or by the day it was swept"</h2><Days/></div>
   </section>
 }
 
