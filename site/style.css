@@ -25,11 +25,16 @@
   height: 100dvh;
   background: var(--paper);
   color: var(--ink);
+
+  --background: var(--paper);
+  --muted: var(--shade);
+  --accent: var(--shade);
+  --secondary: var(--shade);
+  --border: var(--rule);
 }
 
 h2, h3 { font-family: var(--font-heading) }
 
-.panel { grid-area: panel; display: flex; flex-direction: column; min-height: 0; border-left: 1px solid var(--rule) }
 .sheet { display: flex; flex-direction: column; gap: 0.7rem; padding: 1rem 1.1rem; overflow-y: auto }
 .lede { margin: 0; font: 1.08rem / 1.4 var(--font-heading) }
 .hint { margin: 0; font-size: 0.82rem; color: var(--faint-ink) }

@@ -17,7 +17,13 @@ pub data Plucked { cause: Cause, size: Size, next: Corner? }
 // A picked stripe is known by its first layer, which stays the same as the clog grows.
 pub type Subject = city | clog(corner: Corner, picked: Size?) | plucked(Plucked) | holding(Thing)
 
+pub table Tab | label: Str {
+  blockages   | "Blockages"
+  sweepers    | "Who swept"
+}
+
 pub var subject = Subject.city
+pub var tab = Tab.blockages
 
 pub live corner: Corner? = if @subject is :clog(place, _) { place } else { none }
 live picked: Size? = if @subject is :clog(_, from) { from } else { none }
@@ -32,20 +38,24 @@ pub live lit: Spotlight = if (@corner, @stripe) is (some(corner), some(stripe)) 
   :everything
 }
 
+pub fn show_tab(chosen: Tab) { @tab = chosen }
+
+fn turn_to(take chosen: Subject) { (@subject, @tab) = (chosen, :blockages) }
+
 pub fn open(chosen: Corner) {
-  @subject = :clog(chosen, none)
+  turn_to(:clog(chosen, none))
   viewpoint.look_at(course.surroundings(chosen))
 }
 
 pub fn close() {
-  @subject = :city
+  turn_to(:city)
   viewpoint.show_all()
 }
 
 // Picks a stripe and draws back to show where it came from. Picking it again lets it go.
 pub fn toggle_stripe(chosen: Corner, from: Size) {
   if @corner == chosen and @picked == from { return open(chosen) }
-  @subject = :clog(chosen, from)
+  turn_to(:clog(chosen, from))
   var area = course.surroundings(chosen)
   for house in @lit.houses() { area = area.joined(city.houses[house].plot) }
   viewpoint.look_at(area.grown(area.width() * 0.06))
@@ -60,7 +70,7 @@ pub fn pluck() {
   clog = copy (@diary else return)
   if not clog.has_formed() { return }
   next = world.pluck(clog.corner)
-  @subject = :plucked(Plucked { cause: clog.cause, size: clog.size, next })
+  turn_to(:plucked(Plucked { cause: clog.cause, size: clog.size, next }))
   end = city.drains.junctions[next?.junction else outfall].at
   viewpoint.look_at(course.surroundings(clog.corner).joined(Area(end, end).grown(70.0)).grown(20.0))
 }

@@ -17,6 +17,7 @@ pub fn set(chosen: Filter) {
 
   // A picked stripe would hide what the filter shows.
   reading.unpick()
+  if @is_on and reading.subject is :city { reading.show_tab(:sweepers) }
 }
 
 pub fn clear() { set(Filter {}) }

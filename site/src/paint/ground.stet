@@ -22,7 +22,7 @@ pub fn draw(pen: Pen, scene: Scene) {
   }
 
   channels.draw(pen, List.filled_by(city.drains.junctions.size, reach => reach), camera)
-  open_outfall(pen)
+  open_outfall(pen, colors.deep_water)
   if scene.fade > 0.0 { fade_unlit(pen, scene) }
 }
 
@@ -33,12 +33,13 @@ fn fade_unlit(pen: Pen, scene: Scene) {
   pen.global_alpha = 1
   for house in scene.lit.houses() { buildings.house(pen, house) }
   channels.draw(pen, scene.lit.reaches(), scene.camera)
+  if scene.lit is :sifted(_, [_, ..]) { open_outfall(pen, colors.water) }
 }
 
 // The river covers the last reach's end wall, and the drain's paler water spreads into it.
-fn open_outfall(pen: Pen) {
+fn open_outfall(pen: Pen, river_color: Str) {
   mouth = city.drains.junctions[outfall].at
-  fill(pen, Area(mouth.moved(2.0, -27.0), mouth.moved(30.0, 27.0)), colors.deep_water)
+  fill(pen, Area(mouth.moved(2.0, -27.0), mouth.moved(30.0, 27.0)), river_color)
   plume = pen.create_radial_gradient(mouth.x, mouth.y, 16, mouth.x, mouth.y, 60)
   plume.add_color_stop(0, colors.water)
   plume.add_color_stop(1, "{colors.water}00")

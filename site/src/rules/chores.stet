@@ -18,12 +18,23 @@ pub fn host_on(day: Int) -> Size? {
   (36 + day / days_between_feasts * 27) % city.houses.size
 }
 
+// The host cooks, and so do friends from all over the city.
+pub fn cooks_on(day: Int, house: Size) -> Bool {
+  host_on(day) is some(host) and (house - host) % 9 == 0
+}
+
+pub fn last_feast_before(day: Int) -> Int {
+  day - 1 - (day - 1 - first_feast).floor_mod(days_between_feasts)
+}
+
+expect [10, 23, 24].map(last_feast_before) == [9, 9, 23]
+
 // A house sweeps every other day, and on the morning after a feast that it has cooked for.
 pub fn on_day(day: Int) -> List<Chore> {
   var chores = List<Chore>()
   for house in 0..city.houses.size {
-    if host_on(day - 1) is some(host) and (house == host or roll(7, house, day, 1) == 0) {
-      chores.append(after_feast(house, day, is_host: house == host))
+    if cooks_on(day - 1, house) {
+      chores.append(after_feast(house, day, is_host: host_on(day - 1) == house))
     } else if (house + day) % 2 == 0 {
       chores.push(everyday(house, day))
     }
@@ -44,7 +55,7 @@ fn everyday(house: Size, day: Int) -> Chore {
   Chore {
     time: calendar.start_of(day) + 1 + roll(22 * hour, house, day, 4),
     source: Source { house, yard: city.houses[house].yard, material, day },
-    size: 426 + roll(340, house, day, 5),
+    size: 415 + roll(340, house, day, 5),
   }
 }
 
@@ -52,7 +63,7 @@ fn everyday(house: Size, day: Int) -> Chore {
 fn after_feast(house: Size, day: Int, is_host: Bool = false) -> List<Chore> {
   ash = Source { house, yard: city.houses[house].yard, material: :ash, day, is_after_feast: true }
   dawn = calendar.start_of(day) + 1 + roll(2 * hour, house, day, 6)
-  size = if is_host { 1400 } else { 600 + roll(300, house, day, 7) }
+  size = if is_host { 1400 } else { 780 + roll(240, house, day, 7) }
   [
     Chore { time: dawn, source: ash, size },
     Chore { time: dawn + 5 * hour, source: Source { ..ash, material: :clay }, size: size / 2 },

@@ -4,6 +4,7 @@ import ../rules/calendar
 import ../rules/diary { Diary }
 import ../world
 import ./finds { Finds }
+import ./sweepers { FeastButton }
 
 pub view Blockages() {
   live clogs = world.survey.diaries.filter(clog => clog.has_formed())
@@ -16,6 +17,7 @@ pub view Blockages() {
     <ul class="blockages">
       for clog in @clogs key clog.corner.junction { <li><Blockage clog={clog}/></li> }
     </ul>
+    <FeastButton/>
     <Finds/>
   </div>
 }

@@ -4,7 +4,7 @@ import ../rules/city { city }
 import ../rules/geometry { Point }
 
 // A tag is about this many pixels across and down.
-const tag_width = 124.0
+const tag_width = 136.0
 const tag_height = 24.0
 
 // Where a house's tag points, which is at the edge of its court so that the court stays in sight.

@@ -1,16 +1,31 @@
-import ../reading
+import widgets/tabs
+import ../reading { Tab }
 import ./aftermath { Aftermath }
 import ./blockages { Blockages }
 import ./diary_sheet { DiarySheet }
+import ./sweepers { Sweepers }
 
 pub view Panel() {
   <aside class="panel">
-    if reading.diary is some(clog) {
-      <DiarySheet key={clog.corner.junction} clog={clog}/>
-    } else if reading.subject is :plucked(plucked) {
-      <Aftermath plucked={plucked}/>
-    } else {
-      <Blockages/>
-    }
+    <tabs.Tabs
+      id="panel"
+      aria-label="What to read"
+      items={Tab.all}
+      selected={reading.tab}
+      on.select={reading.show_tab(value)}
+    >
+      view label(tab) { {tab.label} }
+    </tabs.Tabs>
+    <tabs.Panel id="panel">
+      if reading.tab == :sweepers {
+        <Sweepers/>
+      } else if reading.diary is some(clog) {
+        <DiarySheet key={clog.corner.junction} clog={clog}/>
+      } else if reading.subject is :plucked(plucked) {
+        <Aftermath plucked={plucked}/>
+      } else {
+        <Blockages/>
+      }
+    </tabs.Panel>
   </aside>
 }

@@ -8,11 +8,14 @@ import ../rules/city { city }
 import ../rules/clog { Corner }
 import ../rules/diary { Stripe }
 import ../rules/geometry { Area, Point }
+import ../sifting
 import ../viewpoint
 import ../world
 import ./doorsteps
 import ./ruler { Ruler }
 import ./wording
+
+const most_sweeper_tags = 10
 
 pub view Pins(pointed: Target) {
   if reading.lit is :stripe(corner, stripe) {
@@ -22,6 +25,8 @@ pub view Pins(pointed: Target) {
     <StripeTag corner={corner} stripe={stripe} words={stripe.size().with_noun("speck", "specks")}/>
   } else if reading.subject is :holding(_) {
     <ClearCorners/>
+  } else if sifting.is_on and reading.tab == :sweepers {
+    <SweeperTags/>
   } else {
     <ClogTags/>
   }
@@ -39,6 +44,18 @@ pub view Pins(pointed: Target) {
       />
     }
     else => {}
+  }
+}
+
+view SweeperTags() {
+  live leaders = sifting.sweepers[..min(sifting.sweepers.size, most_sweeper_tags)]
+  live tagged =
+    doorsteps.with_room_for_tags(@leaders.map(sweeper => sweeper.house), viewpoint.camera)
+
+  for sweeper in @leaders key sweeper.house {
+    if @tagged.has(sweeper.house) {
+      <HouseTag house={sweeper.house} note={sweeper.tally.swept.with_commas()}/>
+    }
   }
 }
 

@@ -13,15 +13,15 @@ h2 { grid-column: 1 / -1; margin: 0; font: italic 1rem / 1.3 var(--font-heading)
 
 .sifted {
   position: absolute;
-  bottom: 0.6rem;
-  left: 0.6rem;
+  top: 0.6rem;
+  right: 0.6rem;
   display: flex;
-  align-items: center;
-  gap: 0.4rem;
-  max-width: calc(100% - 8.6rem);
+  align-items: start;
+  width: 11.5rem;
   padding: 0.3rem 0.3rem 0.3rem 0.7rem;
   border-radius: var(--radius);
   background: white;
   box-shadow: 0 1px 6px rgb(80 50 20 / 0.35);
 }
-.sifted p { display: grid; margin: 0; font-size: 0.82rem; font-variant-numeric: tabular-nums; line-height: 1.35 }
+.sifted p { flex: 1; display: grid; margin: 0.25rem 0; font-size: 0.82rem; font-variant-numeric: tabular-nums; line-height: 1.35 }
+.sifted span { white-space: pre-line }

@@ -39,7 +39,7 @@ view HouseField() {
   }
 
   <combobox.Combobox
-    aria-label="House"
+    aria-label="Filter by house"
     placeholder="Any house"
     mode={:auto_highlight}
     no_options="No house, trade or lane is called that."

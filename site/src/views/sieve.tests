@@ -29,25 +29,26 @@ test "a material leaves only its own specks bright, and a house narrows it" {
 
   tab.click("Hearth ash")
   click_map(tab, city.houses[36].court.middle())
-  expect tab.is_visible("Hearth ash from Peacock House") and tab.value("House") == "Peacock House"
+  expect tab.is_visible("Hearth ash from Peacock House")
+    and tab.value("Filter by house") == "Peacock House"
   expect tab.texts(css(".sifted span"))
     == [fates_of(source => source.material == :ash and source.house == 36)]
   tab.click("Bead dust")
   expect tab.is_visible("There's none of that.")
   tab.click("Clear the filter")
-  expect tab.count(css(".sifted")) == 0 and tab.value("House") == ""
+  expect tab.count(css(".sifted")) == 0 and tab.value("Filter by house") == ""
 }
 
 test "a house is found by typing, and a name that's left half typed changes nothing" {
   tab = open_paused()
-  tab.type("House", " OTTER")
+  tab.type("Filter by house", " OTTER")
   tab.press("enter")
   expect tab.is_visible("Everything from Otter House")
-  tab.type("House", "Xyz")
+  tab.type("Filter by house", "Xyz")
   expect tab.is_visible("No house, trade or lane is called that.")
   tab.focus("Chaff")
-  expect tab.value("House") == "Otter House"
-  tab.type("House", "")
+  expect tab.value("Filter by house") == "Otter House"
+  tab.type("Filter by house", "")
   expect tab.count(css(".sifted")) == 0
 }
 

@@ -57,6 +57,6 @@ pub fn sifted(filter: Filter) -> Text {
 
 pub fn fates(tally: Tally) -> Text {
   if tally.swept == 0 { return "There's none of that." }
-  "{tally.moving.with_commas()} moving + {tally.stuck.with_commas()} stuck"
-    + " + {tally.washed_out.with_commas()} washed out = {tally.swept.with_commas()}"
+  "{tally.moving.with_commas()} moving\n+ {tally.stuck.with_commas()} stuck"
+    + "\n+ {tally.washed_out.with_commas()} washed out\n= {tally.swept.with_commas()}"
 }
