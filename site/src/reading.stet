@@ -61,6 +61,15 @@ pub fn toggle_stripe(chosen: Corner, from: Size) {
   viewpoint.look_at(area.grown(area.width() * 0.06))
 }
 
+// Picks the next stripe up or down. With none picked, it starts from the other end.
+pub fn step_through(step: Int) {
+  clog = copy (@diary else return)
+  start = if step < 0 { clog.stripes.size } else { -1 }
+  current = clog.stripes.find_where(band => band.from == @picked) else start
+  next = clog.stripes.get(current + step) else return
+  toggle_stripe(clog.corner, next.from)
+}
+
 pub fn unpick() {
   if @corner is some(place) { @subject = :clog(place, none) }
 }

@@ -2,6 +2,7 @@ import icons { Icon }
 import ../rules/calendar
 import ../rules/census { Filter }
 import ../world { Speed }
+import ./about { About }
 
 pub view Masthead() {
   <header class="masthead">
@@ -45,5 +46,6 @@ view TimeControls() {
         </button>
       }
     </div>
+    <About/>
   </div>
 }
