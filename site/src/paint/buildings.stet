@@ -4,6 +4,7 @@ import ../rules/chance { between, roll }
 import ../rules/city { bath_house, city }
 import ../rules/geometry { Area, Point }
 import ../rules/households { House, Trade }
+import ./close_up
 import ./colors
 import ./shapes { Pen, disc, fill, line, outline }
 
@@ -14,6 +15,7 @@ pub fn house(pen: Pen, id: Size) {
   storey(pen, home.plot, roofs[roll(4, id, 0)], 4.0)
   upper_room(pen, home, id)
   sunken(pen, home.court, colors.paving)
+  if close_up.shows(pen) { close_up.paving(pen, home.court) }
   if home.plot.right - home.court.right > 60.0 { wing(pen, home, id) }
   inward = if home.doorstep.y < home.court.top { 1.0 } else { -1.0 }
   for dx in [-13.0, 13.0] {
@@ -26,6 +28,7 @@ fn storey(pen: Pen, area: Area, color: Str, height: F64) {
   fill(pen, area.moved(height, height), colors.shadow)
   fill(pen, area, colors.brick)
   fill(pen, area.grown(-1.8), color)
+  if close_up.shows(pen) { close_up.joints(pen, area) }
 }
 
 // A floor that's open to the sky, and shaded by two of its walls.
@@ -85,6 +88,7 @@ fn wares(pen: Pen, at: Point, trade: Trade) {
   disc(pen, at.moved(0.9, 0.9), 3.6, colors.shadow)
   disc(pen, at, 3.6, "#d6ad7b")
   disc(pen, at, 2.3, colors.of(trade.waste).css())
+  if close_up.shows(pen) { close_up.dapple(pen, at, 2.2, "rgb(255 255 255 / 0.45)") }
 }
 
 fn well(pen: Pen, at: Point) {
@@ -104,6 +108,8 @@ pub fn tree(pen: Pen, at: Point, seed: Int) {
       disc(pen, at.moved(angle.cos() * reach + shift, angle.sin() * reach + shift), radius, color)
     }
   }
+
+  if close_up.shows(pen) { close_up.dapple(pen, at, 15.0, "#c1d09a") }
 }
 
 pub fn great_bath(pen: Pen) {

@@ -29,4 +29,3 @@ pub const paving = "#e9c8a4"
 pub const water = "#e3f3ee"
 pub const deep_water = "#86c5c1"
 pub const shadow = "rgb(110 70 40 / 0.22)"
-pub const ink = "#33241c"

@@ -7,6 +7,7 @@ import ../rules/geometry { Area, Point }
 import ./buildings
 import ./channels
 import ./colors
+import ./lettering
 import ./scene { Scene }
 import ./shapes { Pen, fill, line }
 
@@ -23,6 +24,7 @@ pub fn draw(pen: Pen, scene: Scene) {
 
   channels.draw(pen, List.filled_by(city.drains.junctions.size, reach => reach), camera)
   open_outfall(pen, colors.deep_water)
+  lettering.draw(pen)
   if scene.fade > 0.0 { fade_unlit(pen, scene) }
 }
 
