@@ -39,3 +39,12 @@ h2, h3 { font-family: var(--font-heading) }
 .lede { margin: 0; font: 1.08rem / 1.4 var(--font-heading) }
 .hint { margin: 0; font-size: 0.82rem; color: var(--faint-ink) }
 .dot { flex: none; display: inline-block; width: 0.7em; height: 0.7em; border-radius: 50%; background: var(--material) }
+
+/* On a narrow screen the map stays at the top, and the rest scrolls under it. */
+@media (max-width: 56rem) {
+  html { scroll-padding-top: 40svh }
+  .app {
+    grid-template: "masthead" auto "map" 40svh "panel" max(60svh, 28rem) "sieve" auto / minmax(0, 1fr);
+    height: auto;
+  }
+}

@@ -64,3 +64,13 @@ test "the ledger counts every speck, and stands still only while time does" {
   wait(2s)
   expect ledger(tab) == a_day_on
 }
+
+test "on a phone nothing spills sideways, and a clog can be read and plucked" {
+  tab = open_paused(width: 360, height: 740)
+  expect not tab.overflows_horizontally(css("html"))
+  tab.click("Read Carters' Lane")
+  tab.click("Pluck it out")
+  expect tab.is_visible("Out comes the toy cart's wheel") and tab.bounding_box(css(".map")).y >= 0.0
+  tab.click("Who swept")
+  expect not tab.overflows_horizontally(css("html"))
+}

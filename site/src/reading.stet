@@ -58,7 +58,7 @@ pub fn toggle_stripe(chosen: Corner, from: Size) {
   turn_to(:clog(chosen, from))
   var area = course.surroundings(chosen)
   for house in @lit.houses() { area = area.joined(city.houses[house].plot) }
-  viewpoint.look_at(area.grown(area.width() * 0.06))
+  viewpoint.look_at(area.grown(area.width() * 0.08))
 }
 
 // Picks the next stripe up or down. With none picked, it starts from the other end.

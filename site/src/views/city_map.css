@@ -3,3 +3,7 @@
 #specks { touch-action: none; cursor: grab; outline-offset: -3px }
 #specks:active { cursor: grabbing }
 #specks.pointing { cursor: pointer }
+
+@media (max-width: 56rem) {
+  .map { position: sticky; top: 0; z-index: 5; grid-row: map / sieve; height: 40svh; border-bottom: 1px solid var(--rule) }
+}

@@ -20,3 +20,22 @@
 
 .clock { display: flex; align-items: center; gap: 0.7rem }
 .clock p { min-width: 9rem; margin: 0; font: italic 1.1rem var(--font-heading); text-align: right }
+
+@media (max-width: 72rem) {
+  .masthead { gap: 0.3rem 1rem }
+  .masthead h1 { font-size: 1.35rem }
+  .ledger { gap: 1rem }
+  .ledger div { min-width: 3.6rem }
+  .ledger div + div::before { top: 0; left: -1rem; width: 1rem }
+  .ledger dd { font-size: 0.95rem }
+}
+
+@media (56rem < width <= 72rem) {
+  .masthead hgroup { max-width: 16rem }
+}
+
+@media (max-width: 36rem) {
+  .ledger, .clock { width: 100% }
+  .ledger div, .clock p { flex: 1 }
+  .clock p { text-align: left }
+}

@@ -1,3 +1,7 @@
 .panel { grid-area: panel; display: flex; flex-direction: column; min-height: 0; border-left: 1px solid var(--rule) }
 .panel :global([role="tablist"]) { flex: none; margin: 0; padding-inline: 1.1rem }
 .panel :global([role="tabpanel"]) { flex: 1; display: flex; flex-direction: column; gap: 0; min-height: 0; margin: 0; padding: 0 }
+
+@media (max-width: 56rem) {
+  .panel { border-left: 0 }
+}

@@ -20,3 +20,7 @@ button.tag:hover, .tag.urgent { --tag: var(--primary) }
 .tag.house small { margin-left: 0.35rem; font-size: inherit; font-weight: 400 }
 
 .outline { position: absolute; border-radius: 1px; box-shadow: 0 0 0 2px white, 0 0 0 3.5px var(--ink); pointer-events: none }
+
+@media (max-width: 36rem) {
+  .tag { padding: 0.1rem 0.4rem; font-size: 0.66rem }
+}

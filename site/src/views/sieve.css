@@ -25,3 +25,16 @@ h2 { grid-column: 1 / -1; margin: 0; font: italic 1rem / 1.3 var(--font-heading)
 }
 .sifted p { flex: 1; display: grid; margin: 0.25rem 0; font-size: 0.82rem; font-variant-numeric: tabular-nums; line-height: 1.35 }
 .sifted span { white-space: pre-line }
+
+@media (max-width: 76rem) {
+  .sieve { gap: 0.5rem 0.8rem }
+  .house { flex-basis: 7rem }
+  .house .hint { display: none }
+  .when { flex-basis: 15rem }
+}
+
+@media (max-width: 56rem) {
+  .sifted { inset: 0 0 auto; align-items: center; width: auto; padding-block: 0; border-radius: 0; opacity: 0.93 }
+  .sifted p { font-size: 0.72rem }
+  .sifted span { white-space: normal }
+}
