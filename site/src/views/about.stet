@@ -14,7 +14,7 @@ pub view About() {
       <h2>"What's real, and what isn't"</h2>
       <p>
         "Mohenjo-daro stood by the Indus some 4,500 years ago. Its houses really did empty into brick "
-        "drains, and toy carts, seals, dice and beads have been dug out of its ruins."
+        "drains, it had a Great Bath, and toy carts, seals and dice have been dug out of its ruins."
       </p>
       <p>
         "Everything else here is invented: the streets, the households, their feasts and who lost what. "

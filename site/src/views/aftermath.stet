@@ -26,7 +26,7 @@ fn outcome(plucked: Plucked) -> Text {
   if plucked.size == 0 { return "Nothing had stuck to it yet." }
   freed = "That set {plucked.size.with_noun("speck", "specks")} loose, oldest first."
   match plucked.next {
-    some(_) => "{freed} Some are caked together, and won't get far."
+    some(_) => "{freed} Some are caked together, and will lodge further down while there's room."
     none => "{freed} No corner below has room for them, so they're bound for the river."
   }
 }

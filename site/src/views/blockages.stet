@@ -11,7 +11,7 @@ pub view Blockages() {
 
   <div class="sheet">
     <p class="lede">
-      "Each blockage is a diary of everything swept in upstream. Open one, read down through its stripes, and see what's at the bottom."
+      "Each blockage is a diary of everything swept in upstream. Open one, read its stripes, and see what's at the bottom."
     </p>
     if @clogs.is_empty() { <p class="hint">"Every drain is running clear."</p> }
     <ul class="blockages">

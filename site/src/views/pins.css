@@ -13,6 +13,8 @@
   white-space: nowrap;
 }
 .tag::after { content: ""; position: absolute; top: calc(100% - 1px); left: calc(50% - 5px); border: 5px solid transparent; border-top-color: var(--tag) }
+.pin.beside { translate: calc(-100% - 7px) -50% }
+.beside .tag::after { top: calc(50% - 5px); left: calc(100% - 1px); rotate: -90deg }
 .tag.drop { --tag: var(--primary); display: grid; padding: 0.35rem; font-size: 1rem }
 .tag.urgent { padding: 0.25rem 0.9rem; font-size: 0.9rem }
 button.tag:hover, .tag.urgent { --tag: var(--primary) }

@@ -69,7 +69,7 @@ view StripeTag(corner: Corner, stripe: Stripe, words: Str) {
   live area = course.area_of(corner, stripe.from, stripe.to)
 
   <Outline area={@area}/>
-  <Pin at={@area.spot(0.5, 0.0)}><div class="tag stripe">{words}</div></Pin>
+  <ClogPin corner={corner} part={@area}><div class="tag stripe">{words}</div></ClogPin>
 }
 
 view ClogTags() {
@@ -77,23 +77,17 @@ view ClogTags() {
     area = course.area_of(clog.corner, 0, clog.size)
     if viewpoint.shows_stripes and area.overlaps(viewpoint.camera.seen()) { <Ruler clog={clog}/> }
     if clog.has_formed() and clog.corner != reading.corner {
-      <Pin at={area.spot(0.5, 0.0)}>
+      <ClogPin corner={clog.corner} part={area}>
         <button class="plain tag" on.click={reading.open(clog.corner)}>{clog.corner.name}</button>
-      </Pin>
+      </ClogPin>
     }
   }
 
   if reading.diary is some(clog) and clog.has_formed() and viewpoint.shows_stripes {
-    <Pin at={beside_cause(clog.corner)}>
+    <ClogPin corner={clog.corner} part={course.snag_at(clog.corner)}>
       <button class="plain tag urgent" on.click={reading.pluck()}>"Pluck"</button>
-    </Pin>
+    </ClogPin>
   }
-}
-
-// In a street, a pin that stood above the cause would hide some of the stripes.
-fn beside_cause(corner: Corner) -> Point {
-  snag = course.snag_at(corner)
-  if course.runs_east(corner) { snag.spot(0.5, 0.0) } else { snag.spot(-0.3, 0.6) }
 }
 
 view ClearCorners() {
@@ -125,11 +119,22 @@ view Outline(area: Area) {
   ></div>
 }
 
+// In a street, a pin that stood above part of a clog would hide some of the stripes.
+view ClogPin(corner: Corner, part: Area, children: view()) {
+  if course.runs_east(corner) {
+    <Pin at={part.spot(0.5, 0.0)}>children()</Pin>
+  } else {
+    <Pin at={part.spot(0.0, 0.5)} is_beside={true}>children()</Pin>
+  }
+}
+
 // One that's off the map isn't drawn, so that the Tab key doesn't stop there.
-view Pin(at: Point, children: view()) {
+view Pin(at: Point, is_beside: Bool = false, children: view()) {
   live spot = viewpoint.camera.to_screen(at)
 
   if viewpoint.camera.seen().has(at) {
-    <div class="pin" style.left="{@spot.x}px" style.top="{@spot.y}px">children()</div>
+    <div class="pin" class.beside={is_beside} style.left="{@spot.x}px" style.top="{@spot.y}px">
+      children()
+    </div>
   }
 }
