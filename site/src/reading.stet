@@ -76,6 +76,8 @@ pub fn unpick() {
 
 // Plucks the open clog, and draws back to watch it go down the street.
 pub fn pluck() {
+  // The clog may have grown since the last survey.
+  world.take_survey()
   clog = copy (@diary else return)
   if not clog.has_formed() { return }
   next = world.pluck(clog.corner)

@@ -33,7 +33,7 @@ fn survey_of(surveyed: Town) -> Survey {
   Survey { now: flow.now, entries: census.of(flow), diaries, finds: surveyed.finds() }
 }
 
-fn take_survey() { @survey = survey_of(@town) }
+pub fn take_survey() { @survey = survey_of(@town) }
 
 pub fn set_speed(chosen: Speed) {
   @speed = chosen

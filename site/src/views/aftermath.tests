@@ -40,3 +40,18 @@ test "the thing can be plucked from the map, but a clod can't be before it has f
   tab.click("Read Ferry Street")
   expect tab.is_disabled("Pluck it out")
 }
+
+test "the count that's set loose includes specks that stuck since the figures last changed" {
+  set_time_limit(120s)
+  tab = open_paused()
+  tab.click("Read Granary Street")
+  size = numbers(tab, ".stripes .size").sum()
+  tab.set_frame_rate(20)
+  wait(300ms)
+  tab.click("Play")
+  wait(150ms)
+  expect numbers(tab, ".stripes .size").sum() == size
+  tab.click("Pluck it out")
+  freed = tab.texts(css(".lede"))[0].words().list()[2].replace(",", "").to_int() else 0
+  expect size < freed < size + 200
+}
