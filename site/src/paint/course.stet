@@ -1,14 +1,35 @@
 // Turns a speck's height into a place on the plan.
 import ../rules/city { city }
 import ../rules/clog { Corner }
-import ../rules/drains { outfall }
+import ../rules/drains { Channel, outfall }
 import ../rules/geometry { Area, Point }
 
 // A line across a drain. `bank` is the step from its middle to its right bank.
 pub data Crossing { height: F64, middle: Point, bank: Point }
 
-// A straight piece of a speck's way down.
-pub data Leg { top: Crossing, foot: Crossing }
+// A straight piece of a speck's way down. The coefficients are worked out once, for `place`.
+pub data Leg { top: Crossing, foot: Crossing, x: Coefficients, y: Coefficients }
+
+pub data Coefficients { at_top: F64, by_fall: F64, by_side: F64, by_both: F64 }
+
+fn Leg.new(top: Crossing, foot: Crossing) -> Leg {
+  fall = top.height - foot.height
+  x = Coefficients {
+    at_top: top.middle.x,
+    by_fall: (foot.middle.x - top.middle.x) / fall,
+    by_side: top.bank.x,
+    by_both: (foot.bank.x - top.bank.x) / fall,
+  }
+
+  y = Coefficients {
+    at_top: top.middle.y,
+    by_fall: (foot.middle.y - top.middle.y) / fall,
+    by_side: top.bank.y,
+    by_both: (foot.bank.y - top.bank.y) / fall,
+  }
+
+  Leg { top, foot, x, y }
+}
 
 // The legs from each house's yard to the river.
 pub const from_houses = city.houses.map(house => legs_along(city.drains.route(house.yard)))
@@ -17,19 +38,28 @@ const yard_width = 34.0
 
 // `side` runs from -1 at the left bank to 1 at the right.
 pub inline fn Leg.place(self, height: F64, side: F64) -> Point {
-  down = (@top.height - height) / (@top.height - @foot.height)
-  (top_x, top_y) = (@top.middle.x + @top.bank.x * side, @top.middle.y + @top.bank.y * side)
+  fall = @top.height - height
   Point {
-    x: top_x + (@foot.middle.x + @foot.bank.x * side - top_x) * down,
-    y: top_y + (@foot.middle.y + @foot.bank.y * side - top_y) * down,
+    x: @x.at_top + @x.by_fall * fall + (@x.by_side + @x.by_both * fall) * side,
+    y: @y.at_top + @y.by_fall * fall + (@y.by_side + @y.by_both * fall) * side,
   }
+}
+
+pub fn Leg.comes_near(self, area: Area) -> Bool {
+  Area(@top.middle, @foot.middle).grown(Channel.main.width / 2.0).overlaps(area)
 }
 
 // The leg in which a clog at this corner lies.
 pub fn above(corner: Corner) -> Leg {
+  corner_legs.get(corner.junction) else panic("it's no corner of the city")
+}
+
+const corner_legs = Map.of(city.corners, corner => (corner.junction, leg_into(corner)))
+
+fn leg_into(corner: Corner) -> Leg {
   inlet = city.drains.junctions.find_where(junction => junction.next == corner.junction)
     else panic("every corner has a reach above it")
-  Leg { top: crossing(inlet, bank_of(inlet)), foot: crossing(corner.junction, bank_of(inlet)) }
+  Leg(crossing(inlet, bank_of(inlet)), crossing(corner.junction, bank_of(inlet)))
 }
 
 pub fn runs_east(corner: Corner) -> Bool { above(corner).foot.bank.x == 0.0 }
@@ -69,7 +99,7 @@ fn legs_along(route: [Size]) -> List<Leg> {
   }
 
   crossings.push(crossing(outfall, bank_of(route[route.size - 2])))
-  List.filled_by(crossings.size - 1, i => Leg { top: crossings[i], foot: crossings[i + 1] })
+  List.filled_by(crossings.size - 1, i => Leg(crossings[i], crossings[i + 1]))
 }
 
 fn is_corner(junction: Size) -> Bool { city.corners.any(corner => corner.junction == junction) }

@@ -16,7 +16,7 @@ pub fn draw(pen: Pen, scene: Scene) {
   seen = camera.seen().grown(8.0)
   fill(pen, seen, colors.sand)
   river(pen)
-  groves(pen)
+  groves(pen, seen)
   buildings.great_bath(pen)
   for id, house in city.houses {
     if house.plot.overlaps(seen) { buildings.house(pen, id) }
@@ -30,10 +30,14 @@ pub fn draw(pen: Pen, scene: Scene) {
 
 // Draws a veil over everything, and then what's lit over that.
 fn fade_unlit(pen: Pen, scene: Scene) {
+  seen = scene.camera.seen().grown(8.0)
   pen.global_alpha = 0.8 * scene.fade
-  fill(pen, scene.camera.seen().grown(8.0), colors.paper)
+  fill(pen, seen, colors.paper)
   pen.global_alpha = 1
-  for house in scene.lit.houses() { buildings.house(pen, house) }
+  for house in scene.lit.houses() {
+    if city.houses[house].plot.overlaps(seen) { buildings.house(pen, house) }
+  }
+
   channels.draw(pen, scene.lit.reaches(), scene.camera)
   if scene.lit is :sifted(_, [_, ..]) { open_outfall(pen, colors.water) }
 }
@@ -66,10 +70,15 @@ fn river(pen: Pen) {
 }
 
 // Trees stand between the city and the river, clear of the Great Drain, and beyond the west side.
-fn groves(pen: Pen) {
-  for i in 0..16 {
-    buildings.tree(pen, Point(between(1325.0, 1450.0, i, 4), between(-150.0, 480.0, i, 5)), i)
-    buildings.tree(pen, Point(between(1325.0, 1450.0, i, 6), between(800.0, 1300.0, i, 7)), i)
-    buildings.tree(pen, Point(between(-300.0, 5.0, i, 8), between(-100.0, 1200.0, i, 9)), i)
+const grove_areas = [
+  Area { left: 1325.0, top: -150.0, right: 1450.0, bottom: 480.0 },
+  Area { left: 1325.0, top: 800.0, right: 1450.0, bottom: 1300.0 },
+  Area { left: -300.0, top: -100.0, right: 5.0, bottom: 1200.0 },
+]
+
+fn groves(pen: Pen, seen: Area) {
+  for i in 0..48 {
+    at = grove_areas[i % 3].spot(between(0.0, 1.0, i, 4), between(0.0, 1.0, i, 5))
+    if seen.grown(20.0).has(at) { buildings.tree(pen, at, i) }
   }
 }

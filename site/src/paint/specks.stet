@@ -27,13 +27,16 @@ const shades =
 pub fn draw(edit pixels: [u8], flow: Flow, scene: Scene) {
   pixels.fill(0)
   (bright, faint) = (Brush(scene.camera, 1.0), Brush(scene.camera, scene.faintness()))
+  seen = scene.camera.seen()
+  route_shows = course.from_houses.map(legs => legs.any(leg => leg.comes_near(seen)))
   for id, sweeping in flow.sweepings {
-    if sweeping.moving.is_empty() { continue }
+    if sweeping.moving.is_empty() or not route_shows[sweeping.source.house] { continue }
     brush = if scene.lit.lights_moving(sweeping.source) { bright } else { faint }
     draw_moving(edit pixels, sweeping, id, flow.now, brush)
   }
 
   for _, clog in flow.clogs {
+    if not course.above(clog.corner).comes_near(seen) { continue }
     draw_stuck(edit pixels, clog, flow, scene.lit, bright, faint)
   }
 }

@@ -1,7 +1,9 @@
-import test_tabs { css }
+import test_tabs { TestColor, css }
 import ../paint/course
 import ../rules/city { corner_named }
-import ../visitor { click_map, numbers, open_paused }
+import ../rules/sweeping { Material }
+import ../rules/town
+import ../visitor { click_map, numbers, on_canvas, open_paused, settle }
 
 with test_tabs
 
@@ -20,4 +22,28 @@ test "a click opens a clog, another picks the stripe under it, and one on the st
   tab.press_in(css("#specks"), "0")
   click_map(tab, Point(640.0, 560.0))
   expect tab.is_visible("Toy cart's wheel") and tab.count(css(".picked")) == 0
+}
+
+test "close up, each stripe of one material is painted in that material's color" {
+  corner = corner_named("Scribes' Lane")
+  flow = town.at_opening().flow
+  clog = flow.clogs.get(corner.junction) else panic("no clog")
+  materials = clog.layers.map(layer => flow.sweepings[layer.sweeping].source.material)
+  tab = open_paused()
+  tab.click("Read Scribes' Lane")
+  settle()
+  for material in Material.all {
+    run = materials.chunks(120).list().find_where(chunk => chunk.all(one => one == material))
+      else panic("there's no pure run of {material.name}")
+    spot = course.area_of(corner, run * 120, run * 120 + 120).middle()
+    (x, y) = on_canvas(tab, spot.x, spot.y, shown: course.surroundings(corner))
+    color = tab.color_at(css("#specks"), x, y)
+    expect color.a > 200 and looks_like(color) == material
+  }
+}
+
+fn looks_like(color: TestColor) -> Material {
+  if color.b > color.r + 60 { return :beads }
+  if color.r < color.b + 60 { return :ash }
+  if color.g > color.b + 60 { :chaff } else { :clay }
 }
