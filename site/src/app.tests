@@ -74,3 +74,10 @@ test "on a phone nothing spills sideways, and a clog can be read and plucked" {
   tab.click("Who swept")
   expect not tab.overflows_horizontally(css("html"))
 }
+
+test "clicking about at random breaks nothing, and the ledger still adds up" {
+  set_time_limit(240s)
+  tab = open_paused()
+  tab.run_random_steps(30)
+  expect ledger(tab).size == 4
+}

@@ -79,6 +79,12 @@ pub data Sweeper { house: Size, tally: Tally }
 
 // The houses that swept anything that the filter admits, from most to least.
 pub fn by_house(entries: [Entry], filter: Filter, house_count: Size) -> List<Sweeper> {
+  claim if entries.all(entry => balances(entry.tally)) {
+    result.all(sweeper => balances(sweeper.tally))
+  }
+
+  claim every i in 1..result.size { result[i - 1].tally.swept >= result[i].tally.swept }
+
   var sweepers = List.filled_by(house_count, house => Sweeper { house, tally: Tally {} })
   for entry in entries {
     if filter.admits(entry.source) { sweepers[entry.source.house].tally.add(entry.tally) }

@@ -1,4 +1,4 @@
-import test_tabs { css }
+import test_tabs { css, wait }
 import ../rules/chores
 import ../visitor { open_paused }
 
@@ -21,4 +21,16 @@ test "a day's bar shows what was swept on it, and filters by that day" {
   expect tab.attribute(css(".day[aria-pressed=true] .of-ash"), "style") == "height: 100%;"
   tab.click("Day 10")
   expect tab.texts(css(".sifted strong")) == ["Hearth ash"]
+}
+
+test "later days can be paged to once they've come, and a chosen day is brought back into view" {
+  set_time_limit(120s)
+  tab = open_paused()
+  tab.click("Hurry")
+  wait(6s)
+  tab.click("Pause")
+  tab.click("Later days")
+  expect tab.is_enabled("Day 15") and tab.is_disabled("Day 16") and not tab.is_visible("Day 10")
+  tab.click("Who swept up after the feast on day 9?")
+  expect tab.attribute("Day 10", "aria-pressed") == "true" and tab.is_disabled("Earlier days")
 }
