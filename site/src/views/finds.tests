@@ -8,6 +8,7 @@ test "a find can be taken up, put back, and dropped at a clear corner" {
   tab.click("Read Carters' Lane")
   tab.click("Pluck it out")
   tab.click("Pause")
+  expect tab.bounding_box(css(".finds svg")).width > 20.0
   tab.click("Toy cart's wheel")
   settle()
 

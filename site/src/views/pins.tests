@@ -6,6 +6,7 @@ import ../visitor { ground_at, numbers, on_canvas, open_paused, settle, water }
 with test_tabs
 
 test "a picked stripe names its true sources, and only it and their routes stay bright" {
+  set_time_limit(120s)
   flow = town.at_opening().flow
   clog = flow.clogs.get(corner_named("Carters' Lane").junction) else panic("no clog")
   tab = open_paused()
@@ -35,6 +36,14 @@ test "a picked stripe names its true sources, and only it and their routes stay 
   (x, y) = on_canvas(tab, inside.x, inside.y)
   expect tab.color_at(css("#specks"), x, y).a == 255
     and tab.color_at(css("#specks"), x + 6.0, y).a < 60
+  for house in city.houses.filter(house => house.lane == "Carters' Lane") {
+    (court_x, court_y) = on_canvas(tab, house.court.middle().x, house.court.middle().y)
+    has_trail = List
+      .filled_by(18, i => (F64(i % 9 - 4), F64(i / 9 * 3)))
+      .any(step => tab.color_at(css("#specks"), court_x + step.0, court_y + step.1).a > 40)
+    expect has_trail == sources.any(source => source.starts_with(house.name))
+  }
+
   (main_x, main_y) = on_canvas(tab, 640.0, 560.0)
   expect ground_at(tab, x - 40.0, y) == water and ground_at(tab, main_x, main_y) != water
 

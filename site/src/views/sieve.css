@@ -7,6 +7,7 @@ h2 { grid-column: 1 / -1; margin: 0; font: italic 1rem / 1.3 var(--font-heading)
 .materials button[aria-pressed="true"] { background: white; box-shadow: 0 0 0 2px var(--material) }
 
 .house { flex: 1 1 8.6rem; max-width: 11rem }
+.house :global(.floating-panel) { max-height: 17rem !important; overflow-y: auto }
 .when { flex: 9 1 19rem; min-width: 0 }
 .option { display: grid; line-height: 1.3 }
 .option small { color: var(--faint-ink) }

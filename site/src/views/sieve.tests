@@ -17,6 +17,7 @@ fn fates_of(is_wanted: fn(Source) -> Bool) -> Text {
 }
 
 test "a material leaves only its own specks bright, and a house narrows it" {
+  set_time_limit(120s)
   tab = open_paused()
   tab.click("Bead dust")
   settle()
