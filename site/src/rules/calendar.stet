@@ -1,7 +1,8 @@
 // The city's time, in milliseconds of watching at the usual speed. Its days begin at dawn.
 
-// That's four months of watching, and keeps every speck's sums within JavaScript's exact numbers.
-pub const end_of_time = 10_000_000_000
+// Time stops at the end of a day, after nearly four months of watching. That keeps every speck's
+// sums within JavaScript's exact numbers.
+pub const end_of_time = 9_599_999_999
 pub type Time = Int where 0 <= it <= end_of_time
 
 pub const hour = 500

@@ -44,6 +44,8 @@ pub fn on_day(day: Int) -> List<Chore> {
   chores
 }
 
+expect on_day(calendar.day_of(calendar.end_of_time)).size > 0
+
 // It's mostly the waste of the household's trade, but everyone winnows a little grain.
 fn everyday(house: Size, day: Int) -> Chore {
   material = if roll(12, house, day, 3) == 0 {
