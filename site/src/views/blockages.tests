@@ -1,4 +1,5 @@
 import test_tabs { css }
+import ../rules/sweeping { Material }
 import ../rules/town
 import ../visitor { open_paused, settle }
 
@@ -17,4 +18,21 @@ test "every clog is listed with its size and its age, and has a pin that zooms i
   tab.click(css(".pin button", text: "Carters' Lane"))
   settle()
   expect tab.is_enabled("Zoom out") and tab.texts(css(".pin button")) == ["Pluck"]
+}
+
+test "a clog's small copy has the same stripes as its diary" {
+  tab = open_paused()
+  core = ".blockages li:nth-child(2) i"
+  classes = List.filled_by(
+    tab.count(css(core)),
+    i => tab.attribute(css("{core}:nth-child({i + 1})"), "class") else "",
+  )
+  tab.click("Read Goat Lane")
+  titles = tab.texts(css(".stripes strong"))
+  expect titles.size == classes.size
+  for i, title in titles {
+    expect Material.all.any(
+      material => title.starts_with(material.label) and classes[i].contains("of-{material.name}")
+    )
+  }
 }

@@ -29,6 +29,8 @@ test "the diary's rows tell what's really in the clog, from the bottom up" {
     material = Material.all.first_where(material => titles[i].starts_with(material.label))
     house = city.houses.find_where(house => names[i].starts_with(house.name))
     expect times[i] == calendar.describe(layers[0].arrived)
+    is_marked = tab.count(css(".stripes > li:nth-child({i + 1}) em")) == 1
+    expect is_marked == (2 * sources.count(source => source.is_after_feast) > size)
     for other in sources {
       expect sources.count(source => source.material == material)
         >= sources.count(source => source.material == other.material)
