@@ -89,7 +89,13 @@ pub fn Flow.lodge(edit self, junction: Size, layer: Layer) -> ignorable Bool {
       }
   }
 
-  // Those that are still moving are just as they were.
+  // No other speck stops moving, and those that go on are just as they were.
+  claim every id, sweeping in old @sweepings {
+    @sweepings[id].washed_out == sweeping.washed_out and every speck in sweeping.moving {
+      @sweepings[id].moving.has(speck) or (id, speck.number) == (layer.sweeping, layer.number)
+    }
+  }
+
   claim every id, sweeping in @sweepings {
     every speck in sweeping.moving { (old @sweepings)[id].moving.has(speck) }
   }
@@ -118,7 +124,8 @@ pub fn Flow.pluck(edit self, junction: Size) {
 
   // Those that were already moving are just as they were.
   claim every id, sweeping in old @sweepings {
-    every speck in sweeping.moving { @sweepings[id].moving.has(speck) }
+    @sweepings[id].washed_out == sweeping.washed_out
+      and every speck in sweeping.moving { @sweepings[id].moving.has(speck) }
   }
 
   clog = @clogs.swap_remove(junction) else return
