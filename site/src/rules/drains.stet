@@ -59,11 +59,7 @@ pub fn Drains.passes(self, from: Size, to: Size) -> Bool {
   claim result == @leads(from, to)
 
   var here = from
-  while here != to and here != outfall {
-    invariant @leads(here, to) == @leads(from, to)
-
-    here = @junctions[here].next
-  }
+  while here != to and here != outfall { here = @junctions[here].next }
 
   here == to
 }
