@@ -1,45 +1,89 @@
 import ./calendar { Time }
-import ./drains { Height }
-import ./speck { Speck, usual_pace }
+import ./drains { Height, max_height }
+import ./speck {
+  Arrival, Instant, Speck, arrivals_compare_exactly, order_is_transitive, usual_pace,
+}
 import ./things { Cause }
 
 // A place where a drain turns and things can catch. A clog there builds upstream from `foot`, by
 // `rise` for each speck, until it holds `room` of them. It catches `grip` in every hundred.
 pub data Corner { name: Text, junction: Size, foot: Height, rise: u16, room: u16, grip: u8 = 100 }
+  where rise > 0 and foot + Int(room) * rise <= max_height
 
-// One stuck speck.
-pub data Layer { sweeping: Size, number: Size, arrived: Time }
+// One stuck speck, as it was on its way down. Its number is kept beside it, since looking that up
+// doubles the time that a clog takes to paint.
+pub data Layer { sweeping: Size, number: Size, speck: Speck, arrived: Time }
+  where number == speck.number
+
+pub fn Layer.new(sweeping: Size, speck: Speck, arrived: Time) -> Layer {
+  Layer { sweeping, number: speck.number, speck, arrived }
+}
 
 pub type Clog {
   pub readonly corner: Corner,
   pub readonly cause: Cause,
   pub readonly layers: List<Layer> = [],
 }
+  claim @layers.size <= @corner.room
   // No speck lies under one that arrived before it.
   claim every upper in 0..@layers.size {
     every lower in 0..upper { @layers[lower].arrived <= @layers[upper].arrived }
   }
-  claim @layers.size <= @corner.room
+  // Each is dated by the millisecond in which it came down to where it lies.
+  claim every depth, layer in @layers { layer.came_at(@corner, depth).rounds_up_to(layer.arrived) }
+  // None came to its place before one under it came to its own, even within one millisecond.
+  claim every upper in 0..@layers.size {
+    every lower in 0..upper {
+      @layers[lower].came_at(@corner, lower).is_by(@layers[upper].came_at(@corner, upper))
+    }
+  }
+
+pub spec fn Layer.came_at(self, corner: Corner, depth: Int) -> Instant {
+  @speck.instant_at(corner.foot + depth * corner.rise)
+}
 
 pub fn Clog.new(corner: Corner, cause: Cause) -> Clog { Clog { corner, cause } }
 
-pub fn Corner.height_of(self, layer: Size) -> Int { @foot + layer * @rise }
+pub fn Corner.height_of(self, depth: Size) -> Height {
+  require depth <= @room
+
+  @foot + depth * @rise
+}
 
 // The height at which the next speck would come to rest.
-pub fn Clog.face(self) -> Int { @corner.height_of(@layers.size) }
+pub fn Clog.face(self) -> Height { @corner.height_of(@layers.size) }
 
 pub fn Clog.is_full(self) -> Bool { @layers.size == @corner.room }
 
-// Lays a speck on top, unless there's no room or a later one is already there.
+// Lays a speck on top, unless there's no room, it's misdated, or it had gone by its place before
+// the top one came to rest.
 pub fn Clog.add(edit self, layer: Layer) -> Bool {
-  claim result == old (not @is_full() and every under in @layers { under.arrived <= layer.arrived })
+  claim result == old @would_take(layer)
   claim @layers == if result { old @layers + [layer] } else { old @layers }
   claim @corner == old @corner and @cause == old @cause
 
   if @is_full() { return false }
-  if @layers.last() is some(top) and top.arrived > layer.arrived { return false }
+  arrival = layer.speck.arrival_at(@face())
+  if arrival.time != layer.arrived { return false }
+  if @layers.last() is some(top) {
+    depth = @layers.size - 1
+    proof arrivals_compare_exactly(layer.speck, @face(), top.speck, @corner.height_of(depth))
+    if arrival.is_before(top.speck.arrival_at(@corner.height_of(depth))) { return false }
+    spec came = layer.came_at(@corner, @layers.size)
+    prove every lower, under in @layers { under.came_at(@corner, lower).is_by(came) } by {
+      order_is_transitive(under.came_at(@corner, lower), top.came_at(@corner, depth), came)
+    }
+  }
+
   @layers.push(layer)
   true
+}
+
+pub spec fn Clog.would_take(self, layer: Layer) -> Bool {
+  came = layer.came_at(@corner, @layers.size)
+  @layers.size < @corner.room
+    and came.rounds_up_to(layer.arrived)
+    and every depth, under in @layers { under.came_at(@corner, depth).is_by(came) }
 }
 
 // The speck that a layer becomes when the clog gives way. The water that was held back hurries the

@@ -1,4 +1,4 @@
-import ./helpers { mouth, north_yard, source, south_yard }
+import ./helpers { mouth, north_yard, source, south_yard, speck }
 
 const sweepings = [
   Sweeping { source: source(north_yard, material: :clay), size: 0, moving: [] },
@@ -12,7 +12,8 @@ fn stripes_of(runs: [(Size, Size)]) -> List<Stripe> {
   var clog = Clog(mouth, :lost(:wheel))
   for (sweeping, count) in runs {
     for number in 0..count {
-      _ = clog.add(Layer { sweeping, number, arrived: clog.layers.size })
+      arrived = clog.layers.size
+      _ = clog.add(Layer(sweeping, speck(number, clog.face() + arrived, pace: 1), arrived))
     }
   }
 

@@ -4,7 +4,8 @@ import ./geometry { Point }
 
 // Heights are above the river, in units so fine that every speck in a clog has a height of its own.
 pub const units_per_meter = 100_000_000
-pub type Height = Int where 0 <= it <= 10 * units_per_meter
+pub const max_height = 10 * units_per_meter
+pub type Height = Int where 0 <= it <= max_height
 
 pub const outfall = 0
 

@@ -71,7 +71,7 @@ pub fn Flow.block(edit self, corner: Corner, cause: Cause) -> ignorable Bool {
 }
 
 // Moves a speck to the top of a clog. It's refused unless the speck really comes down to the clog's
-// face between now and the time that it's said to arrive.
+// face at the time that it's said to arrive, and isn't past it already.
 pub fn Flow.lodge(edit self, junction: Size, layer: Layer) -> ignorable Bool {
   claim keeps_sources(old @sweepings, @sweepings) and @now == old @now
   claim every other, clog in old @clogs {
@@ -102,10 +102,9 @@ pub fn Flow.lodge(edit self, junction: Size, layer: Layer) -> ignorable Bool {
 
   edit clog = @clogs.get(junction) else return false
   edit sweeping = @sweepings[layer.sweeping]
-  at = sweeping.moving.find_where(speck => speck.number == layer.number) else return false
-  speck = sweeping.moving[at]
+  at = sweeping.moving.find(layer.speck) else return false
   if not @drains.passes(sweeping.source.yard, junction) { return false }
-  if not (speck.height_at(layer.arrived) <= clog.face() <= speck.height_at(@now)) { return false }
+  if layer.speck.height_at(@now) < clog.face() { return false }
   if not clog.add(layer) { return false }
   _ = sweeping.moving.swap_remove(at)
   true

@@ -31,3 +31,8 @@ pub fn numbers_stuck_at(flow: Flow, corner: Corner) -> List<Size> {
   clog = flow.clogs.get(corner.junction) else panic("the corner has no clog")
   clog.layers.map(layer => layer.number)
 }
+
+// When a speck that kept going would be at this height, with the fraction of a millisecond.
+pub fn moment_at(watched: Speck, height: Int) -> F64 {
+  F64(watched.started) + F64(watched.start_height - height) / F64(watched.pace)
+}

@@ -21,3 +21,55 @@ pub fn Speck.height_at(self, time: Time) -> Int { @start_height - @pace * (time 
 pub proof fn specks_only_sink(speck: Speck, earlier: Time, later: Time) {
   claim if earlier < later { speck.height_at(later) < speck.height_at(earlier) }
 }
+
+// An exact time, of `fall / pace` milliseconds. The claims about arrival are in these terms.
+pub spec data Instant { fall: Int, pace: Int }
+
+pub spec fn Speck.instant_at(self, height: Int) -> Instant {
+  Instant { fall: @started * @pace + @start_height - height, pace: @pace }
+}
+
+// Whether it's no later than the other.
+pub spec fn Instant.is_by(self, other: Instant) -> Bool { @fall * other.pace <= other.fall * @pace }
+
+pub spec fn Instant.rounds_up_to(self, time: Int) -> Bool {
+  (time - 1) * @pace < @fall <= time * @pace
+}
+
+// The same in numbers that are small enough to work with. Many specks may arrive within one
+// millisecond, and this one is `overshoot / pace` of a millisecond before `time`.
+pub data Arrival { time: Int, overshoot: u32 = 0, pace: Pace = 1 }
+
+pub fn Speck.arrival_at(self, height: Height) -> Arrival {
+  claim @instant_at(height).rounds_up_to(result.time)
+
+  time = @started + (@start_height - height).ceil_div(@pace)
+  overshoot = (time - @started) * @pace - (@start_height - height)
+  Arrival { time, overshoot: u32(overshoot), pace: @pace }
+}
+
+pub fn Arrival.is_before(self, other: Arrival) -> Bool {
+  if @time != other.time { return @time < other.time }
+  @overshoot * other.pace > other.overshoot * @pace
+}
+
+// A speck is dated by the first millisecond at which it's drawn at that height or lower.
+pub proof fn dates_are_true(speck: Speck, height: Height, time: Time) {
+  claim speck.instant_at(height).rounds_up_to(time)
+    == (speck.height_at(time) <= height < speck.height_at(time) + speck.pace)
+}
+
+pub proof fn arrivals_compare_exactly(
+  one: Speck,
+  height: Height,
+  other: Speck,
+  other_height: Height,
+) {
+  claim one.arrival_at(height).is_before(other.arrival_at(other_height))
+    == not other.instant_at(other_height).is_by(one.instant_at(height))
+}
+
+pub proof fn order_is_transitive(first: Instant, second: Instant, third: Instant) {
+  require first.pace > 0 and second.pace > 0 and third.pace > 0
+  claim if first.is_by(second) and second.is_by(third) { first.is_by(third) }
+}

@@ -1,4 +1,5 @@
 import ./calendar { day_length }
+import ./helpers { moment_at }
 
 fn moving_count(town: Town) -> Int { town.flow.sweepings.sum(sweeping => sweeping.moving.size) }
 
@@ -68,4 +69,34 @@ test "followed one by one through days of plucking, no speck climbs, doubles or 
       }
     }
   }
+}
+
+test "each speck is dated by when it came to where it lies, and came after those under it" {
+  var town = at_opening()
+  _ = town.pluck(corner_named("Goat Lane").junction)
+  for span in [16, 1000, 250, 1000, 1, 1000] {
+    before = copy town.flow
+    town.run_for(span)
+    for junction, clog in town.flow.clogs {
+      var latest = F64(before.now)
+      for depth in (before.clogs.get(junction)?.layers.size else 0)..clog.layers.size {
+        layer = clog.layers[depth]
+        speck = before.sweepings[layer.sweeping].moving.first_where(
+          one => one.number == layer.number
+        ) else panic("it wasn't moving")
+        came = moment_at(speck, clog.corner.foot + depth * clog.corner.rise)
+        expect F64(layer.arrived) == came.ceil() and latest <= came <= F64(town.flow.now)
+        latest = came
+      }
+    }
+  }
+}
+
+test "the clogs are the same after two days of short frames as after one long step" {
+  var watched = at_opening()
+  _ = watched.pluck(corner_named("Scribes' Lane").junction)
+  var hurried = copy watched
+  hurried.run_for(2 * day_length)
+  for _ in 0..2 * day_length / 160 { watched.run_for(160) }
+  expect watched.flow.clogs == hurried.flow.clogs
 }
