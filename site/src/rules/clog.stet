@@ -1,7 +1,8 @@
 import ./calendar { Time }
 import ./drains { Height, max_height }
 import ./speck {
-  Arrival, Instant, Speck, arrivals_compare_exactly, order_is_transitive, usual_pace,
+  Arrival, Instant, Speck, arrivals_compare_exactly, dates_keep_order, order_is_transitive,
+  usual_pace,
 }
 import ./things { Cause }
 
@@ -70,6 +71,7 @@ pub fn Clog.add(edit self, layer: Layer) -> Bool {
     proof arrivals_compare_exactly(layer.speck, @face(), top.speck, @corner.height_of(depth))
     if arrival.is_before(top.speck.arrival_at(@corner.height_of(depth))) { return false }
     spec came = layer.came_at(@corner, @layers.size)
+    proof dates_keep_order(top.came_at(@corner, depth), top.arrived, came, layer.arrived)
     prove every lower, under in @layers { under.came_at(@corner, lower).is_by(came) } by {
       order_is_transitive(under.came_at(@corner, lower), top.came_at(@corner, depth), came)
     }

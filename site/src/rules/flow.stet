@@ -61,8 +61,15 @@ pub fn Flow.run_until(edit self, time: Time) {
 // Starts a clog, unless the corner has one already.
 pub fn Flow.block(edit self, corner: Corner, cause: Cause) -> ignorable Bool {
   claim result == not (old @clogs).has(corner.junction)
-  claim if result { @clogs.get(corner.junction) == Clog(corner, cause) }
+  claim if result {
+    @clogs.get(corner.junction) is some(clog)
+      and clog.corner == corner
+      and clog.cause == cause
+      and clog.layers.is_empty()
+  }
+
   claim every junction, clog in old @clogs { @clogs.get(junction) == clog }
+  claim every junction, _ in @clogs { junction == corner.junction or (old @clogs).has(junction) }
   claim identical(self, Flow { ..old self, clogs: @clogs })
 
   if @clogs.has(corner.junction) { return false }
@@ -73,12 +80,19 @@ pub fn Flow.block(edit self, corner: Corner, cause: Cause) -> ignorable Bool {
 // Moves a speck to the top of a clog. It's refused unless the speck really comes down to the clog's
 // face at the time that it's said to arrive, and isn't past it already.
 pub fn Flow.lodge(edit self, junction: Size, layer: Layer) -> ignorable Bool {
-  claim keeps_sources(old @sweepings, @sweepings) and @now == old @now
+  claim result == old @can_lodge(junction, layer)
+  claim keeps_sources(old @sweepings, @sweepings)
+  claim identical(self, Flow { ..old self, sweepings: @sweepings, clogs: @clogs })
+  claim every other, _ in @clogs { (old @clogs).has(other) }
   claim every other, clog in old @clogs {
     @clogs.get(other) is some(after)
+      and after.corner == clog.corner
+      and after.cause == clog.cause
       and after.layers
         == if result and other == junction { clog.layers + [layer] } else { clog.layers }
   }
+
+  claim if not result { @sweepings == old @sweepings }
 
   // The speck was moving, and settling doesn't lift it.
   claim if result {
@@ -110,10 +124,20 @@ pub fn Flow.lodge(edit self, junction: Size, layer: Layer) -> ignorable Bool {
   true
 }
 
+pub spec fn Flow.can_lodge(self, junction: Size, layer: Layer) -> Bool {
+  @clogs.get(junction) is some(clog)
+    and @sweepings.get(layer.sweeping) is some(sweeping)
+    and sweeping.moving.has(layer.speck)
+    and @drains.leads(sweeping.source.yard, junction)
+    and clog.face() <= layer.speck.height_at(@now)
+    and clog.would_take(layer)
+}
+
 // Takes a clog away, and sets each of its specks moving from just where it lay.
 pub fn Flow.pluck(edit self, junction: Size) {
-  claim keeps_sources(old @sweepings, @sweepings) and @now == old @now
-  claim not @clogs.has(junction)
+  claim keeps_sources(old @sweepings, @sweepings)
+  claim identical(self, Flow { ..old self, sweepings: @sweepings, clogs: @clogs })
+  claim every other, _ in @clogs { other != junction and (old @clogs).has(other) }
   claim every other, clog in old @clogs { other == junction or @clogs.get(other) == clog }
   claim if (old @clogs).get(junction) is some(clog) {
     every depth, layer in clog.layers {

@@ -73,3 +73,13 @@ pub proof fn order_is_transitive(first: Instant, second: Instant, third: Instant
   require first.pace > 0 and second.pace > 0 and third.pace > 0
   claim if first.is_by(second) and second.is_by(third) { first.is_by(third) }
 }
+
+pub proof fn dates_keep_order(
+  first: Instant,
+  first_date: Time,
+  second: Instant,
+  second_date: Time,
+) {
+  require first.rounds_up_to(first_date) and second.rounds_up_to(second_date)
+  claim if first.is_by(second) { first_date <= second_date }
+}
