@@ -3,7 +3,7 @@ import ./calendar { Time }
 import ./clog { Clog, Corner, Layer }
 import ./drains { Drains }
 import ./speck { Speck }
-import ./sweeping { Source, Sweeping }
+import ./sweeping { Source, Sweeping, copies }
 import ./things { Cause }
 
 pub type Flow {
@@ -17,6 +17,16 @@ pub type Flow {
   claim every id, sweeping in @sweepings {
     sweeping.moving.size + stuck_count(@clogs, id) + sweeping.washed_out == sweeping.size
   }
+  // Each one of them is in just one place, and there are no others.
+  claim every id, sweeping in @sweepings {
+    every number: Size {
+      copies(sweeping.moving, number)
+          + copies_stuck(@clogs, id, number)
+          + copies(sweeping.in_river, number)
+        == if number < sweeping.size { 1 } else { 0 }
+    }
+  }
+  claim every sweeping in @sweepings { sweeping.washed_out == sweeping.in_river.size }
   // A house is never blamed for a speck in a clog that its water doesn't pass.
   claim every junction, clog in @clogs {
     every layer in clog.layers {
@@ -30,6 +40,14 @@ pub spec fn stuck_count(clogs: Map<Size, Clog>, id: Int) -> Int {
   clogs.values().sum(clog => clog.layers.count(layer => layer.sweeping == id))
 }
 
+pub spec fn copies_stuck(clogs: Map<Size, Clog>, id: Int, number: Int) -> Int {
+  clogs.values().sum(clog => copies_in(clog.layers, id, number))
+}
+
+spec fn copies_in(layers: [Layer], id: Int, number: Int) -> Int {
+  layers.count(layer => layer.sweeping == id and layer.number == number)
+}
+
 // Nobody's sweeping has been put down to another house, material or day, or has changed in size.
 spec fn keeps_sources(before: [Sweeping], after: [Sweeping]) -> Bool {
   after.size == before.size and every id, sweeping in before {
@@ -40,6 +58,7 @@ spec fn keeps_sources(before: [Sweeping], after: [Sweeping]) -> Bool {
 pub fn Flow.new(take drains: Drains) -> Flow { Flow { drains } }
 
 pub fn Flow.sweep_in(edit self, source: Source, take specks: List<Speck>) {
+  proved require every number, speck in specks { speck.number == number }
   claim @sweepings == old @sweepings + [Sweeping { source, size: specks.size, moving: specks }]
   claim identical(self, Flow { ..old self, sweepings: @sweepings })
 
@@ -105,7 +124,7 @@ pub fn Flow.lodge(edit self, junction: Size, layer: Layer) -> ignorable Bool {
 
   // No other speck stops moving, and those that go on are just as they were.
   claim every id, sweeping in old @sweepings {
-    @sweepings[id].washed_out == sweeping.washed_out and every speck in sweeping.moving {
+    @sweepings[id].in_river == sweeping.in_river and every speck in sweeping.moving {
       @sweepings[id].moving.has(speck) or (id, speck.number) == (layer.sweeping, layer.number)
     }
   }
@@ -147,7 +166,7 @@ pub fn Flow.pluck(edit self, junction: Size) {
 
   // Those that were already moving are just as they were.
   claim every id, sweeping in old @sweepings {
-    @sweepings[id].washed_out == sweeping.washed_out
+    @sweepings[id].in_river == sweeping.in_river
       and every speck in sweeping.moving { @sweepings[id].moving.has(speck) }
   }
 
@@ -184,6 +203,11 @@ spec fn has_loosened(
       freed = clog.layers[..count].count(layer => layer.sweeping == id)
       after[id].moving.size == sweeping.moving.size + freed
         and after[id].washed_out == sweeping.washed_out
+        and after[id].in_river == sweeping.in_river
+        and (every number: Size {
+          copies(after[id].moving, number)
+            == copies(sweeping.moving, number) + copies_in(clog.layers[..count], id, number)
+        })
         and every speck in sweeping.moving { after[id].moving.has(speck) }
     }
 }

@@ -17,10 +17,11 @@ test "a speck stops at the first clog on its own route" {
   var flow = two_lanes()
   flow.block(bend, :lost(:seal))
   flow.block(mouth, :lost(:wheel))
-  flow.sweep_in(source(north_yard), [speck(7, 500_000)])
-  flow.sweep_in(source(south_yard), [speck(8, 500_000)])
+  flow.sweep_in(source(north_yard), [speck(0, 500_000)])
+  flow.sweep_in(source(south_yard), [speck(0, 500_000)])
   advance(edit flow, 60_000)
-  expect numbers_stuck_at(flow, mouth) == [7] and numbers_stuck_at(flow, bend) == [8]
+  expect flow.clogs[mouth.junction].layers.map(layer => layer.sweeping) == [0]
+  expect flow.clogs[bend.junction].layers.map(layer => layer.sweeping) == [1]
 }
 
 test "a full clog keeps the first to come, and lets the rest by" {
