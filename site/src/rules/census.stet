@@ -15,6 +15,12 @@ pub data Entry { source: Source, tally: Tally }
 pub data Filter { material: Material? = none, house: Size? = none, day: Int? = none }
 
 pub fn Filter.admits(self, source: Source) -> Bool {
+  // It's refused just when the visitor asked for some other material, house or day.
+  spec is_other_material = @material is some(wanted) and wanted != source.material
+  spec is_other_house = @house is some(wanted) and wanted != source.house
+  spec is_other_day = @day is some(wanted) and wanted != source.day
+  claim result == not (is_other_material or is_other_house or is_other_day)
+
   (@material is none or @material == source.material)
     and (@house is none or @house == source.house)
     and (@day is none or @day == source.day)
@@ -59,12 +65,15 @@ fn stuck_by_sweeping(flow: Flow) -> List<Int> {
   counts
 }
 
+spec fn is_total(tally: Tally, entries: [Entry]) -> Bool {
+  tally.swept == entries.sum(entry => entry.tally.swept)
+    and tally.moving == entries.sum(entry => entry.tally.moving)
+    and tally.stuck == entries.sum(entry => entry.tally.stuck)
+    and tally.washed_out == entries.sum(entry => entry.tally.washed_out)
+}
+
 pub fn total(entries: [Entry], filter: Filter) -> Tally {
-  spec admitted = entries.filter(entry => filter.admits(entry.source))
-  claim result.swept == admitted.sum(entry => entry.tally.swept)
-  claim result.moving == admitted.sum(entry => entry.tally.moving)
-  claim result.stuck == admitted.sum(entry => entry.tally.stuck)
-  claim result.washed_out == admitted.sum(entry => entry.tally.washed_out)
+  claim is_total(result, entries.filter(entry => filter.admits(entry.source)))
   claim if entries.all(entry => balances(entry.tally)) { balances(result) }
 
   var sum = Tally {}
@@ -77,8 +86,26 @@ pub fn total(entries: [Entry], filter: Filter) -> Tally {
 
 pub data Sweeper { house: Size, tally: Tally }
 
+spec fn swept_by(house: Int, entries: [Entry], filter: Filter) -> [Entry] {
+  entries.filter(entry => entry.source.house == house and filter.admits(entry.source))
+}
+
 // The houses that swept anything that the filter admits, from most to least.
 pub fn by_house(entries: [Entry], filter: Filter, house_count: Size) -> List<Sweeper> {
+  // A house's row holds that house's specks, all of them and no others.
+  claim every sweeper in result {
+    is_total(sweeper.tally, swept_by(sweeper.house, entries, filter))
+  }
+
+  // A house has one row if it swept anything, and otherwise has none.
+  claim every sweeper in result { sweeper.house < house_count and sweeper.tally.swept > 0 }
+  claim result.all_distinct(sweeper => sweeper.house)
+  claim every house in 0..house_count {
+    if swept_by(house, entries, filter).sum(entry => entry.tally.swept) > 0 {
+      result.any(sweeper => sweeper.house == house)
+    }
+  }
+
   claim if entries.all(entry => balances(entry.tally)) {
     result.all(sweeper => balances(sweeper.tally))
   }
@@ -86,7 +113,12 @@ pub fn by_house(entries: [Entry], filter: Filter, house_count: Size) -> List<Swe
   claim every i in 1..result.size { result[i - 1].tally.swept >= result[i].tally.swept }
 
   var sweepers = List.filled_by(house_count, house => Sweeper { house, tally: Tally {} })
-  for entry in entries {
+  for at, entry in entries {
+    invariant sweepers.size == house_count
+    invariant every house, sweeper in sweepers {
+      sweeper.house == house and is_total(sweeper.tally, swept_by(house, entries[..at], filter))
+    }
+
     if filter.admits(entry.source) { sweepers[entry.source.house].tally.add(entry.tally) }
   }
 

@@ -19,3 +19,10 @@ test "each part of a filter narrows the count" {
   expect total(entries, Filter { house: 0, day: 1 }) == Tally { swept: 3, moving: 1, stuck: 2 }
   expect total(entries, Filter { material: :clay, day: 1 }) == Tally {}
 }
+
+test "each house's row has its own specks, and a house that swept none has no row" {
+  expect by_house(sample(), Filter { day: 2 }, 3) == [
+    Sweeper { house: 1, tally: Tally { swept: 2, moving: 1, washed_out: 1 } },
+    Sweeper { house: 0, tally: Tally { swept: 1, stuck: 1 } },
+  ]
+}
