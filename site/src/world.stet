@@ -1,10 +1,8 @@
 // The town that's being watched, and how fast its time runs.
-import ./rules/calendar { Time }
-import ./rules/census { Entry }
 import ./rules/clog { Corner }
-import ./rules/diary { Diary }
+import ./rules/survey { Survey }
 import ./rules/things { Thing }
-import ./rules/town { Town, at_opening }
+import ./rules/town { at_opening }
 
 pub table Speed | label: Str | factor: F64 {
   paused        | "Pause"    | 0.0
@@ -14,12 +12,10 @@ pub table Speed | label: Str | factor: F64 {
 
 // The words and figures are read from a survey, which is taken a few times a second. Nobody could
 // read them if they changed in every frame.
-pub data Survey { now: Time, entries: List<Entry>, diaries: List<Diary>, finds: List<Thing> }
-
 const survey_interval = 250.0
 
 pub var town = at_opening()
-pub var survey = survey_of(@town)
+pub var survey = Survey(@town)
 pub var speed = if prefers_stillness() { Speed.paused } else { Speed.usual }
 
 // This goes up whenever the town changes, which is far quicker to compare than the town is.
@@ -27,13 +23,7 @@ pub var revision = 0
 
 pub fn prefers_stillness() -> Bool { Window.matches_media("(prefers-reduced-motion: reduce)") }
 
-fn survey_of(surveyed: Town) -> Survey {
-  flow = surveyed.flow
-  diaries = flow.clogs.map((_, clog) => diary.of(clog, flow.sweepings))
-  Survey { now: flow.now, entries: census.of(flow), diaries, finds: surveyed.finds() }
-}
-
-pub fn take_survey() { @survey = survey_of(@town) }
+pub fn take_survey() { @survey = Survey(@town) }
 
 pub fn set_speed(chosen: Speed) {
   @speed = chosen

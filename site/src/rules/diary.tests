@@ -46,3 +46,13 @@ test "shares add up, and a growing clog keeps its stripes" (drawn: List<(u8, u8)
   expect grown[..starts.size].map(stripe => stripe.from) == starts
   expect grown.all(stripe => stripe.count(_ => true) == stripe.size())
 }
+
+test "the ruler turns over at dawn, and skips a day on which nothing came" {
+  var clog = Clog(mouth, :lost(:wheel))
+  for number, arrived in [0, 11_999, 12_000, 36_000, 36_000] {
+    expect clog.add(Layer(0, speck(number, clog.face() + arrived, pace: 1), arrived))
+  }
+
+  expect of(clog, sweepings).days.map(span => (span.day, span.from, span.to))
+    == [(1, 0, 2), (2, 2, 3), (4, 3, 5)]
+}
