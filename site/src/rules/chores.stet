@@ -5,7 +5,15 @@ import ./city { city }
 import ./speck { Speck, usual_pace }
 import ./sweeping { Material, Source }
 
-pub data Chore { time: Time, source: Source, size: Size }
+pub type Chore { pub readonly time: Time, pub readonly source: Source, pub readonly size: Size }
+  // It's put down to the house whose yard it's swept from, and to the day on which it's done.
+  claim is_at_home(@source) and @source.day == calendar.day_of(@time)
+
+pub spec fn is_at_home(source: Source) -> Bool {
+  source.house < city.houses.size and city.houses[source.house].yard == source.yard
+}
+
+pub const fastest_pace = usual_pace + 160
 
 const first_feast = 9
 const days_between_feasts = 14
@@ -74,12 +82,26 @@ fn after_feast(house: Size, day: Int, is_host: Bool = false) -> List<Chore> {
 
 // The specks start out scattered over the yard. Most keep together, and a few trail well behind.
 pub fn Chore.specks(self) -> List<Speck> {
+  claim result.size == @size
+  claim every number, speck in result {
+    speck.number == number
+      and speck.started == @time
+      and speck.pace <= fastest_pace
+      and lowest_start(@source.yard) <= speck.start_height
+  }
+
   yard = city.drains.junctions[@source.yard]
   fall = yard.height - city.drains.junctions[yard.next].height
   List.filled_by(@size, number => Speck {
     number,
     started: @time,
     start_height: yard.height - fall * roll(800, @time, number, 8) / 1000,
-    pace: usual_pace + 160 - roll(28, @time, number, 9) * roll(28, @time, number, 10),
+    pace: fastest_pace - roll(28, @time, number, 9) * roll(28, @time, number, 10),
   })
+}
+
+// No speck starts more than four fifths of the way down its yard.
+pub fn lowest_start(yard: Size) -> Int {
+  top = city.drains.junctions[yard]
+  (top.height + 4 * city.drains.junctions[top.next].height) / 5
 }

@@ -15,6 +15,8 @@ const usual_growth = 64
 
 // The clogs come out the same however the time is cut into steps.
 pub fn advance(edit flow: Flow, until: Time) {
+  claim flow.now == max(old flow.now, until)
+
   // A clog upstream has a higher junction, and gets the first pick.
   junctions = flow.clogs.keys().sorted()
   for junction in reverse junctions {

@@ -1,17 +1,25 @@
 // The life of the city: days pass, houses sweep, and things are lost and found.
 import ./calendar { Time, end_of_time, hour }
-import ./chores
+import ./chores { Chore, fastest_pace, is_at_home, lowest_start }
 import ./city { city, corner_named }
 import ./clog { Corner }
 import ./flow { Flow }
 import ./silting
 import ./things { Thing }
+import ./households
 
 // Visitors come when the drains have filled, and the first clogs have a week or so to tell.
 const opening_time = calendar.start_of(13) + 4 * hour
 
 // No speck can get from its yard to a clog this quickly, so none is swept in too late to be caught.
+// `sweep` has the claim.
 const longest_step = 4 * hour
+
+// For each house, the top of the highest clog that its water could ever meet.
+const highest_clogs: List<Int> = city.houses.map(house => {
+  passed = city.corners.filter(corner => city.drains.passes(house.yard, corner.junction))
+  passed.map(corner => corner.height_of(corner.room)).max() else 0
+})
 
 data Loss { thing: Thing, day: Int, corner: Corner }
 
@@ -42,14 +50,33 @@ pub fn Town.run_for(edit self, span: Time) {
 }
 
 fn Town.step(edit self, until: Time) {
+  proved require @flow.now <= until <= @flow.now + longest_step
+
   since = @flow.now
   @lose_things()
   silting.advance(edit @flow, until)
   for day in calendar.day_of(since)..=calendar.day_of(until) {
     for chore in chores.on_day(day) {
-      if since < chore.time <= until { @flow.sweep_in(chore.source, chore.specks()) }
+      if since < chore.time <= until { sweep(edit @flow, chore) }
     }
   }
+}
+
+fn sweep(edit flow: Flow, chore: Chore) {
+  proved require chore.time <= flow.now <= chore.time + longest_step
+
+  // The new specks haven't come to any clog yet.
+  claim flow.sweepings.last() is some(swept) and every speck in swept.moving {
+    speck.height_at(flow.now) > highest_clogs[chore.source.house]
+  }
+
+  proof yards_are_distant(chore.source.house)
+  flow.sweep_in(chore.source, chore.specks())
+}
+
+proof fn yards_are_distant(house: Size) {
+  require house < city.houses.size
+  claim lowest_start(city.houses[house].yard) - fastest_pace * longest_step > highest_clogs[house]
 }
 
 // If a thing's corner is taken on its day, it's lost once the corner is clear.

@@ -100,3 +100,8 @@ test "the clogs are the same after two days of short frames as after one long st
   for _ in 0..2 * day_length / 160 { watched.run_for(160) }
   expect watched.flow.clogs == hurried.flow.clogs
 }
+
+test "the highest clog on a house's way is a full one in its own lane" {
+  lanes = city.houses.map(house => corner_named(house.lane))
+  expect highest_clogs == lanes.map(lane => lane.foot + Int(lane.room) * lane.rise)
+}
