@@ -67,8 +67,18 @@ pub fn Drains.passes(self, from: Size, to: Size) -> Bool {
 
 // The junctions on the way down from `from` to the outfall.
 pub fn Drains.route(self, from: Size) -> List<Size> {
+  claim result.first() == from and result.last() == outfall
+  claim every i in 1..result.size {
+    result[i] < from and @junctions.get(result[i - 1])?.next == result[i]
+  }
+
   var route: List<Size> = [from], here = from
   while here != outfall {
+    invariant route.first() == from and route.last() == here and here <= from
+    invariant every i in 1..route.size {
+      route[i] < from and @junctions.get(route[i - 1])?.next == route[i]
+    }
+
     here = @junctions[here].next
     route.push(here)
   }

@@ -49,9 +49,26 @@ spec fn copies_in(layers: [Layer], id: Int, number: Int) -> Int {
 }
 
 // Nobody's sweeping has been put down to another house, material or day, or has changed in size.
-spec fn keeps_sources(before: [Sweeping], after: [Sweeping]) -> Bool {
+pub spec fn keeps_sources(before: [Sweeping], after: [Sweeping]) -> Bool {
   after.size == before.size and every id, sweeping in before {
     after[id].source == sweeping.source and after[id].size == sweeping.size
+  }
+}
+
+// Each clog is still there, with its corner, its cause and all its old layers at the bottom.
+pub spec fn keeps_layers(before: Map<Size, Clog>, after: Map<Size, Clog>) -> Bool {
+  every junction, clog in before {
+    after.get(junction) is some(grown)
+      and grown.corner == clog.corner
+      and grown.cause == clog.cause
+      and grown.layers.size >= clog.layers.size
+      and every depth, layer in clog.layers { grown.layers[depth] == layer }
+  }
+}
+
+pub spec fn have_arrived_by(clogs: Map<Size, Clog>, time: Int) -> Bool {
+  every _, clog in clogs {
+    every layer in clog.layers { layer.arrived <= time }
   }
 }
 
@@ -112,6 +129,9 @@ pub fn Flow.lodge(edit self, junction: Size, layer: Layer) -> ignorable Bool {
   }
 
   claim if not result { @sweepings == old @sweepings }
+  claim every time: Time {
+    if layer.arrived <= time and have_arrived_by(old @clogs, time) { have_arrived_by(@clogs, time) }
+  }
 
   // The speck was moving, and settling doesn't lift it.
   claim if result {

@@ -3,7 +3,7 @@ import ./calendar { Time }
 import ./chance
 import ./clog { Clog, Corner, Layer }
 import ./drains { Height }
-import ./flow { Flow }
+import ./flow { Flow, have_arrived_by, keeps_layers, keeps_sources }
 import ./speck { Arrival, Speck }
 
 // A speck that a clog may catch. It's `due` at the face at this time, if the face stays where it
@@ -16,20 +16,39 @@ const usual_growth = 64
 // The clogs come out the same however the time is cut into steps.
 pub fn advance(edit flow: Flow, until: Time) {
   claim flow.now == max(old flow.now, until)
+  claim has_only_silted(old flow, flow, flow.now)
 
   // A clog upstream has a higher junction, and gets the first pick.
   junctions = flow.clogs.keys().sorted()
   for junction in reverse junctions {
+    invariant flow.now == old flow.now and has_only_silted(old flow, flow, max(flow.now, until))
+
     layers = layers_caught(flow.clogs[junction], flow, until)
-    for layer in layers { flow.lodge(junction, layer) }
+    for layer in layers {
+      invariant flow.now == old flow.now and has_only_silted(old flow, flow, max(flow.now, until))
+
+      spec were_there = have_arrived_by(flow.clogs, max(flow.now, until))
+      prove layer.arrived <= until
+      flow.lodge(junction, layer)
+      prove if were_there { have_arrived_by(flow.clogs, max(flow.now, until)) }
+    }
   }
 
   flow.run_until(until)
 }
 
+spec fn has_only_silted(before: Flow, after: Flow, until: Int) -> Bool {
+  identical(after.drains, before.drains)
+    and keeps_sources(before.sweepings, after.sweepings)
+    and keeps_layers(before.clogs, after.clogs)
+    and if have_arrived_by(before.clogs, before.now) { have_arrived_by(after.clogs, until) }
+}
+
 // The face rises with each speck, so each place goes to whichever gets there first once the place
 // under it is filled. A speck that's below the new face by then seeps through.
 fn layers_caught(clog: Clog, flow: Flow, until: Time) -> List<Layer> {
+  claim every layer in result { layer.arrived <= until }
+
   if clog.is_full() { return [] }
   comers = within_reach(clog, flow, until).sorted_by(comer => comer.due)
   slowest = comers.map(comer => comer.speck.pace).min() else return []
@@ -120,6 +139,14 @@ fn catches(clog: Clog, sweeping: Size, speck: Speck) -> Bool {
 // Plucks a clog, and returns the corner where some of it will lodge. If that corner is clear, a
 // clod is left there for the caked specks to cling to.
 pub fn unravel(edit flow: Flow, junction: Size, corners: [Corner]) -> Corner? {
+  claim identical(flow.drains, old flow.drains) and flow.now == old flow.now
+  claim keeps_sources(old flow.sweepings, flow.sweepings)
+  claim not flow.clogs.has(junction)
+  claim every other, clog in old flow.clogs { other == junction or flow.clogs.get(other) == clog }
+  claim every other, clog in flow.clogs {
+    (old flow.clogs).get(other) == clog or clog.layers.is_empty()
+  }
+
   clog = try flow.clogs.get(junction)
   (thing, was_bare) = (clog.cause.thing(), clog.layers.is_empty())
   flow.pluck(junction)

@@ -3,10 +3,9 @@ import ./calendar { Time, end_of_time, hour }
 import ./chores { Chore, fastest_pace, is_at_home, lowest_start }
 import ./city { city, corner_named }
 import ./clog { Corner }
-import ./flow { Flow }
+import ./flow { Flow, have_arrived_by, keeps_layers, keeps_sources }
 import ./silting
 import ./things { Thing }
-import ./households
 
 // Visitors come when the drains have filled, and the first clogs have a week or so to tell.
 const opening_time = calendar.start_of(13) + 4 * hour
@@ -35,6 +34,18 @@ const losses: List<Loss> = [
 ]
 
 pub type Town { pub readonly flow: Flow, losses_to_come: List<Loss> = losses }
+  claim identical(@flow.drains, city.drains)
+  // Every sweeping went in at the yard of the house that it's put down to.
+  claim every sweeping in @flow.sweepings { is_at_home(sweeping.source) }
+  // No speck is stuck before it has arrived.
+  claim have_arrived_by(@flow.clogs, @flow.now)
+
+// What was swept and what was laid are still as they were, though there may be more of both.
+spec fn keeps_the_past(before: Flow, after: Flow) -> Bool {
+  before.sweepings.size <= after.sweepings.size
+    and keeps_sources(before.sweepings, after.sweepings[..before.sweepings.size])
+    and keeps_layers(before.clogs, after.clogs)
+}
 
 pub fn Town.new() -> Town { Town { flow: Flow(city.drains) } }
 
@@ -45,25 +56,61 @@ pub fn at_opening() -> Town {
 }
 
 pub fn Town.run_for(edit self, span: Time) {
+  claim @flow.now == min(old @flow.now + span, end_of_time)
+  claim keeps_the_past(old @flow, @flow)
+
   end = min(@flow.now + span, end_of_time)
-  while @flow.now < end { @step(min(@flow.now + longest_step, end)) }
+  while @flow.now < end {
+    invariant @flow.now <= end and keeps_the_past(old @flow, @flow)
+
+    @step(min(@flow.now + longest_step, end))
+  }
 }
 
 fn Town.step(edit self, until: Time) {
   proved require @flow.now <= until <= @flow.now + longest_step
+  claim @flow.now == until and keeps_the_past(old @flow, @flow)
 
   since = @flow.now
   @lose_things()
   silting.advance(edit @flow, until)
+  prove keeps_the_past(old @flow, @flow)
+  do_chores(edit @flow, since)
+}
+
+fn do_chores(edit flow: Flow, since: Time) {
+  proved require flow.now <= since + longest_step
+  claim has_only_swept(old flow, flow)
+
+  until = flow.now
   for day in calendar.day_of(since)..=calendar.day_of(until) {
+    invariant has_only_swept(old flow, flow)
+
     for chore in chores.on_day(day) {
-      if since < chore.time <= until { sweep(edit @flow, chore) }
+      invariant has_only_swept(old flow, flow)
+
+      if since < chore.time <= until { sweep(edit flow, chore) }
     }
   }
 }
 
+spec fn has_only_swept(before: Flow, after: Flow) -> Bool {
+  after.now == before.now
+    and identical(after.drains, before.drains)
+    and identical(after.clogs, before.clogs)
+    and before.sweepings.size <= after.sweepings.size
+    and every id, sweeping in after.sweepings {
+      if id < before.sweepings.size {
+        sweeping == before.sweepings[id]
+      } else {
+        is_at_home(sweeping.source)
+      }
+    }
+}
+
 fn sweep(edit flow: Flow, chore: Chore) {
   proved require chore.time <= flow.now <= chore.time + longest_step
+  claim has_only_swept(old flow, flow)
 
   // The new specks haven't come to any clog yet.
   claim flow.sweepings.last() is some(swept) and every speck in swept.moving {
@@ -81,6 +128,8 @@ proof fn yards_are_distant(house: Size) {
 
 // If a thing's corner is taken on its day, it's lost once the corner is clear.
 fn Town.lose_things(edit self) {
+  claim @flow.now == old @flow.now and keeps_the_past(old @flow, @flow)
+
   today = calendar.day_of(@flow.now)
   for loss in take replace(edit @losses_to_come, []) {
     is_lost = loss.day <= today and @flow.block(loss.corner, :lost(loss.thing))
@@ -90,6 +139,10 @@ fn Town.lose_things(edit self) {
 
 // Returns the corner where some of the clog will lodge.
 pub fn Town.pluck(edit self, junction: Size) -> Corner? {
+  claim @flow.now == old @flow.now and keeps_sources(old @flow.sweepings, @flow.sweepings)
+  claim not @flow.clogs.has(junction)
+  claim every other, clog in old @flow.clogs { other == junction or @flow.clogs.get(other) == clog }
+
   silting.unravel(edit @flow, junction, city.corners)
 }
 
@@ -102,5 +155,7 @@ pub fn Town.finds(self) -> List<Thing> {
 }
 
 pub fn Town.drop_in(edit self, thing: Thing, corner: Corner) -> Bool {
+  claim @flow.now == old @flow.now and keeps_the_past(old @flow, @flow)
+
   @finds().has(thing) and @flow.block(corner, :lost(thing))
 }
