@@ -102,6 +102,9 @@ pub fn Chore.specks(self) -> List<Speck> {
 
 // No speck starts more than four fifths of the way down its yard.
 pub fn lowest_start(yard: Size) -> Int {
+  require yard < city.drains.junctions.size
+  claim never panics
+
   top = city.drains.junctions[yard]
   (top.height + 4 * city.drains.junctions[top.next].height) / 5
 }

@@ -165,13 +165,15 @@ fn days_in(layers: [Layer]) -> List<DaySpan> {
 fn end_of_stripe(layers: [Layer], from: Size, sweepings: [Sweeping]) -> Size {
   require from < layers.size
   proved require are_from(sweepings, layers)
+  claim never panics
   claim from < result <= layers.size
 
   lead = shares_in(layers[from..min(from + course, layers.size)], sweepings)[0].source
   var end = from + course
   while end + course <= layers.size {
     shares = shares_in(layers[end..end + course], sweepings)
-    kindred = shares.filter(share => are_alike(share.source, lead)).sum(share => share.count)
+    proof parts_fit(shares, source => are_alike(source, lead))
+    kindred = shares.sum(share => if are_alike(share.source, lead) { share.count } else { 0 })
     if kindred < course / 3 and not are_alike(shares[0].source, lead) { return end }
     end += course
   }
@@ -179,19 +181,40 @@ fn end_of_stripe(layers: [Layer], from: Size, sweepings: [Sweeping]) -> Size {
   layers.size
 }
 
+// No running total of some of the shares is more than all of them, so it can't overflow.
+proof fn parts_fit(shares: [Share], is_wanted: fn(Source) -> Bool) {
+  require every share in shares { share.count > 0 }
+  claim every end in 0..=shares.size {
+    0 <= in_shares(shares[..end], is_wanted) <= shares.sum(share => share.count)
+  }
+}
+
 fn are_alike(a: Source, b: Source) -> Bool { a.material == b.material and a.day == b.day }
 
 fn shares_in(layers: [Layer], sweepings: [Sweeping]) -> List<Share> {
   proved require are_from(sweepings, layers)
+  claim never panics
   claim are_shares_of(result, layers, sweepings)
   claim result.sum(share => share.count) == layers.size
   claim every i in 1..result.size { result[i - 1].count >= result[i].count }
 
   var counts = Map<Size, Int>()
-  for layer in layers { counts.get_or_insert(layer.sweeping, 0) += 1 }
-  counts
-    .map((id, count) => Share { source: sweepings[id].source, count })
-    .sorted_by(share => -share.count)
+  for at, layer in layers {
+    invariant every id, count in counts { id < sweepings.size and 0 < count <= at }
+    invariant counts.entry_list().sum(entry => entry.value) == at
+    invariant every source: Source {
+      counts.entry_list()
+          .sum(entry => if sweepings.get(entry.key)?.source == source { entry.value } else { 0 })
+        == in_layers(layers[..at], sweepings, other => other == source)
+    }
+
+    counts.get_or_insert(layer.sweeping, 0) += 1
+  }
+
+  shares = counts.map((id, count) => Share { source: sweepings[id].source, count })
+  prove shares.sum(share => share.count) == layers.size
+  prove are_shares_of(shares, layers, sweepings)
+  shares.sorted_by(share => -share.count)
 }
 
 // A clod isn't there to be seen until the first of its specks has come.
@@ -200,6 +223,7 @@ pub fn Diary.has_formed(self) -> Bool { @size > 0 or @cause is :lost(_) }
 pub fn Stripe.size(self) -> Int { @to - @from }
 
 pub fn Stripe.count(self, is_wanted: fn(Source) -> Bool) -> Int {
+  proof parts_fit(@shares, is_wanted)
   @shares.sum(share => if is_wanted(share.source) { share.count } else { 0 })
 }
 
@@ -213,6 +237,7 @@ spec fn Stripe.swept_by(self, house: Size) -> Int {
 
 // The commonest material, and then the next if it makes up a quarter of the stripe.
 pub fn Stripe.materials(self) -> (Material, Material?) {
+  claim never panics
   claim every material: Material { @made_of(material) <= @made_of(result.0) }
   claim if result.1 is some(second) { second != result.0 and 4 * @made_of(second) >= @to - @from }
 
@@ -225,6 +250,7 @@ pub fn Stripe.is_after_feast(self) -> Bool { 2 * @count(source => source.is_afte
 
 // The houses that have specks in the stripe, from most to fewest.
 pub fn Stripe.houses(self) -> List<Size> {
+  claim never panics
   claim every share in @shares { result.has(share.source.house) }
   claim every house in result { @shares.any(share => share.source.house == house) }
   claim result.all_distinct(house => house)

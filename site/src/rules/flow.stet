@@ -35,6 +35,7 @@ pub type Flow {
     }
   }
   claim every junction, clog in @clogs { clog.corner.junction == junction }
+  claim every sweeping in @sweepings { sweeping.source.yard < @drains.junctions.size }
 
 pub spec fn stuck_count(clogs: Map<Size, Clog>, id: Int) -> Int {
   clogs.values().sum(clog => clog.layers.count(layer => layer.sweeping == id))
@@ -75,6 +76,7 @@ pub spec fn have_arrived_by(clogs: Map<Size, Clog>, time: Int) -> Bool {
 pub fn Flow.new(take drains: Drains) -> Flow { Flow { drains } }
 
 pub fn Flow.sweep_in(edit self, source: Source, take specks: List<Speck>) {
+  proved require source.yard < @drains.junctions.size
   proved require every number, speck in specks { speck.number == number }
   claim @sweepings == old @sweepings + [Sweeping { source, size: specks.size, moving: specks }]
   claim identical(self, Flow { ..old self, sweepings: @sweepings })
@@ -154,7 +156,7 @@ pub fn Flow.lodge(edit self, junction: Size, layer: Layer) -> ignorable Bool {
   }
 
   edit clog = @clogs.get(junction) else return false
-  edit sweeping = @sweepings[layer.sweeping]
+  edit sweeping = @sweepings.get(layer.sweeping) else return false
   at = sweeping.moving.find(layer.speck) else return false
   if not @drains.passes(sweeping.source.yard, junction) { return false }
   if layer.speck.height_at(@now) < clog.face() { return false }

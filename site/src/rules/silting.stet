@@ -1,8 +1,8 @@
 // Works out which specks each clog catches, and in what order. The Flow checks each one again.
-import ./calendar { Time }
+import ./calendar { Time, end_of_time }
 import ./chance
 import ./clog { Clog, Corner, Layer }
-import ./drains { Height }
+import ./drains { Height, max_height }
 import ./flow { Flow, have_arrived_by, keeps_layers, keeps_sources }
 import ./speck { Arrival, Speck }
 
@@ -41,6 +41,7 @@ spec fn has_only_silted(before: Flow, after: Flow, until: Int) -> Bool {
   identical(after.drains, before.drains)
     and keeps_sources(before.sweepings, after.sweepings)
     and keeps_layers(before.clogs, after.clogs)
+    and (every junction, _ in after.clogs { before.clogs.has(junction) })
     and if have_arrived_by(before.clogs, before.now) { have_arrived_by(after.clogs, until) }
 }
 
@@ -75,14 +76,16 @@ fn first_to_reach(
   place: Height,
   comers: [Comer],
   since: Arrival,
-  most_early: Int,
+  most_early: Time,
 ) -> (Comer, Arrival)? {
   var first: (Comer, Arrival)? = none
   for comer in comers {
+    invariant (first?.1.time else 0) <= end_of_time + max_height
+
     arrival = comer.speck.arrival_at(place)
     if arrival.is_before(since) { continue }
     if first is some((leader, soonest)) {
-      if comer.due - most_early > soonest.time { break }
+      if comer.due > soonest.time + most_early { break }
       if soonest.is_before(arrival) { continue }
       if not arrival.is_before(soonest) and wins_tie(leader, comer) { continue }
     }
@@ -144,7 +147,7 @@ pub fn unravel(edit flow: Flow, junction: Size, corners: [Corner]) -> Corner? {
   claim not flow.clogs.has(junction)
   claim every other, clog in old flow.clogs { other == junction or flow.clogs.get(other) == clog }
   claim every other, clog in flow.clogs {
-    (old flow.clogs).get(other) == clog or clog.layers.is_empty()
+    (old flow.clogs).get(other) == clog or (clog.layers.is_empty() and corners.has(clog.corner))
   }
 
   clog = try flow.clogs.get(junction)

@@ -35,6 +35,8 @@ const losses: List<Loss> = [
 
 pub type Town { pub readonly flow: Flow, losses_to_come: List<Loss> = losses }
   claim identical(@flow.drains, city.drains)
+  claim every _, clog in @flow.clogs { city.corners.has(clog.corner) }
+  claim every loss in @losses_to_come { city.corners.has(loss.corner) }
   // Every sweeping went in at the yard of the house that it's put down to.
   claim every sweeping in @flow.sweepings { is_at_home(sweeping.source) }
   // No speck is stuck before it has arrived.
@@ -50,12 +52,17 @@ spec fn keeps_the_past(before: Flow, after: Flow) -> Bool {
 pub fn Town.new() -> Town { Town { flow: Flow(city.drains) } }
 
 pub fn at_opening() -> Town {
+  claim never panics
+  claim terminates
+
   var town = Town()
   town.run_for(opening_time)
   town
 }
 
 pub fn Town.run_for(edit self, span: Time) {
+  claim never panics
+  claim terminates
   claim @flow.now == min(old @flow.now + span, end_of_time)
   claim keeps_the_past(old @flow, @flow)
 
@@ -79,6 +86,7 @@ fn Town.step(edit self, until: Time) {
 }
 
 fn do_chores(edit flow: Flow, since: Time) {
+  proved require identical(flow.drains, city.drains)
   proved require flow.now <= since + longest_step
   claim has_only_swept(old flow, flow)
 
@@ -109,6 +117,7 @@ spec fn has_only_swept(before: Flow, after: Flow) -> Bool {
 }
 
 fn sweep(edit flow: Flow, chore: Chore) {
+  proved require identical(flow.drains, city.drains)
   proved require chore.time <= flow.now <= chore.time + longest_step
   claim has_only_swept(old flow, flow)
 
@@ -139,6 +148,8 @@ fn Town.lose_things(edit self) {
 
 // Returns the corner where some of the clog will lodge.
 pub fn Town.pluck(edit self, junction: Size) -> Corner? {
+  claim never panics
+  claim terminates
   claim @flow.now == old @flow.now and keeps_sources(old @flow.sweepings, @flow.sweepings)
   claim not @flow.clogs.has(junction)
   claim every other, clog in old @flow.clogs { other == junction or @flow.clogs.get(other) == clog }
@@ -155,6 +166,9 @@ pub fn Town.finds(self) -> List<Thing> {
 }
 
 pub fn Town.drop_in(edit self, thing: Thing, corner: Corner) -> Bool {
+  require city.corners.has(corner)
+  claim never panics
+  claim terminates
   claim @flow.now == old @flow.now and keeps_the_past(old @flow, @flow)
 
   @finds().has(thing) and @flow.block(corner, :lost(thing))

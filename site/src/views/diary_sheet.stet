@@ -2,6 +2,7 @@
 import icons { Icon }
 import ../reading
 import ../rules/calendar
+import ../rules/census { Filter }
 import ../rules/city { city }
 import ../rules/diary { Diary, Stripe }
 import ../sifting
@@ -41,7 +42,7 @@ pub view DiarySheet(clog: Diary) {
 
 view StripeRow(stripe: Stripe, on.pick) {
   live materials = stripe.materials()
-  live is_sifted_out = stripe.count(source => sifting.filter.admits(source)) == 0
+  live is_sifted_out = admits_none(sifting.filter, stripe)
   live is_picked = reading.stripe?.from == stripe.from
 
   // A stripe that's picked on the map may be out of sight in the list.
@@ -71,6 +72,10 @@ view StripeRow(stripe: Stripe, on.pick) {
     </button>
     if @is_picked { <Shares stripe={stripe}/> }
   </li>
+}
+
+fn admits_none(filter: Filter, stripe: Stripe) -> Bool {
+  stripe.count(source => filter.admits(source)) == 0
 }
 
 view Shares(stripe: Stripe) {
