@@ -1,6 +1,7 @@
 // All that the page's words and figures are read from.
 import ./calendar { Time }
 import ./census { Entry }
+import ./chores { is_at_home }
 import ./diary { Diary }
 import ./things { Thing }
 import ./town { Town }
@@ -10,6 +11,15 @@ pub data Survey { now: Time, entries: List<Entry>, diaries: List<Diary>, finds: 
 pub fn Survey.new(surveyed: Town) -> Survey {
   claim never panics
   claim terminates
+
+  // Each clog has its diary, and each sweeping is counted under a house of the city.
+  claim result.diaries.size == surveyed.flow.clogs.size
+  claim every i, clog in surveyed.flow.clogs.values() {
+    result.diaries[i].corner == clog.corner and result.diaries[i].size == clog.layers.size
+  }
+
+  claim result.entries.size == surveyed.flow.sweepings.size
+  claim every entry in result.entries { is_at_home(entry.source) }
 
   flow = surveyed.flow
   diaries = flow.clogs.map((_, clog) => diary.of(clog, flow.sweepings))

@@ -157,8 +157,15 @@ pub fn Town.pluck(edit self, junction: Size) -> Corner? {
   silting.unravel(edit @flow, junction, city.corners)
 }
 
+spec fn Town.is_found(self, thing: Thing) -> Bool {
+  (every loss in @losses_to_come { loss.thing != thing })
+    and every _, clog in @flow.clogs { clog.cause != :lost(thing) }
+}
+
 // The things that have been plucked out, and not dropped in again.
 pub fn Town.finds(self) -> List<Thing> {
+  claim every thing: Thing { result.has(thing) == @is_found(thing) }
+
   Thing.all.filter(thing => {
     not @losses_to_come.any(loss => loss.thing == thing)
       and not @flow.clogs.any((_, clog) => clog.cause == :lost(thing))
@@ -170,6 +177,10 @@ pub fn Town.drop_in(edit self, thing: Thing, corner: Corner) -> Bool {
   claim never panics
   claim terminates
   claim @flow.now == old @flow.now and keeps_the_past(old @flow, @flow)
+  claim result == old (@is_found(thing) and not @flow.clogs.has(corner.junction))
+  claim if result {
+    @flow.clogs.get(corner.junction)?.cause == some(:lost(thing))
+  }
 
   @finds().has(thing) and @flow.block(corner, :lost(thing))
 }

@@ -71,25 +71,27 @@ test "followed one by one through days of plucking, no speck climbs, doubles or 
   }
 }
 
+// Runs the town, and checks each new layer against the speck as it was moving beforehand.
+fn watch_arrivals(edit town: Town, span: Time) {
+  before = copy town.flow
+  town.run_for(span)
+  for junction, clog in town.flow.clogs {
+    var latest = F64(before.now)
+    for depth in (before.clogs.get(junction)?.layers.size else 0)..clog.layers.size {
+      layer = clog.layers[depth]
+      speck = before.sweepings[layer.sweeping].moving.first_where(one => one.number == layer.number)
+        else panic("it wasn't moving")
+      came = moment_at(speck, clog.corner.foot + depth * clog.corner.rise)
+      expect F64(layer.arrived) == came.ceil() and latest <= came <= F64(town.flow.now)
+      latest = came
+    }
+  }
+}
+
 test "each speck is dated by when it came to where it lies, and came after those under it" {
   var town = at_opening()
   _ = town.pluck(corner_named("Goat Lane").junction)
-  for span in [16, 1000, 250, 1000, 1, 1000] {
-    before = copy town.flow
-    town.run_for(span)
-    for junction, clog in town.flow.clogs {
-      var latest = F64(before.now)
-      for depth in (before.clogs.get(junction)?.layers.size else 0)..clog.layers.size {
-        layer = clog.layers[depth]
-        speck = before.sweepings[layer.sweeping].moving.first_where(
-          one => one.number == layer.number
-        ) else panic("it wasn't moving")
-        came = moment_at(speck, clog.corner.foot + depth * clog.corner.rise)
-        expect F64(layer.arrived) == came.ceil() and latest <= came <= F64(town.flow.now)
-        latest = came
-      }
-    }
-  }
+  for span in [16, 1000, 250, 1000, 1, 1000] { watch_arrivals(edit town, span) }
 }
 
 test "the clogs are the same after two days of short frames as after one long step" {
@@ -104,4 +106,14 @@ test "the clogs are the same after two days of short frames as after one long st
 test "the highest clog on a house's way is a full one in its own lane" {
   lanes = city.houses.map(house => corner_named(house.lane))
   expect highest_clogs == lanes.map(lane => lane.foot + Int(lane.room) * lane.rise)
+}
+
+test "the town runs to the end of time, and stops there" {
+  var town = Town()
+  town.flow.run_until(end_of_time - 4 * day_length)
+  town.run_for(3 * day_length)
+  expect town.pluck(corner_named("Fish Lane").junction)?.name == "Ferry Street"
+  for _ in 0..7 { watch_arrivals(edit town, longest_step) }
+  expect town.flow.now == end_of_time
+  expect town.flow.clogs[corner_named("Ferry Street").junction].layers.size > 0
 }
