@@ -72,6 +72,8 @@ pub fn Clog.add(edit self, layer: Layer) -> Bool {
     if arrival.is_before(top.speck.arrival_at(@corner.height_of(depth))) { return false }
     spec came = layer.came_at(@corner, @layers.size)
     proof dates_keep_order(top.came_at(@corner, depth), top.arrived, came, layer.arrived)
+
+    // It's no sooner than the top one, so it's no sooner than any.
     prove every lower, under in @layers { under.came_at(@corner, lower).is_by(came) } by {
       order_is_transitive(under.came_at(@corner, lower), top.came_at(@corner, depth), came)
     }

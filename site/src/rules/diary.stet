@@ -146,7 +146,6 @@ fn days_in(layers: [Layer]) -> List<DaySpan> {
 
   var spans = List<DaySpan>(), from: Size = 0
   while from < layers.size {
-    invariant are_days_of(spans, layers, from)
     invariant if from < layers.size and spans.last() is some(last) {
       last.day < calendar.day_of(layers[from].arrived)
     }

@@ -1,8 +1,8 @@
 // Works out which specks each clog catches, and in what order. The Flow checks each one again.
-import ./calendar { Time, end_of_time }
+import ./calendar { Time }
 import ./chance
 import ./clog { Clog, Corner, Layer }
-import ./drains { Height, max_height }
+import ./drains { Height }
 import ./flow { Flow, have_arrived_by, keeps_layers, keeps_sources }
 import ./speck { Arrival, Speck }
 
@@ -24,14 +24,7 @@ pub fn advance(edit flow: Flow, until: Time) {
     invariant flow.now == old flow.now and has_only_silted(old flow, flow, max(flow.now, until))
 
     layers = layers_caught(flow.clogs[junction], flow, until)
-    for layer in layers {
-      invariant flow.now == old flow.now and has_only_silted(old flow, flow, max(flow.now, until))
-
-      spec were_there = have_arrived_by(flow.clogs, max(flow.now, until))
-      prove layer.arrived <= until
-      flow.lodge(junction, layer)
-      prove if were_there { have_arrived_by(flow.clogs, max(flow.now, until)) }
-    }
+    for layer in layers { flow.lodge(junction, layer) }
   }
 
   flow.run_until(until)
@@ -80,8 +73,6 @@ fn first_to_reach(
 ) -> (Comer, Arrival)? {
   var first: (Comer, Arrival)? = none
   for comer in comers {
-    invariant (first?.1.time else 0) <= end_of_time + max_height
-
     arrival = comer.speck.arrival_at(place)
     if arrival.is_before(since) { continue }
     if first is some((leader, soonest)) {

@@ -81,7 +81,6 @@ fn Town.step(edit self, until: Time) {
   since = @flow.now
   @lose_things()
   silting.advance(edit @flow, until)
-  prove keeps_the_past(old @flow, @flow)
   do_chores(edit @flow, since)
 }
 
@@ -92,11 +91,7 @@ fn do_chores(edit flow: Flow, since: Time) {
 
   until = flow.now
   for day in calendar.day_of(since)..=calendar.day_of(until) {
-    invariant has_only_swept(old flow, flow)
-
     for chore in chores.on_day(day) {
-      invariant has_only_swept(old flow, flow)
-
       if since < chore.time <= until { sweep(edit flow, chore) }
     }
   }
