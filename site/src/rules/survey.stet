@@ -15,10 +15,10 @@ pub fn Survey.new(surveyed: Town) -> Survey {
   // Each clog has its diary, and each sweeping is counted under a house of the city.
   claim result.diaries.size == surveyed.flow.clogs.size
   claim every i, clog in surveyed.flow.clogs.values() {
-    result.diaries[i].corner == clog.corner and result.diaries[i].size == clog.layers.size
+    result.diaries[i] == diary.of(clog, surveyed.flow.sweepings)
   }
 
-  claim result.entries.size == surveyed.flow.sweepings.size
+  claim result.entries == census.of(surveyed.flow)
   claim every entry in result.entries { is_at_home(entry.source) }
 
   flow = surveyed.flow
