@@ -17,29 +17,38 @@ It's written in Stet, whose pages are experimental, and has been tried only in C
 
 A day lasts 12 seconds, and P pauses. Every visit begins on the same morning of day 13, and nothing is saved. If you've asked your device for less motion, the page opens paused. A pluck always sets time going at its usual speed.
 
-A clog catches only a share of what reaches it, and stops growing when its stretch of drain is full. The rest seeps through. The clod that a pluck leaves catches only old silt. A diary is dated by when specks arrived, and the day filter goes by when they were swept.
+A clog catches only a share of what reaches it, and stops growing when its stretch of drain is full. The rest seeps through, and so does a speck that's too close behind another to land on top of it. The clod that a pluck leaves catches only old silt. A diary is dated by when specks arrived, and the day filter goes by when they were swept.
 
 ## The rules that it keeps
 
-The proofs are about site/src/rules/, and cover calls that return. They don't show that nothing panics, or what's drawn.
+The proofs are about site/src/rules/. They stop at the figures and lists that the rules hand to the page, so all that's drawn or worded is only tested. They take three one-line definitions as given: a moving speck's height (`Speck.height_at`), a stuck one's (`Corner.height_of`), and which day it is (`day_of`).
 
 **Every speck keeps its true source.**
-- Proved: once a sweeping is in the drains, its house, material, day and size never change. A speck counts to the same sweeping when it sticks and when it comes loose, and can only be stuck where its yard's water passes.
-- Only tested: that each house drains by its own lane, and that the names and routes shown for a stripe are those of its specks.
+- Proved: a sweeping goes in at the yard of the house that it's put down to, and its house, material, day and size never change. A speck counts to the same sweeping when it sticks and when it comes loose, and can only be stuck where its yard's water passes.
+- Proved: a stripe credits each source with just as many specks as it has there, and names no other. Its houses are those with specks in it, from most to fewest, and its first material is the commonest.
+- Only tested: that each chore is done once, that each house drains by its own lane, when a stripe is called mixed or marked as after a feast, and which specks and routes a stripe lights up.
 
 **Every speck is moving, stuck or washed out.**
-- Proved: for each sweeping, those three add up to what was swept, whatever is done and in whatever order. So do the totals for the city, for a filter and for each house. A speck is washed out just when it's down to the river.
-- Only tested: which specks a filter admits, which house a row is credited to, and the figures on the screen.
+- Proved: each speck that was swept is in just one of those places, and there are no others, whatever is done and in whatever order. A speck is washed out just when it's down to the river.
+- Proved: the totals for the city, for a filter and for each house count just the sweepings that match, and add up to what was swept. A house has one row if it swept any of what the filter asks for, and otherwise has none.
+- Only tested: that the page passes on the visitor's filter, and puts each figure under the right heading.
 
 **Layers lie strictly in order of arrival.**
-- Proved: a speck is only ever laid on top, never over one that arrived later, and is never dated before it got there. The stripes cover every layer once, in that order.
-- Only tested: choosing which specks are caught and working out the moment that each arrives, where one stripe ends and the next begins, and that some of a plucked clog lodges further down.
+- Proved: no speck came to its place in a clog before one under it came to its own, even by a fraction of a millisecond. Two may arrive at the same instant. Each is dated by the millisecond in which it got there, and isn't stuck before then.
+- Proved: a speck is only ever laid on top, and a clog keeps its corner, its cause and its layers until it's plucked. A caught speck does lodge, if it's on its way there, there's room and it's in turn. No speck can reach a clog in the step that sweeps it in.
+- Proved: the stripes cover every layer once, in order. So do the days on the ruler, and each layer is marked with the day that it arrived.
+- Only tested: choosing which specks are caught, so the proofs would allow a clog that caught none. The choice is compared with a plain model, with the time cut up in many ways. Also only tested are finding the highest clog on each house's way, where one stripe ends and the next begins, and that some of a plucked clog lodges further down.
 
 **Nothing travels uphill.**
-- Proved: every drain falls toward the river, time never runs backward, and a moving speck only sinks. Sticking doesn't lift a speck, and a pluck starts it from just where it lay.
-- Only tested: turning a speck's height into a place on the canvas. A test also follows every speck through five plucks.
+- Proved: every drain falls toward the river and never changes, time never runs backward, and a moving speck only sinks. Sticking doesn't lift a speck, and a pluck starts it from just where it lay.
+- Only tested: that a clog's heights lie within the drain above its corner, and turning a speck's height into a place on the canvas. A test also follows every speck through five plucks.
 
-The page tests read back the ledger, a diary, the filters, the table and some pixels. They also try a canceled drag, a double click, a half-typed name, a phone's screen and random clicking. With no GPU, the whole city ran at about 48 frames a second in Stet's profiler, and at about half that while the camera glided or the city faded.
+**Panics.**
+- Proved: opening the city, running its time, plucking, dropping a find, and surveying the clogs and sweepings all end without a panic. That assumes enough memory, and that Stet's library works as it says.
+- Checked at run time: that a find is dropped at one of the city's corners.
+- Only tested: that the rest doesn't panic, which includes the filters' totals, the painting and the views.
+
+The page tests read back the ledger, a diary, the filters, the table and some pixels. They also try the wheel, a pinch, a canceled drag, a double click, a half-typed name, a phone's screen and random clicking. With no GPU, the whole city ran at about 48 frames a second in Stet's profiler, and at about half that while the camera glided or the city faded.
 
 ## The code
 
