@@ -39,6 +39,20 @@ test "a thing whose corner is taken is lost later" {
   expect town.flow.clogs.get(corner.junction)?.cause == some(:lost(:bead))
 }
 
+test "a diary unravels even if another thing is waiting to be lost at its corner" {
+  var town = at_opening()
+  corner = corner_named("Dancers' Lane")
+  _ = town.pluck(corner_named("Carters' Lane").junction)
+  expect town.drop_in(:wheel, corner)
+  town.run_for(5 * day_length)
+  (size, plucked_at) = (town.flow.clogs[corner.junction].layers.size, town.flow.now)
+  expect town.pluck(corner.junction)?.name == "Well Street"
+  town.run_for(2 * day_length)
+  in_lane = town.flow.clogs[corner.junction].layers
+  expect in_lane.size > 0 and in_lane.count(layer => layer.speck.started == plucked_at) == 0
+  expect town.flow.clogs[corner_named("Well Street").junction].layers.size > size / 4
+}
+
 // The height of each speck in the drains, by its sweeping and its number.
 fn heights(flow: Flow) -> Map<(Int, Int), Int> {
   var seen = List<((Int, Int), Int)>()
