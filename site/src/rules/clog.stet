@@ -26,6 +26,8 @@ pub type Clog {
   pub readonly layers: List<Layer> = [],
 }
   claim @layers.size <= @corner.room
+  // What's plucked loose goes down the street, and doesn't settle back where it was.
+  claim every layer in @layers { layer.speck.freed_from != @corner.junction }
   // No speck lies under one that arrived before it.
   claim every upper in 0..@layers.size {
     every lower in 0..upper { @layers[lower].arrived <= @layers[upper].arrived }
@@ -94,7 +96,7 @@ pub spec fn Clog.would_take(self, layer: Layer) -> Bool {
 // oldest layers most, so the stripes draw out in order and don't slide off in a lump.
 pub fn Clog.loosened(self, depth: Size, now: Time) -> Speck {
   require depth < @layers.size
-  claim result.number == @layers[depth].number
+  claim result.number == @layers[depth].number and result.freed_from == @corner.junction
   claim result.height_at(now) == @corner.height_of(depth)
 
   Speck {
@@ -102,6 +104,7 @@ pub fn Clog.loosened(self, depth: Size, now: Time) -> Speck {
     started: now,
     start_height: @corner.height_of(depth),
     pace: usual_pace + 2 * usual_pace * (@layers.size - depth) / @layers.size,
+    freed_from: @corner.junction,
     is_caked: depth % 3 == 0,
   }
 }

@@ -12,6 +12,8 @@ pub data Speck {
   started: Time,
   start_height: Height,
   pace: Pace,
+  // The junction of the clog that it last came loose from.
+  freed_from: Size? = none,
   // It's sticky from an old clog, and will cling to the next that it meets.
   is_caked: Bool = false,
 }
