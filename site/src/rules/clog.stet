@@ -58,14 +58,14 @@ pub fn Clog.face(self) -> Height { @corner.height_of(@layers.size) }
 
 pub fn Clog.is_full(self) -> Bool { @layers.size == @corner.room }
 
-// Lays a speck on top, unless there's no room, it's misdated, or it had gone by its place before
-// the top one came to rest.
+// Lays a speck on top, unless there's no room, it came loose from this corner, it's misdated, or it
+// had gone by its place before the top one came to rest.
 pub fn Clog.add(edit self, layer: Layer) -> Bool {
   claim result == old @would_take(layer)
   claim @layers == if result { old @layers + [layer] } else { old @layers }
   claim @corner == old @corner and @cause == old @cause
 
-  if @is_full() { return false }
+  if @is_full() or layer.speck.freed_from == @corner.junction { return false }
   arrival = layer.speck.arrival_at(@face())
   if arrival.time != layer.arrived { return false }
   if @layers.last() is some(top) {
@@ -88,6 +88,7 @@ pub fn Clog.add(edit self, layer: Layer) -> Bool {
 pub spec fn Clog.would_take(self, layer: Layer) -> Bool {
   came = layer.came_at(@corner, @layers.size)
   @layers.size < @corner.room
+    and layer.speck.freed_from != @corner.junction
     and came.rounds_up_to(layer.arrived)
     and every depth, under in @layers { under.came_at(@corner, depth).is_by(came) }
 }

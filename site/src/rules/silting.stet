@@ -125,6 +125,7 @@ fn comers_down_to(level: Height, clog: Clog, flow: Flow, until: Time) -> List<Co
 
 // The specks that aren't caught seep through.
 fn catches(clog: Clog, sweeping: Size, speck: Speck) -> Bool {
+  if speck.freed_from == clog.corner.junction { return false }
   if speck.is_caked { return true }
   if clog.cause is :clod(_) { return false }
   chance.roll(100, clog.corner.junction, sweeping, speck.number) < clog.corner.grip

@@ -160,6 +160,14 @@ test "a third of a plucked clog lodges at the next corner, and after the last it
   expect flow.clogs.is_empty() and flow.sweepings[0].washed_out == 9
 }
 
+test "a diary slips past whatever blocks its corner next" (cause: Cause) {
+  var flow = clogged_with(9)
+  _ = unravel(edit flow, mouth.junction, [mouth, bend])
+  flow.block(mouth, cause)
+  advance(edit flow, 2000)
+  expect numbers_stuck_at(flow, mouth) == [] and numbers_stuck_at(flow, bend) == [0, 3, 6]
+}
+
 test "fresh specks slip past a clod" {
   var flow = two_lanes()
   flow.block(bend, :clod(:wheel))
