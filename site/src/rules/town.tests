@@ -53,6 +53,37 @@ test "a diary unravels even if another thing is waiting to be lost at its corner
   expect town.flow.clogs[corner_named("Well Street").junction].layers.size > size / 4
 }
 
+// How many of the specks that a pluck at this time set loose have stuck again.
+fn lodged_from(town: Town, plucked_at: Time) -> Int {
+  town.flow.clogs.values()
+    .sum(clog => clog.layers.count(layer => layer.speck.started == plucked_at))
+}
+
+test "some of a diary lodges even if the next corner fills before it gets there" {
+  var town = at_opening()
+  lane = corner_named("Sparrow Lane")
+  _ = town.pluck(corner_named("Fish Lane").junction)
+  expect town.drop_in(:die, lane)
+  town.run_for(23_000)
+  (size, plucked_at) = (town.flow.clogs[lane.junction].layers.size, town.flow.now)
+  expect town.pluck(lane.junction)?.name == "Granary Street"
+  frame = each(100, longest_step)
+  for _ in 0..4 * day_length / frame { town.run_for(frame) }
+  expect lodged_from(town, plucked_at) > size / 4
+}
+
+test "some of a diary lodges even if a bare thing is plucked from the next corner" {
+  var town = at_opening()
+  (lane, street) = (corner_named("Goat Lane"), corner_named("Well Street"))
+  _ = town.pluck(corner_named("Fish Lane").junction)
+  town.run_for(1)
+  plucked_at = town.flow.now
+  expect town.drop_in(:die, street) and town.pluck(lane.junction) == street
+  _ = town.pluck(street.junction)
+  town.run_for(2 * day_length)
+  expect lodged_from(town, plucked_at) > lane.room / 4
+}
+
 // The height of each speck in the drains, by its sweeping and its number.
 fn heights(flow: Flow) -> Map<(Int, Int), Int> {
   var seen = List<((Int, Int), Int)>()
