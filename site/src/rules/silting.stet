@@ -131,6 +131,31 @@ fn catches(clog: Clog, sweeping: Size, speck: Speck) -> Bool {
   chance.roll(100, clog.corner.junction, sweeping, speck.number) < clog.corner.grip
 }
 
+// The corner is below the junction and has room, and a caked speck from that way has yet to pass
+// it.
+spec fn could_lodge(flow: Flow, junction: Size, corner: Corner) -> Bool {
+  depth = flow.clogs.get(corner.junction)?.layers.size else 0
+  corner.junction != junction
+    and flow.drains.leads(junction, corner.junction)
+    and depth < corner.room
+    and any sweeping in flow.sweepings {
+      flow.drains.leads(sweeping.source.yard, junction) and any speck in sweeping.moving {
+        speck.is_caked
+          and speck.freed_from != corner.junction
+          and speck.height_at(flow.now) > corner.foot + depth * corner.rise
+      }
+    }
+}
+
+// If the caked specks that go by this junction could lodge further down, a clog is waiting there.
+pub spec fn has_berth(flow: Flow, junction: Size, corners: [Corner]) -> Bool {
+  if any corner in corners { could_lodge(flow, junction, corner) } {
+    any corner in corners {
+      could_lodge(flow, junction, corner) and flow.clogs.has(corner.junction)
+    }
+  }
+}
+
 // Plucks a clog, and returns the corner where some of it will lodge. If that corner is clear, a
 // clod is left there for the caked specks to cling to.
 pub fn unravel(edit flow: Flow, junction: Size, corners: [Corner]) -> Corner? {

@@ -4,7 +4,7 @@ import ./chores { Chore, fastest_pace, is_at_home, lowest_start }
 import ./city { city, corner_named }
 import ./clog { Corner }
 import ./flow { Flow, have_arrived_by, keeps_layers, keeps_sources }
-import ./silting
+import ./silting { has_berth }
 import ./things { Thing }
 
 // Visitors come when the drains have filled, and the first clogs have a week or so to tell.
@@ -78,6 +78,13 @@ fn Town.step(edit self, until: Time) {
   proved require @flow.now <= until <= @flow.now + longest_step
   claim @flow.now == until and keeps_the_past(old @flow, @flow)
 
+  // A clog that fills up doesn't leave the old silt that was bound for it with nowhere to lodge.
+  claim every junction, clog in old @flow.clogs {
+    if not clog.is_full() and @flow.clogs.get(junction)?.is_full() == true {
+      has_berth(@flow, junction, city.corners)
+    }
+  }
+
   since = @flow.now
   @lose_things()
   silting.advance(edit @flow, until)
@@ -147,6 +154,7 @@ pub fn Town.pluck(edit self, junction: Size) -> Corner? {
   claim terminates
   claim @flow.now == old @flow.now and keeps_sources(old @flow.sweepings, @flow.sweepings)
   claim not @flow.clogs.has(junction)
+  claim if (old @flow.clogs).has(junction) { has_berth(@flow, junction, city.corners) }
   claim every other, clog in old @flow.clogs { other == junction or @flow.clogs.get(other) == clog }
 
   silting.unravel(edit @flow, junction, city.corners)
