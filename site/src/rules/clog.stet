@@ -106,6 +106,6 @@ pub fn Clog.loosened(self, depth: Size, now: Time) -> Speck {
     start_height: @corner.height_of(depth),
     pace: usual_pace + 2 * usual_pace * (@layers.size - depth) / @layers.size,
     freed_from: @corner.junction,
-    is_caked: depth % 3 == 0,
+    caked_by: if depth % 3 == 0 { @cause.thing() } else { none },
   }
 }

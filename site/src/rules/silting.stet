@@ -5,6 +5,7 @@ import ./clog { Clog, Corner, Layer }
 import ./drains { Height }
 import ./flow { Flow, have_arrived_by, keeps_layers, keeps_sources }
 import ./speck { Arrival, Speck }
+import ./things { Thing }
 
 // A speck that a clog may catch. It's `due` at the face at this time, if the face stays where it
 // is.
@@ -126,7 +127,7 @@ fn comers_down_to(level: Height, clog: Clog, flow: Flow, until: Time) -> List<Co
 // The specks that aren't caught seep through.
 fn catches(clog: Clog, sweeping: Size, speck: Speck) -> Bool {
   if speck.freed_from == clog.corner.junction { return false }
-  if speck.is_caked { return true }
+  if speck.caked_by is not none { return true }
   if clog.cause is :clod(_) { return false }
   chance.roll(100, clog.corner.junction, sweeping, speck.number) < clog.corner.grip
 }
@@ -140,7 +141,7 @@ spec fn could_lodge(flow: Flow, junction: Size, corner: Corner) -> Bool {
     and depth < corner.room
     and any sweeping in flow.sweepings {
       flow.drains.leads(sweeping.source.yard, junction) and any speck in sweeping.moving {
-        speck.is_caked
+        speck.caked_by is not none
           and speck.freed_from != corner.junction
           and speck.height_at(flow.now) > corner.foot + depth * corner.rise
       }
@@ -156,31 +157,107 @@ pub spec fn has_berth(flow: Flow, junction: Size, corners: [Corner]) -> Bool {
   }
 }
 
-// Plucks a clog, and returns the corner where some of it will lodge. If that corner is clear, a
-// clod is left there for the caked specks to cling to.
+// Plucks a clog, and returns the corner where some of it will lodge.
 pub fn unravel(edit flow: Flow, junction: Size, corners: [Corner]) -> Corner? {
   claim identical(flow.drains, old flow.drains) and flow.now == old flow.now
   claim keeps_sources(old flow.sweepings, flow.sweepings)
   claim not flow.clogs.has(junction)
   claim every other, clog in old flow.clogs { other == junction or flow.clogs.get(other) == clog }
   claim every other, clog in flow.clogs {
-    (old flow.clogs).get(other) == clog or (clog.layers.is_empty() and corners.has(clog.corner))
+    (old flow.clogs).get(other) == clog or is_new_clod(clog, corners)
   }
 
-  clog = try flow.clogs.get(junction)
-  (thing, was_bare) = (clog.cause.thing(), clog.layers.is_empty())
+  claim if (old flow.clogs).has(junction) { has_berth(flow, junction, corners) }
+
+  if not flow.clogs.has(junction) { return none }
   flow.pluck(junction)
-  if was_bare { return none }
-  corner = try next_corner_with_room(flow, junction, corners)
+  pass_on(edit flow, junction, corners)
+}
+
+pub fn full_clogs(flow: Flow) -> List<Size> {
+  claim every junction: Size {
+    result.has(junction) == (flow.clogs.get(junction) is some(clog) and clog.is_full())
+  }
+
+  flow.clogs.keys().filter(junction => flow.clogs.get(junction) is some(clog) and clog.is_full())
+}
+
+// When a clog fills up, the caked specks that it has no room for go on to the next corner.
+pub fn overflow(edit flow: Flow, were_full: [Size], corners: [Corner]) {
+  proved require every junction, _ in flow.clogs { junction < flow.drains.junctions.size }
+  claim never panics
+  claim has_only_left_clods(old flow, flow, corners)
+  claim every junction, clog in old flow.clogs {
+    if clog.is_full() and not were_full.has(junction) { has_berth(flow, junction, corners) }
+  }
+
+  full = full_clogs(flow)
+  for at, junction in full {
+    invariant has_only_left_clods(old flow, flow, corners)
+    invariant every done in full[..at] { were_full.has(done) or has_berth(flow, done, corners) }
+
+    if not were_full.has(junction) { pass_on(edit flow, junction, corners) }
+  }
+}
+
+spec fn is_new_clod(clog: Clog, corners: [Corner]) -> Bool {
+  clog.cause is :clod(_) and clog.layers.is_empty() and corners.has(clog.corner)
+}
+
+spec fn has_only_left_clods(before: Flow, after: Flow, corners: [Corner]) -> Bool {
+  identical(after.drains, before.drains)
+    and after.now == before.now
+    and identical(after.sweepings, before.sweepings)
+    and (every junction, clog in before.clogs { after.clogs.get(junction) == clog })
+    and every junction, clog in after.clogs {
+      before.clogs.has(junction) or is_new_clod(clog, corners)
+    }
+}
+
+// Returns the next corner where the caked specks that go by this junction could lodge. If it's
+// clear, a clod is left there for them to cling to.
+fn pass_on(edit flow: Flow, junction: Size, corners: [Corner]) -> ignorable Corner? {
+  claim has_only_left_clods(old flow, flow, corners)
+  claim flow.clogs.has(junction) == (old flow.clogs).has(junction)
+  claim has_berth(flow, junction, corners)
+  claim every other: Size {
+    if has_berth(old flow, other, corners) { has_berth(flow, other, corners) }
+  }
+
+  (corner, thing) = try next_berth(flow, junction, corners)
   flow.block(corner, :clod(thing))
   corner
 }
 
-fn next_corner_with_room(flow: Flow, from: Size, corners: [Corner]) -> Corner? {
-  for junction in flow.drains.route(from)[1..] {
-    corner = corners.first_where(corner => corner.junction == junction) else continue
-    if not (flow.clogs.get(junction)?.is_full() else false) { return corner }
+// Of two corners on one way down, the nearer has the higher junction.
+fn next_berth(flow: Flow, junction: Size, corners: [Corner]) -> (Corner, Thing)? {
+  claim if result is some((next, _)) { corners.has(next) and could_lodge(flow, junction, next) }
+  claim every corner in corners {
+    if could_lodge(flow, junction, corner) {
+      result is some((next, _)) and corner.junction <= next.junction
+    }
   }
 
-  none
+  corners
+    .filter_map(corner => (corner, try first_bound_for(corner, flow, junction)))
+    .max_by(((corner, _)) => corner.junction)
+}
+
+// What caked the foremost speck that could lodge at this corner by way of the junction.
+fn first_bound_for(corner: Corner, flow: Flow, junction: Size) -> Thing? {
+  claim (result is not none) == could_lodge(flow, junction, corner)
+
+  depth = flow.clogs.get(corner.junction)?.layers.size else 0
+  if corner.junction == junction or depth >= corner.room { return none }
+  if not flow.drains.passes(junction, corner.junction) { return none }
+  face = corner.height_of(depth)
+  coming = flow.sweepings
+    .filter(sweeping => flow.drains.passes(sweeping.source.yard, junction))
+    .flat_map(sweeping => sweeping.moving.filter(speck => {
+      speck.caked_by is not none
+        and speck.freed_from != corner.junction
+        and speck.height_at(flow.now) > face
+    }))
+
+  coming.min_by(speck => speck.height_at(flow.now))?.caked_by
 }

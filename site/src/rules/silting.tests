@@ -58,7 +58,7 @@ fn watched(flow: Flow, until: Time) -> List<List<Layer>> {
         }
 
         for one in sweeping.moving {
-          if stuck.has((id, one.number)) or (clog.cause is :clod(_) and not one.is_caked) {
+          if stuck.has((id, one.number)) or (clog.cause is :clod(_) and one.caked_by is none) {
             continue
           }
 
@@ -109,7 +109,7 @@ test "two clogs fill as someone watching would see, however time is cut up" (
     var specks = List<Speck>()
     for number in 0..60 {
       plain = speck(number, 446_010 + 10 * rng.below(500), pace: 10 + 10 * rng.below(5))
-      specks.push(Speck { ..plain, is_caked: rng.below(2) == 0 })
+      specks.push(Speck { ..plain, caked_by: if rng.below(2) == 0 { :wheel } else { none } })
     }
 
     flow.sweep_in(source(yard), specks)
@@ -188,4 +188,26 @@ test "a full corner is passed over" {
   fork = Corner { name: "Fork", junction: 2, foot: 236_000, rise: 10, room: 0 }
   flow.block(fork, :lost(:die))
   expect unravel(edit flow, mouth.junction, [mouth, fork, bend]) == bend
+}
+
+test "the caked specks that one corner has no room for lodge at the next" {
+  room = each(1..=3)
+  var flow = clogged_with(9)
+  fork = Corner { name: "Fork", junction: 2, foot: 236_000, rise: 10, room: u16(room) }
+  corners = [bend, mouth, fork]
+  expect unravel(edit flow, mouth.junction, corners) == fork
+  for _ in 0..100 {
+    were_full = full_clogs(flow)
+    advance(edit flow, flow.now + 1)
+    overflow(edit flow, were_full, corners)
+  }
+
+  caked: List<Size> = [0, 3, 6]
+  expect numbers_stuck_at(flow, fork) == caked[..room]
+  if room == 3 {
+    expect not flow.clogs.has(bend.junction)
+  } else {
+    expect numbers_stuck_at(flow, bend) == caked[room..]
+    expect flow.clogs[bend.junction].cause == :clod(:wheel)
+  }
 }

@@ -1,5 +1,6 @@
 import ./calendar { Time }
 import ./drains { Height }
+import ./things { Thing }
 
 // The height that a speck loses in each millisecond.
 pub type Pace = Int where 1 <= it <= 100_000
@@ -14,8 +15,8 @@ pub data Speck {
   pace: Pace,
   // The junction of the clog that it last came loose from.
   freed_from: Size? = none,
-  // It's sticky from an old clog, and will cling to the next that it meets.
-  is_caked: Bool = false,
+  // It's sticky from the clog that this thing began, and will cling to the next that it meets.
+  caked_by: Thing? = none,
 }
 
 pub fn Speck.height_at(self, time: Time) -> Int { @start_height - @pace * (time - @started) }

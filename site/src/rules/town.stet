@@ -85,10 +85,11 @@ fn Town.step(edit self, until: Time) {
     }
   }
 
-  since = @flow.now
+  (since, were_full) = (@flow.now, silting.full_clogs(@flow))
   @lose_things()
   silting.advance(edit @flow, until)
   do_chores(edit @flow, since)
+  silting.overflow(edit @flow, were_full, city.corners)
 }
 
 fn do_chores(edit flow: Flow, since: Time) {

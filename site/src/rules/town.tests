@@ -80,7 +80,7 @@ test "some of a diary lodges even if a bare thing is plucked from the next corne
   plucked_at = town.flow.now
   expect town.drop_in(:die, street) and town.pluck(lane.junction) == street
   _ = town.pluck(street.junction)
-  town.run_for(2 * day_length)
+  town.run_for(4 * day_length)
   expect lodged_from(town, plucked_at) > lane.room / 4
 }
 
