@@ -1,5 +1,5 @@
 import test_tabs { BrowserTab, css }
-import ./visitor { on_canvas, open_paused, settle }
+import ./visitor { on_canvas, open_paused, pinch, settle }
 
 with test_tabs
 
@@ -47,16 +47,6 @@ test "the wheel zooms about the pointer, even when that's over a pin" {
   near = house_under(tab, x, y)
   factor = near.width() / far.width()
   expect factor > 1.1 and is_enlarged(near, far, factor, pointer)
-}
-
-// Two fingers start `from` pixels to each side of a point, and end `to` pixels from it.
-fn pinch(tab: BrowserTab, x: F64, y: F64, from: F64, to: F64) {
-  tab.finger_down(css("#specks"), x - from, y)
-  tab.finger_down(css("#specks"), x + from, y, finger: 2)
-  tab.finger_move(css("#specks"), x - to, y)
-  tab.finger_move(css("#specks"), x + to, y, finger: 2)
-  tab.finger_up()
-  tab.finger_up(finger: 2)
 }
 
 test "a pinch zooms by as much as the fingers spread, and picks nothing" {

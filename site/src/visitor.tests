@@ -37,6 +37,16 @@ pub fn click_map(tab: BrowserTab, point: Point, shown: Area = bounds) {
   tab.pointer_up()
 }
 
+// Two fingers start `from` pixels to each side of a point, and end `to` pixels from it.
+pub fn pinch(tab: BrowserTab, x: F64, y: F64, from: F64, to: F64) {
+  tab.finger_down(css("#specks"), x - from, y)
+  tab.finger_down(css("#specks"), x + from, y, finger: 2)
+  tab.finger_move(css("#specks"), x - to, y)
+  tab.finger_move(css("#specks"), x + to, y, finger: 2)
+  tab.finger_up()
+  tab.finger_up(finger: 2)
+}
+
 pub fn ground_at(tab: BrowserTab, x: F64, y: F64) -> TestColor {
   tab.color_at(css("#ground"), x, y)
 }

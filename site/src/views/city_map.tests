@@ -1,9 +1,9 @@
-import test_tabs { TestColor, css }
+import test_tabs { TestColor, css, wait }
 import ../paint/course
 import ../rules/city { corner_named }
 import ../rules/sweeping { Material }
 import ../rules/town
-import ../visitor { click_map, numbers, on_canvas, open_paused, settle }
+import ../visitor { click_map, numbers, on_canvas, open_paused, pinch, settle }
 
 with test_tabs
 
@@ -22,6 +22,25 @@ test "a click opens a clog, another picks the stripe under it, and one on the st
   tab.press_in(css("#specks"), "0")
   click_map(tab, Point(640.0, 560.0))
   expect tab.is_visible("Toy cart's wheel") and tab.count(css(".picked")) == 0
+}
+
+test "a double click on a clog's pin opens it, and doesn't filter by the house behind it" {
+  tab = open_paused()
+  tab.set_frame_rate(60)
+  wait(300ms)
+  tab.double_click(css(".pin button", text: "Carters' Lane"))
+  expect tab.is_visible("Toy cart's wheel") and tab.count(css(".sifted")) == 0
+}
+
+test "a double click on the thing under a closed clog opens it, and doesn't pluck it" {
+  snag = course.snag_at(corner_named("Carters' Lane")).middle()
+  tab = open_paused()
+  (x, y) = on_canvas(tab, snag.x, snag.y)
+  pinch(tab, x, y, 20.0, 100.0)
+  settle()
+  tab.point_at(css("#specks"), x, y)
+  tab.double_click(css("#specks"))
+  expect tab.texts(css(".panel h2")) == ["Carters' Lane"]
 }
 
 test "close up, each stripe of one material is painted in that material's color" {
