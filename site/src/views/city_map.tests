@@ -1,6 +1,6 @@
-import test_tabs { TestColor, css, wait }
+import test_tabs { BrowserTab, TestColor, css, wait }
 import ../paint/course
-import ../rules/city { corner_named }
+import ../rules/city { city, corner_named }
 import ../rules/sweeping { Material }
 import ../rules/town
 import ../visitor { click_map, numbers, on_canvas, open_paused, pinch, settle }
@@ -41,6 +41,37 @@ test "a double click on the thing under a closed clog opens it, and doesn't pluc
   tab.point_at(css("#specks"), x, y)
   tab.double_click(css("#specks"))
   expect tab.texts(css(".panel h2")) == ["Carters' Lane"]
+}
+
+test "a double click does just what one click does, on any pin, clog or house" {
+  set_time_limit(240s)
+  tab = open_paused()
+  tab.set_frame_rate(60)
+  map = tab.bounding_box(css(".map"))
+  pins =
+    tab.bounding_boxes(css(".pin button")).map(pin => (pin.x - map.x + 20.0, pin.y - map.y + 8.0))
+  places = town.at_opening().flow.clogs.map((_, clog) => course.snag_at(clog.corner).middle())
+    + List.filled_by(3, i => city.houses[30 * i].court.middle())
+  for (x, y) in pins + places.map(place => on_canvas(tab, place.x, place.y)) {
+    once = screen_after(tab, x, y, () => {
+      tab.pointer_down()
+      tab.pointer_up()
+    })
+
+    expect screen_after(tab, x, y, () => tab.double_click(css(".map"))) == once
+  }
+}
+
+// Escape then puts the page back as it was.
+fn screen_after(tab: BrowserTab, x: F64, y: F64, press: fn()) -> Text {
+  settle()
+  tab.point_at(css(".map"), x, y)
+  press()
+  tab.hover(css("h1"))
+  settle()
+  screen = tab.screen()
+  tab.press("escape")
+  screen
 }
 
 test "close up, each stripe of one material is painted in that material's color" {
