@@ -13,6 +13,7 @@ import ./sieve { Sifted }
 
 pub view CityMap() {
   var pointers = gestures.Pointers.new()
+  var taps = gestures.Taps.new()
 
   // Where on the canvas a mouse is resting.
   var hover: Point? = none
@@ -23,9 +24,14 @@ pub view CityMap() {
     @hover = if @pointers.count() == 0 and not event.touch { Point(event.x, event.y) } else { none }
   }
 
+  // The first half of a double click changes what's under the pointer, so the second is dropped.
+  // The first may have been on a pin, which is why the whole map listens.
   fn lift(event: PointerEvent) {
     @hover = none
-    if @pointers.lift(event) { reading.choose(target_under(Point(event.x, event.y))) }
+    is_second = @taps.is_double(event)
+    if @pointers.lift(event) and not is_second {
+      reading.choose(target_under(Point(event.x, event.y)))
+    }
   }
 
   fn press_key(event: KeyEvent) {
@@ -37,6 +43,7 @@ pub view CityMap() {
   <section
     class="map"
     aria-label="The city"
+    on.pointerup={lift(event)}
     on.wheel.prevent={viewpoint.follow(gestures.wheel(event, always_zooms: true))}
   >
     <canvas id="ground" aria-hidden="true"></canvas>
@@ -49,7 +56,6 @@ pub view CityMap() {
       on.mount={await animation.run(element)}
       on.pointerdown={if event.button == 0 { @pointers.press(event) }}
       on.pointermove={move(event)}
-      on.pointerup={lift(event)}
       on.pointerleave={@hover = none}
       on.pointercancel={@pointers.cancel(event)}
       on.keydown={press_key(event)}

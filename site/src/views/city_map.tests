@@ -24,6 +24,21 @@ test "a click opens a clog, another picks the stripe under it, and one on the st
   expect tab.is_visible("Toy cart's wheel") and tab.count(css(".picked")) == 0
 }
 
+test "a finger's tap picks a house, and a drag that ends on one doesn't" {
+  court = city.houses[36].court.middle()
+  tab = open_paused()
+  (x, y) = on_canvas(tab, court.x, court.y)
+  tab.point_at(css("#specks"), x, y)
+  tab.pointer_down()
+  tab.point_at(css("#specks"), x + 30.0, y)
+  tab.pointer_up()
+  settle()
+  expect tab.count(css(".sifted")) == 0
+  tab.finger_down(css("#specks"), x + 30.0, y)
+  tab.finger_up()
+  expect tab.is_visible("Everything from Peacock House")
+}
+
 test "a double click on a clog's pin opens it, and doesn't filter by the house behind it" {
   tab = open_paused()
   tab.set_frame_rate(60)
@@ -62,15 +77,17 @@ test "a double click does just what one click does, on any pin, clog or house" {
   }
 }
 
-// Escape then puts the page back as it was.
+// Presses a point of the whole city, reads what that shows, and steps back out.
 fn screen_after(tab: BrowserTab, x: F64, y: F64, press: fn()) -> Text {
   settle()
   tab.point_at(css(".map"), x, y)
   press()
   tab.hover(css("h1"))
   settle()
-  screen = tab.screen()
-  tab.press("escape")
+  screen = tab.texts(css(".map, .panel")).join("\n")
+
+  // The first Escape may only close a tooltip.
+  for _ in 0..2 { tab.press("escape") }
   screen
 }
 
