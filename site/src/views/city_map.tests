@@ -24,6 +24,14 @@ test "a click opens a clog, another picks the stripe under it, and one on the st
   expect tab.is_visible("Toy cart's wheel") and tab.count(css(".picked")) == 0
 }
 
+test "on a phone, a stripe of a street's open clog can be picked on the map" {
+  corner = corner_named("Granary Street")
+  tab = open_paused(width: 375, height: 600)
+  tab.click("Read Granary Street")
+  click_map(tab, course.area_of(corner, 3900, 3901).middle(), shown: course.surroundings(corner))
+  expect tab.count(css(".picked")) == 1
+}
+
 test "a finger's tap picks a house, and a drag that ends on one doesn't" {
   court = city.houses[36].court.middle()
   tab = open_paused()
