@@ -1,6 +1,7 @@
 // Where the visitor is looking.
 import extra/gestures { Motion }
 import ./paint/camera { Camera }
+import ./paint/target { can_pick_stripes }
 import ./rules/city { bounds }
 import ./rules/geometry { Area, Point }
 import ./world
@@ -14,9 +15,7 @@ pub var camera = Camera { middle: bounds.middle(), scale: 1.0, width: 1.0, heigh
 var goal: Area? = bounds
 
 pub live is_zoomed_in = @camera.scale > @camera.framing(bounds).scale * 1.01
-
-// Whether the camera is close enough to tell one stripe from the next.
-pub live shows_stripes = @camera.scale > 2.0
+pub live shows_stripes = can_pick_stripes(@camera)
 
 pub fn look_at(area: Area) { @goal = area }
 pub fn show_all() { @goal = bounds }

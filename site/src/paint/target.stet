@@ -3,9 +3,13 @@ import ../rules/city { city }
 import ../rules/clog { Corner }
 import ../rules/diary { Diary, Stripe }
 import ../rules/geometry { Point }
+import ./camera { Camera }
 import ./course
 
 pub type Target = ground | house(Size) | clog(Corner) | cause(Corner) | stripe(Corner, Stripe)
+
+// Whether the camera is close enough to tell one stripe from the next.
+pub fn can_pick_stripes(camera: Camera) -> Bool { camera.scale > 2.0 }
 
 // From far off a clog is one target, with room around it for a finger.
 pub fn at(point: Point, diaries: [Diary], shows_stripes: Bool) -> Target {
