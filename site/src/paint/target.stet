@@ -8,8 +8,13 @@ import ./course
 
 pub type Target = ground | house(Size) | clog(Corner) | cause(Corner) | stripe(Corner, Stripe)
 
-// Whether the camera is close enough to tell one stripe from the next.
-pub fn can_pick_stripes(camera: Camera) -> Bool { camera.scale > 2.0 }
+const opened_views = city.corners.map(course.surroundings)
+
+// Whether the camera is close enough to tell one stripe from the next. On a small screen, that's
+// about as close as opening a corner brings it.
+pub fn can_pick_stripes(camera: Camera) -> Bool {
+  camera.scale > 2.0 or opened_views.any(area => camera.scale > 0.9 * camera.framing(area).scale)
+}
 
 // From far off a clog is one target, with room around it for a finger.
 pub fn at(point: Point, diaries: [Diary], shows_stripes: Bool) -> Target {
