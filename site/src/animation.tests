@@ -7,6 +7,15 @@ with test_tabs
 
 const corner = corner_named("Smoke Lane")
 
+// With this many frames a second, most of them come between two surveys.
+fn open_at_corner() -> BrowserTab {
+  tab = open_paused()
+  tab.click("Read Smoke Lane")
+  tab.set_frame_rate(20)
+  settle()
+  tab
+}
+
 // The colors down the middle of the lane, where the clog grows in the first seconds of a visit.
 fn newest_layers(tab: BrowserTab) -> List<TestColor> {
   List.filled_by(30, i => {
@@ -30,12 +39,18 @@ fn expect_fresh_picture(tab: BrowserTab) {
 
 test "a pause leaves no layer without the mud of its stripe" {
   set_time_limit(120s)
-  tab = open_paused()
-  tab.click("Read Smoke Lane")
-  tab.set_frame_rate(20)
-  settle()
+  tab = open_at_corner()
   tab.click("Hurry")
   wait(200ms)
   tab.click("Pause")
+  expect_fresh_picture(tab)
+}
+
+test "however long and fast time has run, the picture that's left is up to date" {
+  set_time_limit(240s)
+  tab = open_at_corner()
+  tab.click(each("Play", "Hurry"))
+  wait(each(150ms, 450ms))
+  tab.press("p")
   expect_fresh_picture(tab)
 }
