@@ -18,12 +18,15 @@ pub var town = at_opening()
 pub var survey = Survey(@town)
 pub var speed = if prefers_stillness() { Speed.paused } else { Speed.usual }
 
-// This goes up whenever the town changes, which is far quicker to compare than the town is.
+// This goes up whenever the town or its survey changes, and is far quicker to compare than they are.
 pub var revision = 0
 
 pub fn prefers_stillness() -> Bool { Window.matches_media("(prefers-reduced-motion: reduce)") }
 
-pub fn take_survey() { @survey = Survey(@town) }
+pub fn take_survey() {
+  @survey = Survey(@town)
+  @revision += 1
+}
 
 pub fn set_speed(chosen: Speed) {
   @speed = chosen
@@ -40,14 +43,12 @@ pub fn pass_time(milliseconds: F64) {
 // Returns the corner where some of the clog will lodge. Time has to run for it to unravel.
 pub fn pluck(corner: Corner) -> Corner? {
   next = @town.pluck(corner.junction)
-  @revision += 1
   set_speed(:usual)
   next
 }
 
 pub fn drop_in(thing: Thing, corner: Corner) -> Bool {
   is_dropped = @town.drop_in(thing, corner)
-  @revision += 1
   take_survey()
   is_dropped
 }
