@@ -32,3 +32,10 @@ test "the feast's host tops the table of who swept, and is tagged on the map" {
   tab.click(role(:tab, "Blockages"))
   expect tab.is_visible("Read Goat Lane")
 }
+
+test "the question about the feast is answered while a find is being held" {
+  tab = open_paused()
+  for step in ["Read Fish Lane", "Pluck it out", "Pause", "Clay die"] { tab.click(step) }
+  tab.click("Who swept up after the feast on day 9?")
+  expect tab.texts(css(".sweeper strong")).first() == "Peacock House"
+}
