@@ -33,9 +33,17 @@ test "the feast's host tops the table of who swept, and is tagged on the map" {
   expect tab.is_visible("Read Goat Lane")
 }
 
-test "the question about the feast is answered while a find is being held" {
+const ways_to_the_question: List<List<Text>> = [
+  ["Chaff", "Blockages"],
+  ["Read Fish Lane", "Who swept"],
+  ["Read Fish Lane", "Pluck it out", "Pause", "Who swept"],
+  ["Read Fish Lane", "Pluck it out", "Pause", "Clay die"],
+]
+
+test "the question about the feast is answered wherever it's asked" {
+  set_time_limit(120s)
   tab = open_paused()
-  for step in ["Read Fish Lane", "Pluck it out", "Pause", "Clay die"] { tab.click(step) }
+  for step in ways_to_the_question[each(0..ways_to_the_question.size)] { tab.click(step) }
   tab.click("Who swept up after the feast on day 9?")
   expect tab.texts(css(".sweeper strong")).first() == "Peacock House"
 }
