@@ -1,6 +1,7 @@
 // The households that swept whatever the filter admits, and what has become of it.
 import fields
 import extra/data_table
+import ../reading
 import ../rules/calendar
 import ../rules/census { Filter, Sweeper }
 import ../rules/chores
@@ -106,6 +107,7 @@ pub view FeastButton() {
 
   fn look_into_it() {
     sifting.set(Filter { material: :ash, day: @day + 1 })
+    reading.show_tab(:sweepers)
     viewpoint.show_all()
   }
 
