@@ -18,7 +18,8 @@ pub var town = at_opening()
 pub var survey = Survey(@town)
 pub var speed = if prefers_stillness() { Speed.paused } else { Speed.usual }
 
-// This goes up whenever the town or its survey changes, and is far quicker to compare than they are.
+// This goes up whenever the town or its survey changes, and is far quicker to compare than they
+// are.
 pub var revision = 0
 
 pub fn prefers_stillness() -> Bool { Window.matches_media("(prefers-reduced-motion: reduce)") }

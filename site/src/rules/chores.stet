@@ -88,6 +88,7 @@ pub fn Chore.specks(self) -> List<Speck> {
       and speck.started == @time
       and speck.pace <= fastest_pace
       and lowest_start(@source.yard) <= speck.start_height
+      and speck.start_height <= city.drains.junctions[@source.yard].height
   }
 
   yard = city.drains.junctions[@source.yard]

@@ -180,11 +180,7 @@ pub fn Flow.pluck(edit self, junction: Size) {
   claim identical(self, Flow { ..old self, sweepings: @sweepings, clogs: @clogs })
   claim every other, _ in @clogs { other != junction and (old @clogs).has(other) }
   claim every other, clog in old @clogs { other == junction or @clogs.get(other) == clog }
-  claim if (old @clogs).get(junction) is some(clog) {
-    every depth, layer in clog.layers {
-      @sweepings[layer.sweeping].moving.has(clog.loosened(depth, @now))
-    }
-  }
+  claim has_set_loose(old self, self, junction)
 
   // Those that were already moving are just as they were.
   claim every id, sweeping in old @sweepings {
@@ -194,6 +190,16 @@ pub fn Flow.pluck(edit self, junction: Size) {
 
   clog = @clogs.swap_remove(junction) else return
   loosen(clog, @now, edit @sweepings)
+}
+
+// Every speck of the clog that was at this junction is moving, from just where it lay.
+pub spec fn has_set_loose(before: Flow, after: Flow, junction: Size) -> Bool {
+  if before.clogs.get(junction) is some(clog) {
+    every depth, layer in clog.layers {
+      after.sweepings.get(layer.sweeping) is some(sweeping)
+        and sweeping.moving.has(clog.loosened(depth, after.now))
+    }
+  }
 }
 
 fn loosen(clog: Clog, now: Time, edit sweepings: List<Sweeping>) {

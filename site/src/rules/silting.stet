@@ -3,7 +3,7 @@ import ./calendar { Time }
 import ./chance
 import ./clog { Clog, Corner, Layer }
 import ./drains { Height }
-import ./flow { Flow, have_arrived_by, keeps_layers, keeps_sources }
+import ./flow { Flow, has_set_loose, have_arrived_by, keeps_layers, keeps_sources }
 import ./speck { Arrival, Speck }
 import ./things { Thing }
 
@@ -161,7 +161,7 @@ pub spec fn has_berth(flow: Flow, junction: Size, corners: [Corner]) -> Bool {
 pub fn unravel(edit flow: Flow, junction: Size, corners: [Corner]) -> Corner? {
   claim identical(flow.drains, old flow.drains) and flow.now == old flow.now
   claim keeps_sources(old flow.sweepings, flow.sweepings)
-  claim not flow.clogs.has(junction)
+  claim not flow.clogs.has(junction) and has_set_loose(old flow, flow, junction)
   claim every other, clog in old flow.clogs { other == junction or flow.clogs.get(other) == clog }
   claim every other, clog in flow.clogs {
     (old flow.clogs).get(other) == clog or is_new_clod(clog, corners)

@@ -20,6 +20,7 @@ pub fn Survey.new(surveyed: Town) -> Survey {
 
   claim result.entries == census.of(surveyed.flow)
   claim every entry in result.entries { is_at_home(entry.source) }
+  claim result.now == surveyed.flow.now and result.finds == surveyed.finds()
 
   flow = surveyed.flow
   diaries = flow.clogs.map((_, clog) => diary.of(clog, flow.sweepings))

@@ -3,8 +3,9 @@ import ./calendar { Time, end_of_time, hour }
 import ./chores { Chore, fastest_pace, is_at_home, lowest_start }
 import ./city { city, corner_named }
 import ./clog { Corner }
-import ./flow { Flow, have_arrived_by, keeps_layers, keeps_sources }
+import ./flow { Flow, has_set_loose, have_arrived_by, keeps_layers, keeps_sources }
 import ./silting { has_berth }
+import ./sweeping { Sweeping }
 import ./things { Thing }
 
 // Visitors come when the drains have filled, and the first clogs have a week or so to tell.
@@ -124,6 +125,11 @@ fn sweep(edit flow: Flow, chore: Chore) {
   proved require chore.time <= flow.now <= chore.time + longest_step
   claim has_only_swept(old flow, flow)
 
+  // What's recorded is the chore's own house, material, day and specks.
+  claim flow.sweepings
+    == old flow.sweepings
+      + [Sweeping { source: chore.source, size: chore.size, moving: chore.specks() }]
+
   // The new specks haven't come to any clog yet.
   claim flow.sweepings.last() is some(swept) and every speck in swept.moving {
     speck.height_at(flow.now) > highest_clogs[chore.source.house]
@@ -154,7 +160,7 @@ pub fn Town.pluck(edit self, junction: Size) -> Corner? {
   claim never panics
   claim terminates
   claim @flow.now == old @flow.now and keeps_sources(old @flow.sweepings, @flow.sweepings)
-  claim not @flow.clogs.has(junction)
+  claim not @flow.clogs.has(junction) and has_set_loose(old @flow, @flow, junction)
   claim if (old @flow.clogs).has(junction) { has_berth(@flow, junction, city.corners) }
   claim every other, clog in old @flow.clogs { other == junction or @flow.clogs.get(other) == clog }
 
