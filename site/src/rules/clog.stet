@@ -77,6 +77,7 @@ pub fn Clog.add(edit self, layer: Layer) -> Bool {
 
     // It's no sooner than the top one, so it's no sooner than any.
     prove every lower, under in @layers { under.came_at(@corner, lower).is_by(came) } by {
+      // The top one is the link between them.
       order_is_transitive(under.came_at(@corner, lower), top.came_at(@corner, depth), came)
     }
   }

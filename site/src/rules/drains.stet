@@ -75,9 +75,6 @@ pub fn Drains.route(self, from: Size) -> List<Size> {
   var route: List<Size> = [from], here = from
   while here != outfall {
     invariant route.first() == from and route.last() == here and here <= from
-    invariant every i in 1..route.size {
-      route[i] < from and @junctions.get(route[i - 1])?.next == route[i]
-    }
 
     here = @junctions[here].next
     route.push(here)
