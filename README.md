@@ -8,16 +8,21 @@ It's written in Stet, whose pages are experimental, and has been tried only in C
     stet prove          # proves the claims
     stet test           # runs the tests, which need Node 22.15 or later and Chromium
 
+## Open questions
+
+- **Should a diary hold everything upstream, as the spec says?** A clog catches 50 in 100 of the fresh specks that reach it in a lane, 35 in a street and 12 in the Great Drain, and a clod catches none. A full clog records nothing more: three of the first six are full when the page opens, and all are within 45 seconds. Catching everything would give diaries of fewer days, and leave the drains below them empty until they filled.
+- **Must the page keep its speed for hours?** Every sweeping is kept, so that any day can be filtered, and each frame looks through them all. With an hour's sweepings a frame took an eighth longer, and with eight hours' half as long again. The frames could skip those that have washed out, or old days could be forgotten.
+
 ## Using it
 
 - **Open a blockage** from the map or the list. Drag to move, and scroll or pinch to zoom.
 - **Pick a stripe.** The city fades, leaving its specks and the routes back to their houses. J and K step through the stripes, and Escape steps back.
 - **Filter** by material, house or day. "Who swept" ranks the households, and marks those who cooked for a feast.
-- **Pluck out** what lies at the bottom. The diary unravels, and some of it lodges at the next corner that has room. Drop what you found at any clear corner to start another.
+- **Pluck out** what lies at the bottom. The diary unravels, and some of it lodges at the next corner that has room. If that fills up, the rest of that part goes on to the one after. Drop what you found at any clear corner to start another.
 
-A day lasts 12 seconds, and P pauses. Every visit begins on the same morning of day 13, and nothing is saved. If you've asked your device for less motion, the page opens paused. A pluck always sets time going at its usual speed.
+A day lasts 12 seconds, and P pauses. Every visit begins on the same morning of day 13, and nothing is saved. If you've asked your device for less motion, the page opens paused. A pluck always sets time going at its usual speed. A double click on the map counts as one click.
 
-A clog catches only a share of what reaches it, and stops growing when its stretch of drain is full. The rest seeps through, and so does a speck that's too close behind another to land on top of it. The clod that a pluck leaves catches only old silt. A diary is dated by when specks arrived, and the day filter goes by when they were swept.
+A clog catches only a share of what reaches it, and stops growing when its stretch of drain is full. The rest seeps through, and so does a speck that's too close behind another to land on top of it. The clod that a pluck leaves catches only old silt, and a plucked diary slips past whatever blocks its own corner next. A diary is dated by when specks arrived, and the day filter goes by when they were swept.
 
 ## The rules that it keeps
 
@@ -35,9 +40,13 @@ The proofs are about site/src/rules/. They stop at the figures and lists that th
 
 **Layers lie strictly in order of arrival.**
 - Proved: no speck came to its place in a clog before one under it came to its own, even by a fraction of a millisecond. Two may arrive at the same instant. Each is dated by the millisecond in which it got there, and isn't stuck before then.
-- Proved: a speck is only ever laid on top, and a clog keeps its corner, its cause and its layers until it's plucked. A caught speck does lodge, if it's on its way there, there's room and it's in turn. No speck can reach a clog in the step that sweeps it in.
+- Proved: a speck is only ever laid on top, and a clog keeps its corner, its cause and its layers until it's plucked. A caught speck does lodge, if it's on its way there, there's room, it's in turn and it didn't come loose from that corner. No speck can reach a clog in the step that sweeps it in.
 - Proved: the stripes cover every layer once, in order. So do the days on the ruler, and each layer is marked with the day that it arrived.
-- Only tested: choosing which specks are caught, so the proofs would allow a clog that caught none. The choice is compared with a plain model, with the time cut up in many ways. Also only tested are finding the highest clog on each house's way, where one stripe ends and the next begins, and that some of a plucked clog lodges further down.
+- Only tested: choosing which specks are caught, so the proofs would allow a clog that caught none. The choice is compared with a plain model, with the time cut up in many ways. Also only tested are finding the highest clog on each house's way, and where one stripe ends and the next begins.
+
+**A plucked diary unravels, and some of it lodges.**
+- Proved: a pluck sets every speck of the diary moving, and none sticks again at the corner that it has just left. Some specks are caked together. Whenever a clog is plucked or fills up, if a corner below has room and a caked speck has yet to pass it, a clog or a clod is waiting at such a corner.
+- Only tested: that a third of the specks are caked, that the clod is left at the nearest such corner and named for the right thing, and that they're then caught.
 
 **Nothing travels uphill.**
 - Proved: every drain falls toward the river and never changes, time never runs backward, and a moving speck only sinks. Sticking doesn't lift a speck, and a pluck starts it from just where it lay.
@@ -48,7 +57,7 @@ The proofs are about site/src/rules/. They stop at the figures and lists that th
 - Checked at run time: that a find is dropped at one of the city's corners.
 - Only tested: that the rest doesn't panic, which includes the filters' totals, the painting and the views.
 
-The page tests read back the ledger, a diary, the filters, the table and some pixels. They also try the wheel, a pinch, a canceled drag, a double click, a half-typed name, a phone's screen and random clicking. With no GPU, the whole city ran at about 48 frames a second in Stet's profiler, and at about half that while the camera glided or the city faded.
+The page tests read back the ledger, a diary, the filters, the table and some pixels. They also try the wheel, a pinch, a canceled drag, double clicks, a pause, a half-typed name, a phone's screen and random clicking. With no GPU, the whole city ran at about 48 frames a second in Stet's profiler, and at about half that while the camera glided or the city faded.
 
 ## The code
 
