@@ -18,7 +18,7 @@ It's written in Stet, whose pages are experimental, and has been tried only in C
 - **Open a blockage** from the map or the list. Drag to move, and scroll or pinch to zoom.
 - **Pick a stripe.** The city fades, leaving its specks and the routes back to their houses. J and K step through the stripes, and Escape steps back.
 - **Filter** by material, house or day. "Who swept" ranks the households, and marks those who cooked for a feast.
-- **Pluck out** what lies at the bottom. The diary unravels, and some of it lodges at the next corner that has room. If that fills up, the rest of that part goes on to the one after. Drop what you found at any clear corner to start another.
+- **Pluck out** what lies at the bottom. The diary unravels, and its caked specks lodge at the next corner that has room. If that fills up, they go on to the one after. Drop what you found at any clear corner to start another.
 
 A day lasts 12 seconds, and P pauses. Every visit begins on the same morning of day 13, and nothing is saved. If you've asked your device for less motion, the page opens paused. A pluck always sets time going at its usual speed. A double click on the map counts as one click.
 
@@ -45,7 +45,7 @@ The proofs are about site/src/rules/. They stop at the figures and lists that th
 - Only tested: choosing which specks are caught, so the proofs would allow a clog that caught none. The choice is compared with a plain model, with the time cut up in many ways. Also only tested are finding the highest clog on each house's way, and where one stripe ends and the next begins.
 
 **A plucked diary unravels, and some of it lodges.**
-- Proved: a pluck sets every speck of the diary moving, and none sticks again at the corner that it has just left. Some specks are caked together. Whenever a clog is plucked or fills up, if a corner below has room and a caked speck has yet to pass it, a clog or a clod is waiting at such a corner.
+- Proved: a pluck sets every speck of the diary moving, and none sticks again at the corner that it has just left. Whenever a clog is plucked or fills up, if a corner below has room and a caked speck has yet to pass it, a clog or a clod is waiting at such a corner.
 - Only tested: that a third of the specks are caked, that the clod is left at the nearest such corner and named for the right thing, and that they're then caught.
 
 **Nothing travels uphill.**
