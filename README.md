@@ -8,21 +8,23 @@ It's written in Stet, whose pages are experimental, and has been tried only in C
     stet prove          # proves the claims
     stet test           # runs the tests, which need Node 22.15 or later and Chromium
 
-## Open questions
-
-- **Should a diary hold everything upstream, as the spec says?** A clog catches 50 in 100 of the fresh specks that reach it in a lane, 35 in a street and 12 in the Great Drain, and a clod catches none. A full clog records nothing more: three of the first six are full when the page opens, and all are within 45 seconds. Catching everything would give diaries of fewer days, and leave the drains below them empty until they filled.
-- **Must the page keep its speed for hours?** Every sweeping is kept, so that any day can be filtered, and each frame looks through them all. With an hour's sweepings a frame took an eighth longer, and with eight hours' half as long again. The frames could skip those that have washed out, or old days could be forgotten.
-
 ## Using it
 
 - **Open a blockage** from the map or the list. Drag to move, and scroll or pinch to zoom.
 - **Pick a stripe.** The city fades, leaving its specks and the routes back to their houses. J and K step through the stripes, and Escape steps back.
 - **Filter** by material, house or day. "Who swept" ranks the households, and marks those who cooked for a feast.
 - **Pluck out** what lies at the bottom. The diary unravels, and its caked specks lodge at the next corner that has room. If that fills up, they go on to the one after. Drop what you found at any clear corner to start another.
+- **Read an old diary.** Each pluck that frees any specks is kept for the visit under "Old diaries", latest first. It reads as it did at the pluck, and can't be plucked again.
+- **Follow its specks.** An old diary, its picked stripe and the news of a pluck light just their own specks, and count them as moving, stuck or washed out. The corners where they're stuck are listed upstream first. A picked stripe also shows its routes to the old corner.
+- **Look back.** A clog or an old diary that holds old silt says which old diaries that last lay in, most first and then latest first, and how much came fresh. So does its picked stripe.
 
-A day lasts 12 seconds, and P pauses. Every visit begins on the same morning of day 13, and nothing is saved. If you've asked your device for less motion, the page opens paused. A pluck always sets time going at its usual speed. A double click on the map counts as one click.
+A filter narrows an old diary's lit specks and the figures for where they are, but a picked stripe always shows whole. While a filter is on, each entry in the lists says how many of its specks match.
+
+A day lasts 12 seconds. P pauses, and holding it counts as one press. The day bars follow today, unless you've paged back, chosen a day, or have the pointer or the focus on them. Every visit begins on the same morning of day 13, and nothing is saved. If you've asked your device for less motion, the page opens paused. A pluck always sets time going at its usual speed. A double click on the map counts as one click.
 
 A clog catches only a share of what reaches it, and stops growing when its stretch of drain is full. The rest seeps through, and so does a speck that's too close behind another to land on top of it. The clod that a pluck leaves catches only old silt, and a plucked diary slips past whatever blocks its own corner next. A diary is dated by when specks arrived, and the day filter goes by when they were swept.
+
+Every day is kept, so that any of them can be filtered, and the page slows over hours. With an hour's sweepings a frame took an eighth longer, and with eight hours' half as long again.
 
 ## The rules that it keeps
 
@@ -47,6 +49,12 @@ The proofs are about site/src/rules/. They stop at the figures and lists that th
 **A plucked diary unravels, and some of it lodges.**
 - Proved: a pluck sets every speck of the diary moving, and none sticks again at the corner that it has just left. Whenever a clog is plucked or fills up, if a corner below has room and a caked speck has yet to pass it, a clog or a clod is waiting at such a corner.
 - Only tested: that a third of the specks are caked, that the clod is left at the nearest such corner and named for the right thing, and that they're then caught.
+
+**An old diary's stripes never change, whatever happens afterwards.**
+
+**Each speck of an old diary is counted in it just once, where it really is.**
+
+**Keeping or reading old diaries never changes the city's own counts.**
 
 **Nothing travels uphill.**
 - Proved: every drain falls toward the river and never changes, time never runs backward, and a moving speck only sinks. Sticking doesn't lift a speck, and a pluck starts it from just where it lay.
