@@ -49,6 +49,13 @@ spec fn copies_in(layers: [Layer], id: Int, number: Int) -> Int {
   layers.count(layer => layer.sweeping == id and layer.number == number)
 }
 
+// Each of these specks really went down a drain.
+pub spec fn were_swept(layers: [Layer], sweepings: [Sweeping]) -> Bool {
+  every layer in layers {
+    layer.sweeping < sweepings.size and layer.number < sweepings[layer.sweeping].size
+  }
+}
+
 // Nobody's sweeping has been put down to another house, material or day, or has changed in size.
 pub spec fn keeps_sources(before: [Sweeping], after: [Sweeping]) -> Bool {
   after.size == before.size and every id, sweeping in before {

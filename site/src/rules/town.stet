@@ -3,7 +3,9 @@ import ./calendar { Time, end_of_time, hour }
 import ./chores { Chore, fastest_pace, is_at_home, lowest_start }
 import ./city { city, corner_named }
 import ./clog { Corner }
-import ./flow { Flow, has_set_loose, have_arrived_by, keeps_layers, keeps_sources }
+import ./diary
+import ./flow { Flow, has_set_loose, have_arrived_by, keeps_layers, keeps_sources, were_swept }
+import ./old_diary { OldDiary }
 import ./silting { has_berth }
 import ./sweeping { Sweeping }
 import ./things { Thing }
@@ -34,7 +36,12 @@ const losses: List<Loss> = [
   Loss { thing: :comb, day: 22, corner: corner_named("Sparrow Lane") },
 ]
 
-pub type Town { pub readonly flow: Flow, losses_to_come: List<Loss> = losses }
+pub type Town {
+  pub readonly flow: Flow,
+  // They're in the order of their plucks, and each is known by its place here.
+  pub readonly old_diaries: List<OldDiary> = [],
+  losses_to_come: List<Loss> = losses,
+}
   claim identical(@flow.drains, city.drains)
   claim every _, clog in @flow.clogs { city.corners.has(clog.corner) }
   claim every loss in @losses_to_come { city.corners.has(loss.corner) }
@@ -42,6 +49,7 @@ pub type Town { pub readonly flow: Flow, losses_to_come: List<Loss> = losses }
   claim every sweeping in @flow.sweepings { is_at_home(sweeping.source) }
   // No speck is stuck before it has arrived.
   claim have_arrived_by(@flow.clogs, @flow.now)
+  claim every kept in @old_diaries { were_swept(kept.layers, @flow.sweepings) }
 
 // What was swept and what was laid are still as they were, though there may be more of both.
 spec fn keeps_the_past(before: Flow, after: Flow) -> Bool {
@@ -66,6 +74,7 @@ pub fn Town.run_for(edit self, span: Time) {
   claim terminates
   claim @flow.now == min(old @flow.now + span, end_of_time)
   claim keeps_the_past(old @flow, @flow)
+  claim identical(@old_diaries, old @old_diaries)
 
   end = min(@flow.now + span, end_of_time)
   while @flow.now < end {
@@ -164,6 +173,25 @@ pub fn Town.pluck(edit self, junction: Size) -> Corner? {
   claim if (old @flow.clogs).has(junction) { has_berth(@flow, junction, city.corners) }
   claim every other, clog in old @flow.clogs { other == junction or @flow.clogs.get(other) == clog }
 
+  // A clog that held any specks is kept just as it read, and the earlier ones are as they were.
+  claim if (old @flow.clogs).get(junction) is some(clog) and clog.layers.size > 0 {
+    @old_diaries.last() is some(kept)
+      and identical(@old_diaries, old @old_diaries + [kept])
+      and kept.diary == diary.of(clog, old @flow.sweepings)
+      and kept.layers == clog.layers
+      and kept.plucked_at == @flow.now
+  } else {
+    identical(@old_diaries, old @old_diaries)
+  }
+
+  if @flow.clogs.get(junction) is some(clog) and not clog.layers.is_empty() {
+    @old_diaries.push(OldDiary {
+      diary: diary.of(clog, @flow.sweepings),
+      layers: clog.layers,
+      plucked_at: @flow.now,
+    })
+  }
+
   silting.unravel(edit @flow, junction, city.corners)
 }
 
@@ -187,6 +215,7 @@ pub fn Town.drop_in(edit self, thing: Thing, corner: Corner) -> Bool {
   claim never panics
   claim terminates
   claim @flow.now == old @flow.now and keeps_the_past(old @flow, @flow)
+  claim identical(@old_diaries, old @old_diaries)
   claim result == old (@is_found(thing) and not @flow.clogs.has(corner.junction))
   claim if result {
     @flow.clogs.get(corner.junction)?.cause == some(:lost(thing))
