@@ -24,7 +24,7 @@ pub fn run(chosen: Action) {
 
 fn step_back() {
   match reading.subject {
-    :clog(corner, some(_)) => reading.open(corner)
+    :diary(id, some(_)) => reading.read(id)
     :city if sifting.is_on => sifting.clear()
     else => reading.close()
   }

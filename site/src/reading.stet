@@ -3,19 +3,24 @@ import ./paint/course
 import ./paint/target { Target }
 import ./rules/city { city }
 import ./rules/clog { Corner }
+import ./rules/diary { Diary }
 import ./rules/drains { outfall }
 import ./rules/geometry { Area }
+import ./rules/old_diary { OldDiary }
 import ./rules/spotlight { Spotlight }
 import ./rules/things { Cause, Thing }
 import ./sifting
 import ./viewpoint
 import ./world
 
-// `next` is the corner where some of the clog's `size` specks will lodge.
-pub data Plucked { cause: Cause, size: Size, next: Corner? }
+// `kept` is the clog's old diary, if it held anything, and `next` is where some of that will lodge.
+pub data Plucked { cause: Cause, kept: Size?, next: Corner? }
+
+// The diary of the clog that's at a corner, or one of the old diaries.
+pub type DiaryId = clog(Corner) | kept(Size)
 
 // A picked stripe is known by its first layer, which stays the same as the clog grows.
-pub type Subject = city | clog(corner: Corner, picked: Size?) | plucked(Plucked) | holding(Thing)
+pub type Subject = city | diary(id: DiaryId, picked: Size?) | plucked(Plucked) | holding(Thing)
 
 pub table Tab | label: Str {
   blockages   | "Blockages"
@@ -25,10 +30,22 @@ pub table Tab | label: Str {
 pub var subject = Subject.city
 pub var tab = Tab.blockages
 
-pub live corner: Corner? = if @subject is :clog(place, _) { place } else { none }
-live picked: Size? = if @subject is :clog(_, from) { from } else { none }
-pub live diary = world.survey.diaries.first_where(clog => clog.corner == @corner)
+pub live opened: DiaryId? = if @subject is :diary(id, _) { id } else { none }
+live picked: Size? = if @subject is :diary(_, from) { from } else { none }
+
+// These two are only for a clog that's still in its drain.
+pub live corner: Corner? = if @opened is some(:clog(place)) { place } else { none }
+pub live blockage = world.survey.diaries.first_where(clog => clog.corner == @corner)
+
+pub live diary: Diary? =
+  if @opened is some(:kept(id)) { world.old_diaries[id].diary } else { @blockage }
 pub live stripe = @diary?.stripes.first_where(band => band.from == @picked)
+
+// The old diary that's open, or that the news is of.
+pub live followed: OldDiary? = match @subject {
+  :diary(:kept(id), _) | :plucked(Plucked { kept: some(id), .. }) => world.old_diaries[id]
+  else => none
+}
 
 pub live lit: Spotlight = if (@corner, @stripe) is (some(corner), some(stripe)) {
   :stripe(corner, stripe)
@@ -42,9 +59,19 @@ pub fn show_tab(chosen: Tab) { @tab = chosen }
 
 fn turn_to(take chosen: Subject) { (@subject, @tab) = (chosen, :blockages) }
 
-pub fn open(chosen: Corner) {
-  turn_to(:clog(chosen, none))
-  viewpoint.look_at(course.surroundings(chosen))
+pub fn open(chosen: Corner) { read(:clog(chosen)) }
+
+// With a stripe picked, the view draws back to show where it came from.
+pub fn read(id: DiaryId, from: Size? = none) {
+  turn_to(:diary(id, from))
+  var area = match id {
+    :clog(place) => course.surroundings(place)
+    :kept(kept) => course.surroundings(world.old_diaries[kept].diary.corner)
+  }
+
+  if from is none { return viewpoint.look_at(area) }
+  for house in @lit.houses() { area = area.joined(city.houses[house].plot) }
+  viewpoint.look_at(area.grown(area.width() * 0.08))
 }
 
 pub fn close() {
@@ -52,13 +79,9 @@ pub fn close() {
   viewpoint.show_all()
 }
 
-// Picks a stripe and draws back to show where it came from. Picking it again lets it go.
-pub fn toggle_stripe(chosen: Corner, from: Size) {
-  if @corner == chosen and @picked == from { return open(chosen) }
-  turn_to(:clog(chosen, from))
-  var area = course.surroundings(chosen)
-  for house in @lit.houses() { area = area.joined(city.houses[house].plot) }
-  viewpoint.look_at(area.grown(area.width() * 0.08))
+// Picking a stripe again lets it go.
+pub fn toggle_stripe(id: DiaryId, from: Size) {
+  read(id, from: if @subject == :diary(id, from) { none } else { from })
 }
 
 // Picks the next stripe up or down. With none picked, it starts from the other end.
@@ -67,21 +90,22 @@ pub fn step_through(step: Int) {
   start = if step < 0 { clog.stripes.size } else { -1 }
   current = clog.stripes.find_where(band => band.from == @picked) else start
   next = clog.stripes.get(current + step) else return
-  toggle_stripe(clog.corner, next.from)
+  read(copy (@opened else return), from: next.from)
 }
 
 pub fn unpick() {
-  if @corner is some(place) { @subject = :clog(place, none) }
+  if @opened is some(id) { @subject = :diary(id, none) }
 }
 
 // Plucks the open clog, and draws back to watch it go down the street.
 pub fn pluck() {
   // The clog may have grown since the last survey.
   world.take_survey()
-  clog = copy (@diary else return)
+  clog = copy (@blockage else return)
   if not clog.has_formed() { return }
   next = world.pluck(clog.corner)
-  turn_to(:plucked(Plucked { cause: clog.cause, size: clog.size, next }))
+  kept: Size? = if clog.size > 0 { world.old_diaries.size - 1 } else { none }
+  turn_to(:plucked(Plucked { cause: clog.cause, kept, next }))
   end = city.drains.junctions[next?.junction else outfall].at
   viewpoint.look_at(course.surroundings(clog.corner).joined(Area(end, end).grown(70.0)).grown(20.0))
 }
@@ -100,8 +124,8 @@ pub fn choose(chosen: Target) {
   match chosen {
     :cause(place) if place == @corner => pluck()
     :clog(place) | :cause(place) => open(place)
-    :stripe(place, band) => toggle_stripe(place, band.from)
+    :stripe(place, band) => toggle_stripe(:clog(place), band.from)
     :house(house) => sifting.toggle_house(house)
-    :ground => if @lit is :stripe(place, _) { open(place) }
+    :ground => if @subject is :diary(id, some(_)) { read(id) }
   }
 }

@@ -62,3 +62,18 @@ pub fn ledger(tab: BrowserTab) -> List<Int> {
   expect figures[..3].sum() == figures[3]
   figures
 }
+
+// Plucks a clog from the list, and pauses on the news before any time has passed.
+pub fn pluck(tab: BrowserTab, name: Str) {
+  if tab.is_visible("All blockages") { tab.click("All blockages") }
+  tab.click("Read {name}")
+  tab.click("Pluck it out")
+  tab.click("Pause")
+}
+
+// Lets this much of the city's time pass. Hurrying takes a quarter of the frames.
+pub fn run_for(tab: BrowserTab, time: Duration) {
+  tab.click("Hurry")
+  wait(time / 4)
+  tab.click("Pause")
+}

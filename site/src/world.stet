@@ -16,6 +16,12 @@ const survey_interval = 250.0
 
 pub var town = at_opening()
 pub var survey = Survey(@town)
+
+// The town as it was at the last survey. Only the diary that's being read is looked up in it, so
+// the others cost nothing.
+pub var surveyed = @town
+pub live old_diaries = @surveyed.old_diaries
+
 pub var speed = if prefers_stillness() { Speed.paused } else { Speed.usual }
 
 // This goes up whenever the town or its survey changes, and is far quicker to compare than they
@@ -25,7 +31,7 @@ pub var revision = 0
 pub fn prefers_stillness() -> Bool { Window.matches_media("(prefers-reduced-motion: reduce)") }
 
 pub fn take_survey() {
-  @survey = Survey(@town)
+  (@survey, @surveyed) = (Survey(@town), @town)
   @revision += 1
 }
 

@@ -17,14 +17,18 @@ pub view Aftermath(plucked: Plucked) {
     <div class="prize"><Picture cause={plucked.cause}/></div>
     <h2>"Out comes the {wording.name_of(plucked.cause).lower_ascii()}"</h2>
     <p class="lede" role="status">{outcome(plucked)}</p>
+    if plucked.kept is some(id) {
+      <button on.click={reading.read(:kept(id))}><Icon name={icons.book_open}/>"Read its old diary"</button>
+    }
     if @next is some(clog) { <Blockage clog={clog}/> }
     <Finds/>
   </div>
 }
 
 fn outcome(plucked: Plucked) -> Text {
-  if plucked.size == 0 { return "Nothing had stuck to it yet." }
-  freed = "That set {plucked.size.with_noun("speck", "specks")} loose, oldest first."
+  id = plucked.kept else return "Nothing had stuck to it yet."
+  size = world.old_diaries[id].diary.size
+  freed = "That set {size.with_noun("speck", "specks")} loose, oldest first."
   match plucked.next {
     some(_) => "{freed} Some are caked together, and will lodge further down while there's room."
     none => "{freed} No corner below has room for them, so they're bound for the river."

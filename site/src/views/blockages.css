@@ -1,6 +1,7 @@
-.blockages { margin: 0 -0.5rem; padding: 0; list-style: none }
-.blockages li { margin: 0 }
-.blockage {
+h2 { margin: 0.2rem 0 0; font-size: 1.1rem }
+.blockages, .old-diaries { margin: 0 -0.5rem; padding: 0; list-style: none }
+li { margin: 0 }
+.blockage, .old-diary {
   display: grid;
   grid-template-columns: 1fr auto;
   align-items: baseline;
@@ -10,9 +11,10 @@
   border-radius: var(--radius);
   text-align: left;
 }
-.blockage:hover { background: var(--shade) }
-.blockage strong { font: 600 1.1rem var(--font-heading) }
+.blockage:hover, .old-diary:hover { background: var(--shade) }
+strong { font: 600 1.1rem var(--font-heading) }
 small { color: var(--faint-ink); font-variant-numeric: tabular-nums }
+.old-diary small:nth-child(even) { text-align: right }
 
 /* As in the lanes, the oldest stripe is at the right. */
 .core {

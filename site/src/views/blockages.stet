@@ -1,10 +1,12 @@
-// The list of clogs, each with a small copy of its stripes.
+// The lists of clogs and old diaries, each with a small copy of its stripes.
 import ../reading
 import ../rules/calendar
 import ../rules/diary { Diary }
+import ../rules/old_diary { OldDiary }
 import ../world
 import ./finds { Finds }
 import ./sweepers { FeastButton }
+import ./wording
 
 pub view Blockages() {
   live clogs = world.survey.diaries.filter(clog => clog.has_formed())
@@ -12,6 +14,13 @@ pub view Blockages() {
   <div class="sheet">
     <p class="lede">
       "Each blockage is a diary of everything swept in upstream. Open one, read its stripes, and see what's at the bottom."
+      if not world.old_diaries.is_empty() {
+        " Or reread "
+        <button class="link" on.click={Window.focus("old-diary-{world.old_diaries.size - 1}")}>
+          {world.old_diaries.size.with_noun("old diary", "old diaries")}
+        </button>
+        "."
+      }
     </p>
     if @clogs.is_empty() { <p class="hint">"Every drain is running clear."</p> }
     <ul class="blockages">
@@ -19,6 +28,7 @@ pub view Blockages() {
     </ul>
     <FeastButton/>
     <Finds/>
+    <OldDiaries/>
   </div>
 }
 
@@ -36,13 +46,38 @@ pub view Blockage(clog: Diary) {
         "nothing stuck yet"
       }
     </small>
-    <span class="core">
-      for stripe in clog.stripes key stripe.from {
-        <i
-          class="of-{stripe.materials().0.name}"
-          style.width="{F64(stripe.size()) * 100.0 / F64(clog.corner.room)}%"
-        ></i>
-      }
-    </span>
+    <Core clog={clog}/>
   </button>
+}
+
+// This list has no limit, so it comes last.
+view OldDiaries() {
+  <h2>"Old diaries"</h2>
+  if world.old_diaries.is_empty() {
+    <p class="hint">"Each diary that you pluck is kept here."</p>
+  }
+  <ul class="old-diaries">
+    for id, kept in reverse world.old_diaries key id { <li><OldEntry id={id} kept={kept}/></li> }
+  </ul>
+}
+
+view OldEntry(id: Size, kept: OldDiary) {
+  <button id="old-diary-{id}" class="plain old-diary" on.click={reading.read(:kept(id))}>
+    <strong>{kept.diary.corner.name}</strong>
+    <small>{kept.diary.size.with_noun("speck", "specks")}</small>
+    <small>{wording.name_of(kept.diary.cause)}</small>
+    <small>{wording.plucked(kept)}</small>
+    <Core clog={kept.diary}/>
+  </button>
+}
+
+view Core(clog: Diary) {
+  <span class="core">
+    for stripe in clog.stripes key stripe.from {
+      <i
+        class="of-{stripe.materials().0.name}"
+        style.width="{F64(stripe.size()) * 100.0 / F64(clog.corner.room)}%"
+      ></i>
+    }
+  </span>
 }

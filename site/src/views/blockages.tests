@@ -1,7 +1,7 @@
 import test_tabs { css }
 import ../rules/sweeping { Material }
 import ../rules/town
-import ../visitor { open_paused, settle }
+import ../visitor { open_paused, pluck, run_for, settle }
 
 with test_tabs
 
@@ -35,4 +35,29 @@ test "a clog's small copy has the same stripes as its diary" {
       material => title.starts_with(material.label) and classes[i].contains("of-{material.name}")
     )
   }
+}
+
+test "each pluck that frees any specks is listed under the old diaries, latest first" {
+  set_time_limit(120s)
+  tab = open_paused()
+  expect tab.is_visible("Each diary that you pluck is kept here.")
+  for _ in 0..2 {
+    pluck(tab, "Carters' Lane")
+    tab.click("Toy cart's wheel")
+    expect tab.count(css(".old-diary")) == 1
+    tab.click("Drop it in Carters' Lane")
+  }
+
+  run_for(tab, 24s)
+  pluck(tab, "Carters' Lane")
+  tab.click("All blockages")
+  expect tab.texts(css(".old-diary")) == [
+    "Carters' Lane 1,806 specks Toy cart's wheel Plucked on day 15, morning",
+    "Carters' Lane 7,048 specks Toy cart's wheel Plucked on day 13, morning",
+  ]
+  expect tab.count(css(".old-diaries li:last-child i")) == 24
+
+  tab.press_in("2 old diaries", "enter")
+  for key in ["tab", "enter"] { tab.press(key) }
+  expect tab.texts(css(".summary")) == ["7,048 specks in 24 stripes, newest on top."]
 }

@@ -2,6 +2,7 @@ header { display: flex; align-items: center; gap: 0.4rem; padding: 0.6rem }
 h2 { margin: 0; font-size: 1.35rem }
 h3 { margin: 0; font-size: 1.2rem }
 p { margin: 0 }
+.stamp { margin: 0 0.5rem 0 auto; padding: 0.1rem 0.4rem; border: 2px solid; border-radius: 3px; color: var(--primary-text); font-family: var(--font-heading); white-space: nowrap; rotate: -4deg }
 
 /* The list grows upward, so a new stripe doesn't move the ones that are being read. */
 .stripes {

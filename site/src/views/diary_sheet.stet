@@ -1,6 +1,7 @@
-// One clog, read layer by layer. The newest stripe is at the top, and the cause is at the bottom.
+// A clog or an old diary, read layer by layer. The newest stripe is at the top, and the cause is at
+// the bottom.
 import icons { Icon }
-import ../reading
+import ../reading { DiaryId }
 import ../rules/calendar
 import ../rules/census { Filter }
 import ../rules/city { city }
@@ -9,7 +10,7 @@ import ../sifting
 import ./picture { Picture }
 import ./wording
 
-pub view DiarySheet(clog: Diary) {
+pub view DiarySheet(id: DiaryId, clog: Diary) {
   <header>
     <button
       class="ghost icon"
@@ -20,23 +21,29 @@ pub view DiarySheet(clog: Diary) {
     >
       <Icon name={icons.arrow_left}/>
     </button>
-    <div><h2>{clog.corner.name}</h2><p class="hint summary">{wording.summary(clog)}</p></div>
+    <div>
+      <h2>{clog.corner.name}</h2>
+      <p class="hint summary">{wording.summary(clog)}</p>
+    </div>
+    if id is :kept(_) { <strong class="stamp">"Old diary"</strong> }
   </header>
   <ol class="stripes" aria-label="Stripes, oldest first">
     for stripe in clog.stripes key stripe.from {
-      <StripeRow stripe={stripe} on.pick={reading.toggle_stripe(clog.corner, stripe.from)}/>
+      <StripeRow stripe={stripe} on.pick={reading.toggle_stripe(id, stripe.from)}/>
     }
   </ol>
   <footer>
     <Picture cause={clog.cause}/>
     <div>
-      <p class="hint">"At the bottom of it all"</p>
+      <p class="hint">{reading.followed.map(wording.plucked) else "At the bottom of it all"}</p>
       <h3>{wording.name_of(clog.cause)}</h3>
       <p>{wording.story_of(clog.cause)}</p>
     </div>
-    <button class="primary" disabled={not clog.has_formed()} on.click={reading.pluck()}>
-      <Icon name={icons.hand_grab}/>"Pluck it out"
-    </button>
+    if id is :clog(_) {
+      <button class="primary" disabled={not clog.has_formed()} on.click={reading.pluck()}>
+        <Icon name={icons.hand_grab}/>"Pluck it out"
+      </button>
+    }
   </footer>
 }
 

@@ -3,7 +3,7 @@ import ../rules/calendar
 import ../rules/city { city, corner_named }
 import ../rules/sweeping { Material }
 import ../rules/town
-import ../visitor { numbers, open_paused, settle }
+import ../visitor { click_map, numbers, open_paused, pluck, run_for, settle }
 
 with test_tabs
 
@@ -42,4 +42,25 @@ test "the diary's rows tell what's really in the clog, from the bottom up" {
   tab.click("All blockages")
   settle()
   expect tab.is_visible("Read Carters' Lane") and tab.is_disabled("Zoom out")
+}
+
+test "an old diary reads as its clog did, by keyboard too, and is marked as old" {
+  set_time_limit(120s)
+  tab = open_paused()
+  tab.click("Read Carters' Lane")
+  tab.press("j")
+  as_it_was = tab.texts(css(".summary, .entry, .shares"))
+  expect not tab.is_visible("Old diary")
+  pluck(tab, "Carters' Lane")
+  run_for(tab, 8s)
+  tab.press_in("Read its old diary", "enter")
+  expect tab.is_visible("Old diary") and tab.is_visible("Plucked on day 13, morning")
+  expect not tab.is_visible("Pluck it out")
+
+  for key in ["j", "j", "k"] { tab.press(key) }
+  expect tab.texts(css(".summary, .entry, .shares")) == as_it_was
+  tab.press_in(css(".picked .entry"), "escape")
+  expect tab.count(css(".picked")) == 0 and tab.is_visible("Old diary")
+  tab.press("escape")
+  expect tab.is_visible("Old diaries")
 }

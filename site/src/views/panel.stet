@@ -19,8 +19,8 @@ pub view Panel() {
     <tabs.Panel id="panel">
       if reading.tab == :sweepers {
         <Sweepers/>
-      } else if reading.diary is some(clog) {
-        <DiarySheet key={clog.corner.junction} clog={clog}/>
+      } else if (reading.opened, reading.diary) is (some(id), some(clog)) {
+        <DiarySheet key={id} id={id} clog={clog}/>
       } else if reading.subject is :plucked(plucked) {
         <Aftermath plucked={plucked}/>
       } else {

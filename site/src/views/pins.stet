@@ -83,7 +83,7 @@ view ClogTags() {
     }
   }
 
-  if reading.diary is some(clog) and clog.has_formed() and viewpoint.shows_stripes {
+  if reading.blockage is some(clog) and clog.has_formed() and viewpoint.shows_stripes {
     <ClogPin corner={clog.corner} part={course.snag_at(clog.corner)}>
       <button class="plain tag urgent" on.click={reading.pluck()}>"Pluck"</button>
     </ClogPin>

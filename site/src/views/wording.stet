@@ -1,7 +1,9 @@
 // The sentences that describe clogs, houses and filters.
+import ../rules/calendar
 import ../rules/census { Filter, Tally }
 import ../rules/city { city }
 import ../rules/diary { Diary, Stripe }
+import ../rules/old_diary { OldDiary }
 import ../rules/things { Cause }
 
 pub fn summary(clog: Diary) -> Text {
@@ -13,6 +15,10 @@ pub fn summary(clog: Diary) -> Text {
   } else {
     "{count}, newest on top."
   }
+}
+
+pub fn plucked(kept: OldDiary) -> Text {
+  "Plucked on {calendar.describe(kept.plucked_at).lower_ascii()}"
 }
 
 pub fn title(stripe: Stripe) -> Text {
