@@ -1,5 +1,6 @@
 // Short ways to tell what a visitor does to the town.
-import ./city { city, corner_named }
+import random
+import ./city { corner_named }
 import ./town { Town, at_opening }
 
 pub const minute = 60_000
@@ -15,4 +16,36 @@ pub fn after_plucking(names: [Str]) -> Town {
   }
 
   town
+}
+
+// The die gathers fresh silt at Market Street while the diary of Carters' Lane comes down to it.
+pub fn with_a_mixed_clog() -> Town {
+  var town = at_opening()
+  pluck(edit town, "Fish Lane")
+  expect town.drop_in(:die, corner_named("Market Street"))
+  pluck(edit town, "Carters' Lane")
+  town.run_for(minute)
+  town
+}
+
+// These corners are on two ways that meet, so that the same specks are plucked again and again.
+const busy_corners: List<Text> =
+  ["Carters' Lane", "Salt Lane", "Market Street", "Granary Street", "Great Drain"]
+
+// Plucks, drops and waits at random, and has the town checked after each wait.
+pub fn wander(seed: Int, check: fn(Town)) {
+  var rng = random.new(u64(seed)), town = at_opening()
+  for name in ["Fish Lane", "Goat Lane"] { pluck(edit town, name) }
+  for _ in 0..12 {
+    for _ in 0..3 {
+      name = busy_corners[rng.below(busy_corners.size)]
+      pluck(edit town, name)
+      if rng.below(2) == 0 and town.finds().first() is some(thing) {
+        _ = town.drop_in(thing, corner_named(name))
+      }
+    }
+
+    town.run_for(rng.below(8000))
+    check(town)
+  }
 }
