@@ -1,10 +1,12 @@
 // What the panel says while a plucked clog unravels.
 import icons { Icon }
 import ../reading { Plucked }
+import ../sifting
 import ../world
 import ./blockages { Blockage }
 import ./finds { Finds }
 import ./picture { Picture }
+import ./tracing { WhereNow }
 import ./wording
 
 pub view Aftermath(plucked: Plucked) {
@@ -18,8 +20,11 @@ pub view Aftermath(plucked: Plucked) {
     <h2>"Out comes the {wording.name_of(plucked.cause).lower_ascii()}"</h2>
     <p class="lede" role="status">{outcome(plucked)}</p>
     if plucked.kept is some(id) {
-      <button on.click={reading.read(:kept(id))}><Icon name={icons.book_open}/>"Read its old diary"</button>
+      <button on.click={reading.read(:kept(id))}>
+        <Icon name={icons.book_open}/>"Read its old diary"
+      </button>
     }
+    if reading.followed is some(kept) { <WhereNow layers={kept.layers} filter={sifting.filter}/> }
     if @next is some(clog) { <Blockage clog={clog}/> }
     <Finds/>
   </div>

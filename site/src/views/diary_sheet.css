@@ -65,3 +65,6 @@ footer button { grid-column: 1 / -1 }
 .shares { margin: 0; padding: 0.1rem 1.1rem 0.5rem 5.5rem; font-size: 0.82rem; list-style: none }
 .shares li { display: flex; align-items: baseline; gap: 0.4rem; margin: 0 }
 .shares .count { margin-left: auto; font-variant-numeric: tabular-nums }
+
+.traces { display: grid; gap: 0.3rem; padding: 0 1.1rem 0.4rem }
+.picked .traces { padding-left: 5.5rem }

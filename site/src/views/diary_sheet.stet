@@ -8,6 +8,7 @@ import ../rules/city { city }
 import ../rules/diary { Diary, Stripe }
 import ../sifting
 import ./picture { Picture }
+import ./tracing { WhereNow }
 import ./wording
 
 pub view DiarySheet(id: DiaryId, clog: Diary) {
@@ -27,6 +28,9 @@ pub view DiarySheet(id: DiaryId, clog: Diary) {
     </div>
     if id is :kept(_) { <strong class="stamp">"Old diary"</strong> }
   </header>
+  if reading.followed is some(kept) {
+    <div class="traces"><WhereNow layers={kept.layers} filter={sifting.filter}/></div>
+  }
   <ol class="stripes" aria-label="Stripes, oldest first">
     for stripe in clog.stripes key stripe.from {
       <StripeRow stripe={stripe} on.pick={reading.toggle_stripe(id, stripe.from)}/>
@@ -77,7 +81,12 @@ view StripeRow(stripe: Stripe, on.pick) {
       <small class="who">{wording.sweepers(stripe)}</small>
       <small class="when">{calendar.describe(stripe.arrived)}</small>
     </button>
-    if @is_picked { <Shares stripe={stripe}/> }
+    if @is_picked {
+      <Shares stripe={stripe}/>
+      if reading.followed is some(kept) {
+        <div class="traces"><WhereNow layers={kept.layers[stripe.from..stripe.to]}/></div>
+      }
+    }
   </li>
 }
 

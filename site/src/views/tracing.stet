@@ -1,0 +1,34 @@
+// Where a diary's specks have gone.
+import ../reading
+import ../rules/census { Filter }
+import ../rules/clog { Layer }
+import ../rules/whereabouts
+import ../world
+import ./wording
+
+pub view WhereNow(layers: [Layer], filter: Filter = Filter {}) {
+  live found = whereabouts.of(layers, world.surveyed.flow, filter)
+
+  <section class="where-now">
+    <h3>
+      "Where they are now"
+      if filter != Filter {} {
+        <small>"{wording.sifted(filter)}: {@found.size.with_noun("speck", "specks")}"</small>
+      }
+    </h3>
+    <p>
+      <span><b>{@found.moving.with_commas()}</b>" moving,"</span>" "
+      <span><b>{@found.stuck.sum(lodged => lodged.count).with_commas()}</b>" stuck,"</span>" "
+      <span><b>{@found.washed_out.with_commas()}</b>" washed out"</span>
+    </p>
+    <ul aria-label="Where they're stuck, upstream first">
+      for lodged in @found.stuck key lodged.corner.junction {
+        <li>
+          <button class="link" on.click={reading.open(lodged.corner)}>
+            "{lodged.count.with_commas()} at {lodged.corner.name}"
+          </button>
+        </li>
+      }
+    </ul>
+  </section>
+}
