@@ -47,7 +47,9 @@ pub live followed: OldDiary? = match @subject {
   else => none
 }
 
-pub live lit: Spotlight = if (@corner, @stripe) is (some(corner), some(stripe)) {
+pub live lit: Spotlight = if @followed is some(kept) {
+  spotlight.on_old(kept, @stripe, world.surveyed.flow.sweepings, sifting.filter)
+} else if (@corner, @stripe) is (some(corner), some(stripe)) {
   :stripe(corner, stripe)
 } else if sifting.is_on {
   :sifted(sifting.filter, sifting.sweepers.map(sweeper => sweeper.house).sorted())
@@ -66,7 +68,7 @@ pub fn read(id: DiaryId, from: Size? = none) {
   turn_to(:diary(id, from))
   var area = match id {
     :clog(place) => course.surroundings(place)
-    :kept(kept) => course.surroundings(world.old_diaries[kept].diary.corner)
+    :kept(kept) => course.way_to_river(world.old_diaries[kept].diary.corner)
   }
 
   if from is none { return viewpoint.look_at(area) }
@@ -106,6 +108,7 @@ pub fn pluck() {
   next = world.pluck(clog.corner)
   kept: Size? = if clog.size > 0 { world.old_diaries.size - 1 } else { none }
   turn_to(:plucked(Plucked { cause: clog.cause, kept, next }))
+  if kept is not none { return viewpoint.look_at(course.way_to_river(clog.corner)) }
   end = city.drains.junctions[next?.junction else outfall].at
   viewpoint.look_at(course.surroundings(clog.corner).joined(Area(end, end).grown(70.0)).grown(20.0))
 }

@@ -86,6 +86,17 @@ pub fn surroundings(corner: Corner) -> Area {
   area_of(corner, 0, corner.room).joined(snag_at(corner)).grown(12.0)
 }
 
+// What to show of a plucked corner, so that its specks are in view wherever they've got to.
+pub fn way_to_river(corner: Corner) -> Area {
+  var area = surroundings(corner)
+  for junction in city.drains.route(corner.junction) {
+    at = city.drains.junctions[junction].at
+    area = area.joined(Area(at, at))
+  }
+
+  area.grown(50.0)
+}
+
 // A turn is crossed on the diagonal, so that a speck near either bank rounds it without a jump.
 fn legs_along(route: [Size]) -> List<Leg> {
   var crossings: List<Crossing> = [crossing(route[0], bank_of(route[0]))]

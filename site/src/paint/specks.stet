@@ -2,13 +2,14 @@
 import math { tau }
 import ../rules/calendar { Time }
 import ../rules/chance
-import ../rules/clog { Clog }
+import ../rules/clog { Clog, Layer }
+import ../rules/drains { Height }
 import ../rules/flow { Flow }
-import ../rules/spotlight { Spotlight }
+import ../rules/spotlight { SpeckSet, Spotlight }
 import ../rules/sweeping { Material, Sweeping }
 import ./brush { Brush }
 import ./colors { Color }
-import ./course
+import ./course { Leg }
 import ./scene { Scene }
 
 // A speck starts anywhere between the banks. Over this much of a fall, the current gathers it into
@@ -38,6 +39,26 @@ pub fn draw(edit pixels: [u8], flow: Flow, scene: Scene) {
   for _, clog in flow.clogs {
     if not course.above(clog.corner).comes_near(seen) { continue }
     draw_stuck(edit pixels, clog, flow, scene.lit, bright, faint)
+  }
+
+  if scene.lit.followed() is some(followed) { draw_followed(edit pixels, followed, flow, bright) }
+}
+
+// They're painted over all the rest, so they stay in sight even as they seep through a clog.
+fn draw_followed(edit pixels: [u8], followed: SpeckSet, flow: Flow, brush: Brush) {
+  for id, sweeping in flow.sweepings {
+    if sweeping.moving.is_empty() or not followed.has_any_of(id) { continue }
+    moving = sweeping.moving.filter(speck => followed.has(id, speck.number))
+    draw_moving(edit pixels, Sweeping { ..sweeping, moving }, id, flow.now, brush)
+  }
+
+  for _, clog in flow.clogs {
+    leg = course.above(clog.corner)
+    for depth, layer in clog.layers {
+      if not followed.has(layer.sweeping, layer.number) { continue }
+      material = flow.sweepings[layer.sweeping].source.material
+      draw_layer(edit pixels, layer, material, leg, clog.corner.height_of(depth), brush)
+    }
   }
 }
 
@@ -72,11 +93,21 @@ fn draw_stuck(
   leg = course.above(clog.corner)
   for depth, layer in clog.layers {
     source = flow.sweepings[layer.sweeping].source
-    grain = grain_of(layer.sweeping, layer.number)
-    at = leg.place(F64(clog.corner.height_of(depth)), anywhere[grain])
     brush = if lit.lights_stuck(source, clog.corner.junction, depth) { bright } else { faint }
-    brush.dab(edit pixels, at, shades[Int(source.material)][grain & 3])
+    draw_layer(edit pixels, layer, source.material, leg, clog.corner.height_of(depth), brush)
   }
+}
+
+inline fn draw_layer(
+  edit pixels: [u8],
+  layer: Layer,
+  material: Material,
+  leg: Leg,
+  height: Height,
+  brush: Brush,
+) {
+  grain = grain_of(layer.sweeping, layer.number)
+  brush.dab(edit pixels, leg.place(F64(height), anywhere[grain]), shades[Int(material)][grain & 3])
 }
 
 // Picks a speck's shade and its place between the banks, which it keeps whether it's moving or

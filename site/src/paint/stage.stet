@@ -37,7 +37,7 @@ pub fn Stage.paint_specks(edit self, scene: Scene, flow: Flow, diaries: [Diary])
   aim(@above, sharp)
   @above.put_image_data(@picture, 0, 0)
   backing.draw(@above, diaries, scene)
-  if scene.lit is :stripe(corner, stripe) { trails.draw(@above, corner, stripe, flow.now) }
+  trails.draw(@above, scene.lit, flow.now)
 }
 
 // Sizes the pen's canvas for the screen, and has the pen draw in the plan's units.

@@ -6,6 +6,7 @@ import ../paint/camera { max_scale }
 import ../paint/target { Target }
 import ../reading
 import ../rules/geometry { Point }
+import ../sifting
 import ../viewpoint
 import ../world
 import ./pins { Pins }
@@ -61,7 +62,7 @@ pub view CityMap() {
       on.keydown={press_key(event)}
     ></canvas>
     <Pins pointed={@pointed}/>
-    if reading.lit is :sifted(_, _) { <Sifted/> }
+    if sifting.is_on and reading.stripe is none { <Sifted/> }
     <buttons.Buttons
       can_zoom_in={viewpoint.camera.scale < max_scale * 0.99}
       can_zoom_out={viewpoint.is_zoomed_in}

@@ -18,11 +18,17 @@ import ./wording
 const most_sweeper_tags = 10
 
 pub view Pins(pointed: Target) {
-  if reading.lit is :stripe(corner, stripe) {
+  if reading.lit.picked() is some((corner, stripe)) {
     for house in doorsteps.with_room_for_tags(stripe.houses(), viewpoint.camera) {
       <HouseTag house={house} note={stripe.count(source => source.house == house).with_commas()}/>
     }
-    <StripeTag corner={corner} stripe={stripe} words={stripe.size().with_noun("speck", "specks")}/>
+    if reading.lit is :stripe(_, _) {
+      <StripeTag
+        corner={corner}
+        stripe={stripe}
+        words={stripe.size().with_noun("speck", "specks")}
+      />
+    }
   } else if reading.subject is :holding(_) {
     <ClearCorners/>
   } else if sifting.is_on and reading.tab == :sweepers {

@@ -1,7 +1,9 @@
-import test_tabs { css }
-import ../rules/city { corner_named }
+import test_tabs { BrowserTab, css }
+import ../rules/city { bounds, corner_named }
 import ../rules/town
-import ../visitor { ground_at, numbers, on_canvas, open_paused, settle, water }
+import ../visitor {
+  click_map, ground_at, numbers, on_canvas, open_paused, pluck, run_for, settle, water,
+}
 
 with test_tabs
 
@@ -51,4 +53,61 @@ test "a picked stripe names its true sources, and only it and their routes stay 
   tab.press_in(css("#specks"), "0")
   settle()
   expect tab.count(css(".shares")) == 0 and ground_at(tab, main_x, main_y) == water
+}
+
+// Whether anything is bright on a line across the middle of this area. A lit speck's opacity is
+// over 200, and a faded one's comes to about 60 where it lies on both mud and a clod.
+fn is_bright(tab: BrowserTab, area: Area, shown: Area) -> Bool {
+  settle()
+  List.filled_by(9, i => area.spot(0.5, F64(i + 1) / 10.0)).any(spot => {
+    (x, y) = on_canvas(tab, spot.x, spot.y, shown: shown)
+    tab.color_at(css("#specks"), x, y).a > 150
+  })
+}
+
+test "a pluck lights just its diary on the way to the river, and its routes outlast its specks" {
+  set_time_limit(240s)
+  (lane, street) = (corner_named("Fish Lane"), corner_named("Ferry Street"))
+  (way, clod) = (course.way_to_river(lane), course.area_of(street, 0, 2000))
+  traffic = Area(Point(1330.0, 540.0), Point(1340.0, 580.0))
+  tab = open_paused()
+  expect is_bright(tab, traffic, bounds)
+  pluck(tab, "Fish Lane")
+  expect is_bright(tab, course.area_of(lane, 0, 8000), way) and not is_bright(tab, traffic, way)
+  run_for(tab, 32s)
+  tab.click("Read its old diary")
+  expect is_bright(tab, clod, way) and not is_bright(tab, traffic, way)
+  tab.click("Day 1")
+  expect not is_bright(tab, clod, way) and tab.is_visible("in the whole city")
+  tab.click("Clear the filter")
+
+  for name in ["Ferry Street", "Great Drain"] {
+    pluck(tab, name)
+    run_for(tab, 20s)
+  }
+
+  tab.click("All blockages")
+  tab.click(css(".old-diary", showing: "Fish Lane"))
+  expect tab.texts(css(".where-now p")) == ["0 moving, 0 stuck, 8,208 washed out"]
+  mouth = course.area_of(lane, 100, 101)
+  expect not is_bright(tab, mouth, way)
+  tab.press("j")
+  tab.press_in(css("#specks"), "0")
+
+  // The routes are dashed, so they're looked for in two places.
+  expect is_bright(tab, mouth, bounds) or is_bright(tab, mouth.moved(-5.0, 0.0), bounds)
+  expect tab.count(css(".tag.house")) > 0 and tab.count(css(".tag.stripe")) == 0
+}
+
+test "a new clog at an old diary's corner can't be plucked from the old diary" {
+  corner = corner_named("Fish Lane")
+  tab = open_paused()
+  pluck(tab, "Fish Lane")
+  for step in ["Clay die", "Drop it in Fish Lane", "All blockages"] { tab.click(step) }
+  tab.click(css(".old-diary"))
+  settle()
+  expect not tab.texts(css(".pin")).has("Pluck")
+  click_map(tab, course.snag_at(corner).middle(), shown: course.way_to_river(corner))
+  settle()
+  expect tab.is_visible("Nothing has stuck here yet.") and tab.texts(css(".pin")).has("Pluck")
 }

@@ -1,6 +1,7 @@
 // The controls that filter the specks by material, house and day.
 import icons { Icon }
 import widgets/combobox
+import ../reading
 import ../rules/census { Filter }
 import ../rules/city { city }
 import ../rules/sweeping { Material }
@@ -76,7 +77,11 @@ pub view Sifted() {
   live tally = census.total(world.survey.entries, sifting.filter)
 
   <div class="sifted">
-    <p><strong>{wording.sifted(sifting.filter)}</strong><span>{wording.fates(@tally)}</span></p>
+    <p>
+      <strong>{wording.sifted(sifting.filter)}</strong>
+      if reading.followed is not none { <em>"in the whole city"</em> }
+      <span>{wording.fates(@tally)}</span>
+    </p>
     <button
       class="ghost icon"
       aria-label="Clear the filter"
