@@ -47,4 +47,5 @@ h2, h3 { font-family: var(--font-heading) }
     grid-template: "masthead" auto "map" 40svh "panel" max(60svh, 28rem) "sieve" auto / minmax(0, 1fr);
     height: auto;
   }
+  .app:has(.where-now, .where-before) { grid-template-rows: auto 40svh max(60svh, 41rem) auto }
 }

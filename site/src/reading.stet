@@ -2,7 +2,7 @@
 import ./paint/course
 import ./paint/target { Target }
 import ./rules/city { city }
-import ./rules/clog { Corner }
+import ./rules/clog { Corner, Layer }
 import ./rules/diary { Diary }
 import ./rules/drains { outfall }
 import ./rules/geometry { Area }
@@ -40,6 +40,12 @@ pub live blockage = world.survey.diaries.first_where(clog => clog.corner == @cor
 pub live diary: Diary? =
   if @opened is some(:kept(id)) { world.old_diaries[id].diary } else { @blockage }
 pub live stripe = @diary?.stripes.first_where(band => band.from == @picked)
+
+pub live layers: List<Layer> = match @opened {
+  some(:clog(place)) => world.surveyed.flow.clogs.get(place.junction)?.layers else []
+  some(:kept(id)) => world.old_diaries[id].layers
+  none => []
+}
 
 // The old diary that's open, or that the news is of.
 pub live followed: OldDiary? = match @subject {

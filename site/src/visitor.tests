@@ -1,5 +1,5 @@
 // What the page tests share.
-import test_tabs { BrowserTab, TestColor, css, open_blank_tab, wait }
+import test_tabs { BrowserTab, TestColor, css, open_blank_tab, role, wait }
 import ./rules/city { bounds }
 import ./rules/geometry { Area, Point }
 
@@ -65,7 +65,8 @@ pub fn ledger(tab: BrowserTab) -> List<Int> {
 
 // Plucks a clog from the list, and pauses on the news before any time has passed.
 pub fn pluck(tab: BrowserTab, name: Str) {
-  if tab.is_visible("All blockages") { tab.click("All blockages") }
+  back = role(:button, "All blockages")
+  if tab.is_visible(back) { tab.click(back) }
   tab.click("Read {name}")
   tab.click("Pluck it out")
   tab.click("Pause")

@@ -1,8 +1,8 @@
-header { display: flex; align-items: center; gap: 0.4rem; padding: 0.6rem }
+header { position: relative; display: flex; align-items: center; gap: 0.4rem; padding: 0.6rem }
 h2 { margin: 0; font-size: 1.35rem }
 h3 { margin: 0; font-size: 1.2rem }
 p { margin: 0 }
-.stamp { margin: 0 0.5rem 0 auto; padding: 0.1rem 0.4rem; border: 2px solid; border-radius: 3px; color: var(--primary-text); font-family: var(--font-heading); white-space: nowrap; rotate: -4deg }
+.stamp { position: absolute; top: 0.6rem; right: 1.1rem; padding: 0 0.4rem; border: 2px solid; border-radius: 3px; color: var(--primary-text); font-family: var(--font-heading); white-space: nowrap; rotate: -4deg }
 
 /* The list grows upward, so a new stripe doesn't move the ones that are being read. */
 .stripes {
@@ -66,5 +66,7 @@ footer button { grid-column: 1 / -1 }
 .shares li { display: flex; align-items: baseline; gap: 0.4rem; margin: 0 }
 .shares .count { margin-left: auto; font-variant-numeric: tabular-nums }
 
-.traces { display: grid; gap: 0.3rem; padding: 0 1.1rem 0.4rem }
-.picked .traces { padding-left: 5.5rem }
+/* However many old diaries are named, the stripes keep most of the room. */
+.traces { flex: none; display: grid; gap: 0.3rem; max-height: 32%; padding: 0 1.1rem 0.4rem; overflow-y: auto }
+.traces:empty { display: none }
+.picked .traces { max-height: none; padding-left: 5.5rem }

@@ -6,12 +6,17 @@ import ../rules/calendar
 import ../rules/census { Filter }
 import ../rules/city { city }
 import ../rules/diary { Diary, Stripe }
+import ../rules/origins
 import ../sifting
+import ../world
 import ./picture { Picture }
-import ./tracing { WhereNow }
+import ./tracing { WhereBefore, WhereNow }
 import ./wording
 
 pub view DiarySheet(id: DiaryId, clog: Diary) {
+  live past = origins.of(reading.layers, world.old_diaries)
+  live has_old_silt = not @past.old_silt.is_empty()
+
   <header>
     <button
       class="ghost icon"
@@ -28,12 +33,13 @@ pub view DiarySheet(id: DiaryId, clog: Diary) {
     </div>
     if id is :kept(_) { <strong class="stamp">"Old diary"</strong> }
   </header>
-  if reading.followed is some(kept) {
-    <div class="traces"><WhereNow layers={kept.layers} filter={sifting.filter}/></div>
-  }
+  <div class="traces">
+    if id is :kept(_) { <WhereNow layers={reading.layers} filter={sifting.filter}/> }
+    if @has_old_silt { <WhereBefore found={@past}/> }
+  </div>
   <ol class="stripes" aria-label="Stripes, oldest first">
     for stripe in clog.stripes key stripe.from {
-      <StripeRow stripe={stripe} on.pick={reading.toggle_stripe(id, stripe.from)}/>
+      <StripeRow stripe={stripe} looks_back={@has_old_silt} on.pick={reading.toggle_stripe(id, stripe.from)}/>
     }
   </ol>
   <footer>
@@ -51,7 +57,7 @@ pub view DiarySheet(id: DiaryId, clog: Diary) {
   </footer>
 }
 
-view StripeRow(stripe: Stripe, on.pick) {
+view StripeRow(stripe: Stripe, looks_back: Bool, on.pick) {
   live materials = stripe.materials()
   live is_sifted_out = admits_none(sifting.filter, stripe)
   live is_picked = reading.stripe?.from == stripe.from
@@ -83,9 +89,11 @@ view StripeRow(stripe: Stripe, on.pick) {
     </button>
     if @is_picked {
       <Shares stripe={stripe}/>
-      if reading.followed is some(kept) {
-        <div class="traces"><WhereNow layers={kept.layers[stripe.from..stripe.to]}/></div>
-      }
+      layers = reading.layers[stripe.from..stripe.to]
+      <div class="traces">
+        if reading.followed is not none { <WhereNow layers={layers}/> }
+        if looks_back { <WhereBefore found={origins.of(layers, world.old_diaries)}/> }
+      </div>
     }
   </li>
 }

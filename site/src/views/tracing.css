@@ -8,3 +8,6 @@ p span { white-space: nowrap }
 ul { display: flex; flex-wrap: wrap; gap: 0 0.9rem; min-height: 1.5rem; margin: 0; padding: 0; list-style: none }
 li { display: flex; align-items: center; min-height: 1.5rem }
 button { min-height: inherit; font-size: inherit; text-align: left; white-space: normal }
+
+.where-before li { flex: 100%; flex-wrap: wrap; justify-content: space-between; gap: 0 0.5rem }
+.where-before small { color: var(--faint-ink); font-size: 0.75rem }

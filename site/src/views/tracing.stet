@@ -1,7 +1,8 @@
-// Where a diary's specks have gone.
+// Where a diary's specks have gone, and which old diaries they came from.
 import ../reading
 import ../rules/census { Filter }
 import ../rules/clog { Layer }
+import ../rules/origins { Origins }
 import ../rules/whereabouts
 import ../world
 import ./wording
@@ -29,6 +30,26 @@ pub view WhereNow(layers: [Layer], filter: Filter = Filter {}) {
           </button>
         </li>
       }
+    </ul>
+  </section>
+}
+
+pub view WhereBefore(found: Origins) {
+  <section class="where-before">
+    <h3>"Where they last lay"</h3>
+    <ul>
+      for origin in found.old_silt key origin.old_diary {
+        kept = world.old_diaries[origin.old_diary]
+        <li>
+          <button class="link" on.click={reading.read(:kept(origin.old_diary))}>
+            "{origin.count.with_commas()} in the {kept.diary.corner.name} diary"
+          </button>
+          <small>{wording.plucked(kept)}</small>
+        </li>
+      }
+      <li>
+        if found.fresh == 0 { "None came fresh" } else { "{found.fresh.with_commas()} came fresh" }
+      </li>
     </ul>
   </section>
 }
