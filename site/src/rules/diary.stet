@@ -219,6 +219,10 @@ fn shares_in(layers: [Layer], sweepings: [Sweeping]) -> List<Share> {
 // A clod isn't there to be seen until the first of its specks has come.
 pub fn Diary.has_formed(self) -> Bool { @size > 0 or @cause is :lost(_) }
 
+pub fn Diary.count(self, is_wanted: fn(Source) -> Bool) -> Int {
+  @stripes.sum(stripe => stripe.count(is_wanted))
+}
+
 pub fn Stripe.size(self) -> Int { @to - @from }
 
 pub fn Stripe.count(self, is_wanted: fn(Source) -> Bool) -> Int {

@@ -26,3 +26,5 @@ small { color: var(--faint-ink); font-variant-numeric: tabular-nums }
   background: #e3f3ee;
 }
 .core i { background: var(--material) }
+
+.matches { grid-column: 1 / -1; font-size: 0.82rem; font-weight: 600; font-variant-numeric: tabular-nums }

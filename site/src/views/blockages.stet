@@ -3,6 +3,7 @@ import ../reading
 import ../rules/calendar
 import ../rules/diary { Diary }
 import ../rules/old_diary { OldDiary }
+import ../sifting
 import ../world
 import ./finds { Finds }
 import ./sweepers { FeastButton }
@@ -36,6 +37,7 @@ pub view Blockage(clog: Diary) {
   <button
     class="plain blockage"
     aria-label="Read {clog.corner.name}"
+    aria-description={matches_in(clog)}
     on.click={reading.open(clog.corner)}
   >
     <strong>{clog.corner.name}</strong>
@@ -80,4 +82,9 @@ view Core(clog: Diary) {
       ></i>
     }
   </span>
+  if matches_in(clog) is some(words) { <span class="matches">{words}</span> }
+}
+
+fn matches_in(clog: Diary) -> Text? {
+  if sifting.is_on { wording.matches(clog, sifting.filter) } else { none }
 }

@@ -61,3 +61,20 @@ test "each pluck that frees any specks is listed under the old diaries, latest f
   for key in ["tab", "enter"] { tab.press(key) }
   expect tab.texts(css(".summary")) == ["7,048 specks in 24 stripes, newest on top."]
 }
+
+test "while a filter is on, each blockage and old diary says how many specks match, even none" {
+  tab = open_paused()
+  for step in ["Day 10", "Blockages"] { tab.click(step) }
+  expect tab.texts(css(".blockage strong"))
+    == ["Scribes' Lane", "Goat Lane", "Fish Lane", "Carters' Lane", "Granary Street", "Smoke Lane"]
+  expect tab.texts(css(".matches")) == ["0", "0", "1,031", "1,553", "2,071", "1,618"].map(
+    count => "{count} specks match the filter"
+  )
+
+  for name in ["Goat Lane", "Fish Lane"] { pluck(tab, name) }
+  tab.click("All blockages")
+  expect tab.texts(css(".old-diary .matches"))
+    == ["1,031 specks match the filter", "0 specks match the filter"]
+  tab.click("Clear the filter")
+  expect tab.count(css(".matches")) == 0
+}

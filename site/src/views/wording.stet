@@ -61,6 +61,11 @@ pub fn sifted(filter: Filter) -> Text {
   words
 }
 
+pub fn matches(clog: Diary, filter: Filter) -> Text {
+  count = clog.count(source => filter.admits(source))
+  "{count.with_noun("speck matches", "specks match")} the filter"
+}
+
 pub fn fates(tally: Tally) -> Text {
   if tally.swept == 0 { return "There's none of that." }
   "{tally.moving.with_commas()} moving\n+ {tally.stuck.with_commas()} stuck"
