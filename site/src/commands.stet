@@ -13,10 +13,12 @@ pub const all: List<Command<Action>> = [
   Command { id: Action.back, label: "Step back", keys: "escape" },
 ]
 
-pub fn run(chosen: Action) {
+// A key that's held down repeats.
+pub fn run(chosen: Action, is_repeat: Bool) {
   match chosen {
     :older => reading.step_through(-1)
     :newer => reading.step_through(1)
+    :pause if is_repeat => {}
     :pause => world.set_speed(if world.speed == :paused { :usual } else { :paused })
     :back => step_back()
   }

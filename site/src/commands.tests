@@ -32,3 +32,21 @@ test "P plays and pauses, but not from a field, and Escape closes the dialog" {
   tab.press("escape")
   expect tab.count(role(:dialog)) == 0 and tab.attribute("Pause", "aria-pressed") == "true"
 }
+
+test "holding P counts as one press, and holding J goes on digging" {
+  tab = open_paused()
+  tab.click("Read Goat Lane")
+  for speed in ["Play", "Pause"] {
+    tab.key_down("p")
+    for _ in 0..3 {
+      tab.key_repeat("p")
+      expect tab.attribute(speed, "aria-pressed") == "true"
+    }
+
+    tab.key_up("p")
+  }
+
+  tab.key_down("j")
+  tab.key_repeat("j")
+  expect tab.count(css(".picked:nth-last-child(2)")) == 1
+}
