@@ -1,5 +1,6 @@
 // A bar for each day's sweepings, which filters by that day.
 import icons { Icon }
+import page
 import ../rules/calendar
 import ../rules/census { Filter }
 import ../rules/chores
@@ -10,24 +11,47 @@ import ../world
 const days_shown = 14
 
 pub view Days() {
-  // The days don't turn over by themselves, since a bar would move from under the pointer.
   var first = 1
+  var is_paged_back = false
+  var has_pointer = false
   live today = calendar.day_of(world.survey.now)
+  live is_held = @is_paged_back or @has_pointer or sifting.filter.day is not none
   live amounts = List.filled_by(days_shown, i => swept_on(@first + i))
   live most = max(@amounts.map(day => day.sum()).max() else 0, 1)
 
   task show_chosen_day {
     restart on sifting.filter.day
 
-    if sifting.filter.day is some(day) { @first = day - (day - 1) % days_shown }
+    if sifting.filter.day is some(day) and page_of(day) != @first {
+      (@first, @is_paged_back) = (page_of(day), false)
+    }
   }
 
-  <div class="days">
+  // The days don't turn over while the visitor is using them.
+  task follow_today {
+    run while @first != page_of(@today) and not @is_held
+
+    // The focus is looked for, since an arrow that's disabled may lose it with no event. The first
+    // wait lets a tap land, which comes just after its finger has left.
+    loop {
+      await sleep(200ms)
+      if not page.exists(".days button:enabled:focus") { break }
+    }
+
+    @first = page_of(@today)
+  }
+
+  fn turn_by(days: Int) {
+    @first += days
+    @is_paged_back = @first < page_of(@today) and (days < 0 or @is_paged_back)
+  }
+
+  <div class="days" on.pointerenter={@has_pointer = true} on.pointerleave={@has_pointer = false}>
     <button
       class="ghost icon small"
       aria-label="Earlier days"
       disabled={@first == 1}
-      on.click={@first -= days_shown}
+      on.click={turn_by(-days_shown)}
     >
       <Icon name={icons.chevron_left}/>
     </button>
@@ -38,12 +62,15 @@ pub view Days() {
       class="ghost icon small"
       aria-label="Later days"
       disabled={@first + days_shown > @today}
-      on.click={@first += days_shown}
+      on.click={turn_by(days_shown)}
     >
       <Icon name={icons.chevron_right}/>
     </button>
   </div>
 }
+
+// The first of the days that are shown with this one.
+fn page_of(day: Int) -> Int { day - (day - 1) % days_shown }
 
 // How much of each material the rest of the filter admits on this day.
 fn swept_on(day: Int) -> List<Int> {
