@@ -24,8 +24,10 @@ pub fn draw(pen: Pen, scene: Scene) {
 
   channels.draw(pen, List.filled_by(city.drains.junctions.size, reach => reach), camera)
   open_outfall(pen, colors.deep_water)
-  lettering.draw(pen)
   if scene.fade > 0.0 { fade_unlit(pen, scene) }
+
+  // The names go on last, or a lit house would cover its lane's.
+  lettering.draw(pen, scene)
 }
 
 // Draws a veil over everything, and then what's lit over that.
