@@ -1,26 +1,42 @@
-import test_tabs { css }
-import ../visitor { open_paused, settle }
+import test_tabs { css, role }
+import ../visitor { open_paused, pluck, settle }
 
 with test_tabs
 
 test "a find can be taken up, put back, and dropped at a clear corner" {
+  wheel = role(:button, "Toy cart's wheel")
   tab = open_paused()
   tab.click("Read Carters' Lane")
   tab.click("Pluck it out")
   tab.click("Pause")
   expect tab.bounding_box(css(".finds svg")).width > 20.0
-  tab.click("Toy cart's wheel")
+  tab.click(wheel)
   settle()
 
   // Of the 18 corners, five have clogs and one is waiting for its clod.
   expect tab.count(css(".drop")) == 12 and not tab.is_visible("Drop it in Fish Lane")
-  tab.click("Toy cart's wheel")
+  tab.click(wheel)
   expect tab.count(css(".drop")) == 0
 
-  tab.click("Toy cart's wheel")
+  tab.click(wheel)
   tab.click("Drop it in Salt Lane")
   expect tab.texts(css(".panel h2")) == ["Salt Lane"]
     and tab.is_visible("Nothing has stuck here yet.")
   tab.click("All blockages")
   expect tab.is_visible("Read Salt Lane") and tab.count(css(".finds button")) == 0
+}
+
+test "the filter's card keeps clear of the drop pins, or lies under them on a small screen" {
+  width = each(1280, 1000, 375)
+  tab = open_paused(width: width)
+  pluck(tab, "Smoke Lane")
+  for step in ["Chaff", "Bird whistle"] { tab.click(step) }
+  settle()
+  if width == 1280 {
+    card = tab.bounding_box(css(".sifted"))
+    expect not tab.bounding_boxes(css(".drop")).any(pin => pin.overlaps(card))
+  }
+
+  tab.click("Drop it in Smoke Lane")
+  expect tab.texts(css(".panel h2")) == ["Smoke Lane"]
 }

@@ -1,4 +1,6 @@
 .pin { position: absolute; display: flex; translate: -50% calc(-100% - 7px); white-space: nowrap; pointer-events: none }
+/* On a small map the filter's card can't keep clear of every corner. */
+.pin:has(.drop) { z-index: 1 }
 .pin button { pointer-events: auto }
 
 .tag {

@@ -12,20 +12,26 @@ h2 { grid-column: 1 / -1; margin: 0; font: italic 1rem / 1.3 var(--font-heading)
 .option { display: grid; line-height: 1.3 }
 .option small { color: var(--faint-ink) }
 
+/* It's narrow enough to fit between Kiln Street and the edge of the map. */
 .sifted {
   position: absolute;
   top: 0.6rem;
-  right: 0.6rem;
+  right: 0.3rem;
   display: flex;
   align-items: start;
-  width: 11.5rem;
-  padding: 0.3rem 0.3rem 0.3rem 0.7rem;
+  width: 9.3rem;
+  padding: 0.3rem 0.3rem 0.3rem 0.6rem;
   border-radius: var(--radius);
   background: white;
   box-shadow: 0 1px 6px rgb(80 50 20 / 0.35);
 }
 .sifted p { flex: 1; display: grid; margin: 0.25rem 0; font-size: 0.82rem; font-variant-numeric: tabular-nums; line-height: 1.35 }
 .sifted span { white-space: pre-line }
+
+@media (width > 56rem) {
+  .sifted strong { min-height: 1.4rem; padding-right: 1.7rem }
+  .sifted button { position: absolute; top: 0.1rem; right: 0.1rem }
+}
 
 @media (max-width: 76rem) {
   .sieve { gap: 0.5rem 0.8rem }
