@@ -22,7 +22,8 @@ pub view About() {
       </p>
       <p>
         "Each speck keeps the house, the material and the day that it came from, and only goes downhill. "
-        "A blockage catches some of what reaches it, in order of arrival, and the rest seeps through."
+        "A blockage catches only a share of what reaches it, in order of arrival, and nothing once it's full. "
+        "The rest seeps through, and so does a speck that's too close behind another."
       </p>
       <h3>"Getting about"</h3>
       <p>

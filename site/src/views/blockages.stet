@@ -14,7 +14,8 @@ pub view Blockages() {
 
   <div class="sheet">
     <p class="lede">
-      "Each blockage is a diary of everything swept in upstream. Open one, read its stripes, and see what's at the bottom."
+      "Each blockage is a diary. It catches only a share of what comes down the drain, and nothing once it's full. "
+      "Open one and read its stripes."
       if not world.old_diaries.is_empty() {
         " Or reread "
         <button class="link" on.click={Window.focus("old-diary-{world.old_diaries.size - 1}")}>

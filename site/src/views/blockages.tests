@@ -10,6 +10,7 @@ test "every clog is listed with its size and its age, and has a pin that zooms i
   tab = open_paused()
   names = flow.clogs.values().map(clog => clog.corner.name)
   expect names.size == 6
+  expect tab.has_text(css(".lede"), "only a share") and tab.has_text(css(".lede"), "nothing once")
   expect tab.texts(css(".blockages strong")) == names and tab.texts(css(".pin button")) == names
   expect tab.texts(css(".blockages small")) == flow.clogs.values().map(clog => {
     "{clog.layers.size.with_commas()} stuck since day {clog.layers[0].arrived / 12_000 + 1}"
