@@ -18,8 +18,9 @@ pub fn run(canvas: HTMLCanvasElement) {
   loop {
     viewpoint.resize(F64(max(canvas.client_width, 1)), F64(max(canvas.client_height, 1)))
     scene = Scene { camera: viewpoint.camera, lit: reading.lit, fade }
-    if painted != scene { stage.paint_ground(scene) }
-    if painted != scene or painted_revision != world.revision {
+    is_new = painted != scene
+    if is_new { stage.paint_ground(scene) }
+    if is_new or painted_revision != world.revision {
       stage.paint_specks(scene, world.town.flow, world.survey.diaries)
     }
 

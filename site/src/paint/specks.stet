@@ -47,8 +47,9 @@ pub fn draw(edit pixels: [u8], flow: Flow, scene: Scene) {
 // They're painted over all the rest, so they stay in sight even as they seep through a clog.
 fn draw_followed(edit pixels: [u8], followed: SpeckSet, flow: Flow, brush: Brush) {
   for id, sweeping in flow.sweepings {
-    if sweeping.moving.is_empty() or not followed.has_any_of(id) { continue }
-    moving = sweeping.moving.filter(speck => followed.has(id, speck.number))
+    if sweeping.moving.is_empty() { continue }
+    numbers = followed.numbers_in(id) else continue
+    moving = sweeping.moving.filter(speck => numbers.has(speck.number))
     draw_moving(edit pixels, Sweeping { ..sweeping, moving }, id, flow.now, brush)
   }
 

@@ -29,7 +29,7 @@ pub fn SpeckSet.new(layers: [Layer], sweepings: [Sweeping], filter: Filter) -> S
   specks
 }
 
-pub fn SpeckSet.has_any_of(self, sweeping: Size) -> Bool { @numbers.has(sweeping) }
+pub fn SpeckSet.numbers_in(self, sweeping: Size) -> read Set<Size>? { @numbers.get(sweeping) }
 
 pub fn SpeckSet.has(self, sweeping: Size, number: Size) -> Bool {
   @numbers.get(sweeping) is some(numbers) and numbers.has(number)
