@@ -11,7 +11,9 @@ view Page() {
 
   <main
     class="app light"
-    on.keydown={if @listener.press(event, commands.all) is some(chosen) { commands.run(chosen, event.repeat) }}
+    on.keydown={
+      if @listener.press(event, commands.all) is some(chosen) { commands.run(chosen, event.repeat) }
+    }
   >
     <Masthead/>
     <CityMap/>

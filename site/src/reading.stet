@@ -37,8 +37,12 @@ live picked: Size? = if @subject is :diary(_, from) { from } else { none }
 pub live corner: Corner? = if @opened is some(:clog(place)) { place } else { none }
 pub live blockage = world.survey.diaries.first_where(clog => clog.corner == @corner)
 
-pub live diary: Diary? =
-  if @opened is some(:kept(id)) { world.old_diaries[id].diary } else { @blockage }
+pub live diary: Diary? = if @opened is some(:kept(id)) {
+  world.old_diaries[id].diary
+} else {
+  @blockage
+}
+
 pub live stripe = @diary?.stripes.first_where(band => band.from == @picked)
 
 pub live layers: List<Layer> = match @opened {

@@ -29,8 +29,9 @@ pub fn with_a_mixed_clog() -> Town {
 }
 
 // These corners are on two ways that meet, so that the same specks are plucked again and again.
-const busy_corners: List<Text> =
-  ["Carters' Lane", "Salt Lane", "Market Street", "Granary Street", "Great Drain"]
+const busy_corners: List<Text> = [
+  "Carters' Lane", "Salt Lane", "Market Street", "Granary Street", "Great Drain",
+]
 
 // Plucks, drops and waits at random, and has the town checked after each wait.
 pub fn wander(seed: Int, check: fn(Town)) {

@@ -34,12 +34,18 @@ pub view DiarySheet(id: DiaryId, clog: Diary) {
     if id is :kept(_) { <strong class="stamp">"Old diary"</strong> }
   </header>
   <div class="traces">
-    if id is :kept(_) { <WhereNow layers={reading.layers} filter={sifting.filter}/> }
+    if id is :kept(_) {
+      <WhereNow layers={reading.layers} filter={sifting.filter}/>
+    }
     if @has_old_silt { <WhereBefore found={@past}/> }
   </div>
   <ol class="stripes" aria-label="Stripes, oldest first">
     for stripe in clog.stripes key stripe.from {
-      <StripeRow stripe={stripe} looks_back={@has_old_silt} on.pick={reading.toggle_stripe(id, stripe.from)}/>
+      <StripeRow
+        stripe={stripe}
+        looks_back={@has_old_silt}
+        on.pick={reading.toggle_stripe(id, stripe.from)}
+      />
     }
   </ol>
   <footer>
@@ -92,7 +98,9 @@ view StripeRow(stripe: Stripe, looks_back: Bool, on.pick) {
       layers = reading.layers[stripe.from..stripe.to]
       <div class="traces">
         if reading.followed is not none { <WhereNow layers={layers}/> }
-        if looks_back { <WhereBefore found={origins.of(layers, world.old_diaries)}/> }
+        if looks_back {
+          <WhereBefore found={origins.of(layers, world.old_diaries)}/>
+        }
       </div>
     }
   </li>
