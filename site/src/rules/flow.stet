@@ -80,6 +80,23 @@ pub spec fn have_arrived_by(clogs: Map<Size, Clog>, time: Int) -> Bool {
   }
 }
 
+pub proof fn stuck_were_swept(flow: Flow, junction: Size) {
+  require flow.clogs.has(junction)
+  claim were_swept(flow.clogs[junction].layers, flow.sweepings)
+
+  prove every layer in flow.clogs[junction].layers {
+    layer.number < flow.sweepings[layer.sweeping].size
+  } by {
+    stuck_is_counted(flow, junction, layer)
+  }
+}
+
+proof fn stuck_is_counted(flow: Flow, junction: Size, layer: Layer) {
+  require flow.clogs.get(junction) is some(clog) and clog.layers.has(layer)
+  claim copies_stuck(flow.clogs, layer.sweeping, layer.number) >= 1
+  claim layer.sweeping < flow.sweepings.size and layer.number < flow.sweepings[layer.sweeping].size
+}
+
 pub fn Flow.new(take drains: Drains) -> Flow { Flow { drains } }
 
 pub fn Flow.sweep_in(edit self, source: Source, take specks: List<Speck>) {

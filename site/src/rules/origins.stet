@@ -16,10 +16,36 @@ pub fn last_diary_of(speck: Speck, old_diaries: [OldDiary]) -> Size? {
   )
 }
 
+spec fn count_from(id: Size, layers: [Layer], old_diaries: [OldDiary]) -> Int {
+  layers.count(layer => last_diary_of(layer.speck, old_diaries) == id)
+}
+
 pub fn of(layers: [Layer], old_diaries: [OldDiary]) -> Origins {
+  claim never panics
+  claim every origin in result.old_silt {
+    origin.old_diary < old_diaries.size
+      and origin.count > 0
+      and origin.count == count_from(origin.old_diary, layers, old_diaries)
+  }
+
+  claim result.fresh == layers.count(layer => last_diary_of(layer.speck, old_diaries) is none)
+  claim result.old_silt.sum(origin => origin.count) + result.fresh == layers.size
+
+  // The diary with most is first, and of two with as many, the latest.
+  claim every i in 1..result.old_silt.size {
+    (above, below) = (result.old_silt[i - 1], result.old_silt[i])
+    above.count > below.count or (above.count == below.count and above.old_diary > below.old_diary)
+  }
+
   var old_silt = List.filled_by(old_diaries.size, old_diary => Origin { old_diary, count: 0 })
   var fresh = 0
-  for layer in layers {
+  for at, layer in layers {
+    invariant old_silt.size == old_diaries.size and every id, origin in old_silt {
+      origin.old_diary == id and origin.count == count_from(id, layers[..at], old_diaries)
+    }
+
+    invariant old_silt.sum(origin => origin.count) + fresh == at
+
     match last_diary_of(layer.speck, old_diaries) {
       some(id) => old_silt[id].count += 1
       none => fresh += 1

@@ -19,6 +19,14 @@ pub type SpeckSet { numbers: Map<Size, Set<Size>> = Map() }
 
 // Those of the layers' specks that the filter admits.
 pub fn SpeckSet.new(layers: [Layer], sweepings: [Sweeping], filter: Filter) -> SpeckSet {
+  claim every id, sweeping in sweepings {
+    every number: Size {
+      result.has(id, number)
+        == (filter.admits(sweeping.source)
+          and layers.any(layer => layer.sweeping == id and layer.number == number))
+    }
+  }
+
   var specks = SpeckSet {}
   for layer in layers {
     if filter.admits(sweepings[layer.sweeping].source) {

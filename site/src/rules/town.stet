@@ -4,7 +4,9 @@ import ./chores { Chore, fastest_pace, is_at_home, lowest_start }
 import ./city { city, corner_named }
 import ./clog { Corner }
 import ./diary
-import ./flow { Flow, has_set_loose, have_arrived_by, keeps_layers, keeps_sources, were_swept }
+import ./flow {
+  Flow, has_set_loose, have_arrived_by, keeps_layers, keeps_sources, stuck_were_swept, were_swept,
+}
 import ./old_diary { OldDiary }
 import ./silting { has_berth }
 import ./sweeping { Sweeping }
@@ -173,6 +175,9 @@ pub fn Town.pluck(edit self, junction: Size) -> Corner? {
   claim if (old @flow.clogs).has(junction) { has_berth(@flow, junction, city.corners) }
   claim every other, clog in old @flow.clogs { other == junction or @flow.clogs.get(other) == clog }
 
+  // Keeping the diary does nothing to the drains.
+  claim identical(@flow, unraveled(old @flow, junction))
+
   // A clog that held any specks is kept just as it read, and the earlier ones are as they were.
   claim if (old @flow.clogs).get(junction) is some(clog) and clog.layers.size > 0 {
     @old_diaries.last() is some(kept)
@@ -185,6 +190,7 @@ pub fn Town.pluck(edit self, junction: Size) -> Corner? {
   }
 
   if @flow.clogs.get(junction) is some(clog) and not clog.layers.is_empty() {
+    proof stuck_were_swept(@flow, junction)
     @old_diaries.push(OldDiary {
       diary: diary.of(clog, @flow.sweepings),
       layers: clog.layers,
@@ -193,6 +199,12 @@ pub fn Town.pluck(edit self, junction: Size) -> Corner? {
   }
 
   silting.unravel(edit @flow, junction, city.corners)
+}
+
+spec fn unraveled(before: Flow, junction: Size) -> Flow {
+  var after = before
+  _ = silting.unravel(edit after, junction, city.corners)
+  after
 }
 
 spec fn Town.is_found(self, thing: Thing) -> Bool {
