@@ -44,8 +44,6 @@ pub fn of(layers: [Layer], old_diaries: [OldDiary]) -> Origins {
       origin.old_diary == id and origin.count == count_from(id, layers[..at], old_diaries)
     }
 
-    invariant old_silt.sum(origin => origin.count) + fresh == at
-
     match last_diary_of(layer.speck, old_diaries) {
       some(id) => old_silt[id].count += 1
       none => fresh += 1

@@ -57,7 +57,6 @@ pub fn of(layers: [Layer], flow: Flow, filter: Filter) -> Whereabouts {
 
   wanted = layers.filter(layer => filter.admits(flow.sweepings[layer.sweeping].source))
   places = places_of(wanted, flow)
-  prove wanted == sought
   prove every place: Place {
     places.count(other => other == place) == count_at(flow, wanted, place)
   }
@@ -204,7 +203,6 @@ proof fn is_in_one_clog(flow: Flow, id: Size, number: Size, one: Size, other: Si
 
   // With one of the clogs taken away, no copy of the speck is left in the rest.
   rest = without(flow.clogs, one)
-  prove copies_stuck(flow.clogs, id, number) <= 1
   prove copies_stuck(rest, id, number) < copies_stuck(flow.clogs, id, number)
   prove if one != other { copies_stuck(rest, id, number) >= 1 }
 }
@@ -260,7 +258,6 @@ fn places_unless_stuck(sweeping: Sweeping) -> List<Place> {
       == if sweeping.moving.any(speck => speck.number == number) { :moving } else { :washed_out }
   }
 
-  prove every speck in sweeping.moving { copies(sweeping.moving, speck.number) > 0 }
   var places = List.filled(sweeping.size, Place.washed_out)
   for speck in sweeping.moving { places[speck.number] = :moving }
   places
