@@ -1,6 +1,6 @@
 import test_tabs { css, open_tab, wait }
 import ./rules/town
-import ./visitor { ground_at, ledger, on_canvas, open_paused, settle, water }
+import ./visitor { ground_at, ledger, on_canvas, open_paused, pluck, run_for, settle, water }
 
 with test_tabs
 
@@ -79,5 +79,18 @@ test "clicking about at random breaks nothing, and the ledger still adds up" {
   set_time_limit(240s)
   tab = open_paused()
   tab.run_random_steps(30)
+  expect ledger(tab).size == 4
+}
+
+test "clicking about at random among old diaries breaks nothing" {
+  set_time_limit(240s)
+  tab = open_paused()
+  for name in ["Fish Lane", "Ferry Street"] {
+    pluck(tab, name)
+    run_for(tab, 6s)
+  }
+
+  tab.click("Read its old diary")
+  tab.run_random_steps(40)
   expect ledger(tab).size == 4
 }
