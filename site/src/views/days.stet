@@ -22,14 +22,14 @@ pub view Days() {
   task show_chosen_day {
     restart on sifting.filter.day
 
-    if sifting.filter.day is some(day) and page_of(day) != @first {
-      (@first, @is_paged_back) = (page_of(day), false)
+    if sifting.filter.day is some(day) and not (@first <= day < @first + days_shown) {
+      (@first, @is_paged_back) = (first_for(day), false)
     }
   }
 
   // The days don't turn over while the visitor is using them.
   task follow_today {
-    run while @first != page_of(@today) and not @is_held
+    run while @first != first_for(@today) and not @is_held
 
     // The focus is looked for, since an arrow that's disabled may lose it with no event. The first
     // wait lets a tap land, which comes just after its finger has left.
@@ -38,12 +38,12 @@ pub view Days() {
       if not page.exists(".days button:enabled:focus") { break }
     }
 
-    @first = page_of(@today)
+    @first = first_for(@today)
   }
 
   fn turn_by(days: Int) {
-    @first += days
-    @is_paged_back = @first < page_of(@today) and (days < 0 or @is_paged_back)
+    @first = (@first + days).clamp(1, first_for(@today))
+    @is_paged_back = @first < first_for(@today) and (days < 0 or @is_paged_back)
   }
 
   <div class="days" on.pointerenter={@has_pointer = true} on.pointerleave={@has_pointer = false}>
@@ -69,8 +69,8 @@ pub view Days() {
   </div>
 }
 
-// The first of the days that are shown with this one.
-fn page_of(day: Int) -> Int { day - (day - 1) % days_shown }
+// The first of the days that are shown, if this is to be the last.
+fn first_for(last: Int) -> Int { max(last - days_shown + 1, 1) }
 
 // How much of each material the rest of the filter admits on this day.
 fn swept_on(day: Int) -> List<Int> {

@@ -27,13 +27,13 @@ test "later days can be paged to once they've come, and a chosen day is brought 
   set_time_limit(120s)
   tab = open_paused()
   tab.click("Hurry")
-  wait(6s)
+  wait(33s)
   tab.click("Pause")
   settle()
   tab.click("Earlier days")
   expect tab.is_visible("Day 10")
   tab.click("Later days")
-  expect tab.is_enabled("Day 15") and tab.is_disabled("Day 16") and not tab.is_visible("Day 10")
+  expect tab.is_enabled("Day 24") and tab.is_disabled("Later days") and not tab.is_visible("Day 10")
   tab.click("Who swept up after the feast on day 9?")
   expect tab.attribute("Day 10", "aria-pressed") == "true" and tab.is_disabled("Earlier days")
 }
@@ -47,10 +47,10 @@ test "the bars follow today, and do again once the visitor has paged forward to 
   set_time_limit(240s)
   tab = open_paused()
   run_for(tab, 24s)
-  expect first_shown(tab) == "15"
+  expect first_shown(tab) == "2"
   for arrow in ["Earlier days", "Later days"] { tab.tap(arrow) }
   run_for(tab, 28 * 12s)
-  expect tab.is_visible("Day 43, morning") and first_shown(tab) == "43"
+  expect tab.is_visible("Day 43, morning") and first_shown(tab) == "30" and tab.is_enabled("Day 43")
 }
 
 test "the bars wait for the pointer, the focus or a chosen day, and then catch up" {
@@ -65,7 +65,7 @@ test "the bars wait for the pointer, the focus or a chosen day, and then catch u
   if hold == "focus" { tab.press("tab") }
   expect first_shown(tab) == "1" and tab.has_text(css(".clock"), "Day 15, ")
   tab.click(if hold == "day" { "Clear the filter" } else { "Pause" })
-  expect first_shown(tab) == "15"
+  expect first_shown(tab) == "2"
 }
 
 test "the bars stay where the visitor has paged back to" {

@@ -77,7 +77,7 @@ test "a pluck lights just its diary on the way to the river, and its routes outl
   run_for(tab, 32s)
   tab.click("Read its old diary")
   expect is_bright(tab, clod, way) and not is_bright(tab, traffic, way)
-  for step in ["Earlier days", "Day 1"] { tab.click(step) }
+  tab.click("Day 13")
   expect not is_bright(tab, clod, way) and tab.is_visible("in the whole city")
   tab.click("Clear the filter")
 
