@@ -78,8 +78,10 @@ pub view Sifted() {
 
   <div class="sifted">
     <p>
-      <strong>{wording.sifted(sifting.filter)}</strong>
-      if reading.followed is not none { <em>"in the whole city"</em> }
+      <strong>
+        {wording.sifted(sifting.filter)}
+        if reading.followed is not none { <em>" in the whole city"</em> }
+      </strong>
       <span>{wording.fates(@tally)}</span>
     </p>
     <button
