@@ -18,13 +18,13 @@ It's written in Stet, whose pages are experimental, and has been tried only in C
 - **Follow its specks.** An old diary, its picked stripe and the news of a pluck light just their own specks, and count them as moving, stuck or washed out. The corners where they're stuck are listed upstream first. A picked stripe also shows its routes to the old corner.
 - **Look back.** A clog or an old diary that holds old silt says which old diaries that last lay in, most first and then latest first, and how much came fresh. So does its picked stripe.
 
-A filter narrows an old diary's lit specks and the figures for where they are, but a picked stripe always shows whole. While a filter is on, each entry in the lists says how many of its specks match.
+A filter narrows an old diary's lit specks and the figures for where they are, but a picked stripe always shows whole. While a filter is on, each entry in the lists says how many of its specks match. The filter's card, the day bars and "Who swept" always count the whole city, and looking back isn't filtered. A speck that seeps through a clog is out of sight, unless it's one that's being followed.
 
 A day lasts 12 seconds. P pauses, and holding it counts as one press. The day bars follow today, unless you've paged back, chosen a day, or have the pointer or the focus on them. Every visit begins on the same morning of day 13, and nothing is saved. If you've asked your device for less motion, the page opens paused. A pluck always sets time going at its usual speed. A double click on the map counts as one click.
 
 A clog catches only a share of what reaches it, and stops growing when its stretch of drain is full. The rest seeps through, and so does a speck that's too close behind another to land on top of it. The clod that a pluck leaves catches only old silt, and a plucked diary slips past whatever blocks its own corner next. A diary is dated by when specks arrived, and the day filter goes by when they were swept.
 
-Every day is kept, so that any of them can be filtered, and the page slows over hours. With an hour's sweepings a frame took an eighth longer, and with eight hours' half as long again.
+Every day is kept, so that any of them can be filtered, and the page slows over hours. With an hour's sweepings a frame took an eighth longer, and with eight hours' half as long again. Every old diary is kept too, but only the open one is followed. With 23 of them, a frame took 14 to 17 ms, where it took 14 after the same plucks with none kept. With the largest open, it took 15 to 18.
 
 ## The rules that it keeps
 
@@ -51,10 +51,17 @@ The proofs are about site/src/rules/. They stop at the figures and lists that th
 - Only tested: that a third of the specks are caked, that the clod is left at the nearest such corner and named for the right thing, and that they're then caught.
 
 **An old diary's stripes never change, whatever happens afterwards.**
+- Proved: plucking a clog that holds any specks adds one old diary, with the clog's own stripes and specks and the time of the pluck. Any other pluck adds none. Running time, plucking and dropping a find leave the earlier ones just as they were.
+- Only tested: that the list has the latest first, and that each entry opens its own diary.
 
 **Each speck of an old diary is counted in it just once, where it really is.**
+- Proved: the figures for moving, for each corner and for washed out count just those very specks that are there and that the filter admits, and they add up to all of them. A corner is listed once if it has any, and never after one that it drains to.
+- Proved: the set of specks to light has just the given ones that the filter admits.
+- Proved: in looking back, each speck is counted once, as fresh or under the diary that it was traced to, and the diaries go from most to fewest and then latest first.
+- Only tested: tracing a speck to the last diary that it lay in, which is compared with a plain model through random plucks and drops. Also only tested are that the page asks about the right diary, stripe and filter, and the counts of matches in the lists.
 
 **Keeping or reading old diaries never changes the city's own counts.**
+- Proved: a pluck leaves the drains just as it would if nothing were kept, and the city's counts are taken from the drains alone. The rules that read an old diary can't change anything.
 
 **Nothing travels uphill.**
 - Proved: every drain falls toward the river and never changes, time never runs backward, and a moving speck only sinks. Sticking doesn't lift a speck, and a pluck starts it from just where it lay.
@@ -62,10 +69,11 @@ The proofs are about site/src/rules/. They stop at the figures and lists that th
 
 **Panics.**
 - Proved: opening the city, running its time, plucking, dropping a find, and surveying the clogs and sweepings all end without a panic. That assumes enough memory, and that Stet's library works as it says.
-- Checked at run time: that a find is dropped at one of the city's corners.
+- Proved: counting where an old diary's specks are, and where they last lay, doesn't panic.
+- Checked at run time: that a find is dropped at one of the city's corners, and that the specks to be counted were really swept. That's proved of every old diary's.
 - Only tested: that the rest doesn't panic, which includes the filters' totals, the painting and the views.
 
-The page tests read back the ledger, a diary, the filters, the table and some pixels. They also try the wheel, a pinch, a canceled drag, double clicks, a pause, a half-typed name, a phone's screen and random clicking. With no GPU, the whole city ran at about 48 frames a second in Stet's profiler, and at about half that while the camera glided or the city faded.
+The page tests read back the ledger, a diary, the old diaries, the filters, the table and some pixels. They also try the wheel, a pinch, a canceled drag, double clicks, a held key, a pause, a half-typed name, a phone's screen and random clicking. With no GPU, the whole city ran at about 48 frames a second in Stet's profiler, and at about half that while the camera glided or the city faded.
 
 ## The code
 
