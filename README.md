@@ -14,8 +14,9 @@ It's written in Stet, whose pages are experimental, and has been tried only in C
 - **Pick a stripe.** The city fades, leaving its specks and the routes back to their houses. J and K step through the stripes, and Escape steps back.
 - **Filter** by material, house or day. "Who swept" ranks the households, and marks those who cooked for a feast.
 - **Pluck out** what lies at the bottom. The diary unravels, and its caked specks lodge at the next corner that has room. If that fills up, they go on to the one after. Drop what you found at any clear corner to start another.
-- **Read an old diary.** Each pluck that frees any specks is kept for the visit under "Old diaries", latest first. It reads as it did at the pluck, and can't be plucked again.
-- **Follow its specks.** An old diary, its picked stripe and the news of a pluck light just their own specks, and count them as moving, stuck or washed out. The corners where they're stuck are listed upstream first. A picked stripe also shows its routes to the old corner.
+- **Rake out** a picked stripe. All of it unravels as a plucked diary does, whatever the filter. The layers above it slide down, and the clog has that much room again. The clog stays open, the speed stays as it was, and there's no find. A clog's only stripe has to be plucked.
+- **Read an old diary.** Each rake, and each pluck that frees any specks, is kept for the visit under "Old diaries", latest first. It reads as it did then, and can't be plucked or raked.
+- **Follow its specks.** An old diary, its picked stripe and the news of a pluck light just their own specks, and count them as moving, stuck or washed out. The corners where they're stuck are listed upstream first. A picked stripe also shows its routes to the old corner, and the map tags each corner where its specks are stuck with their count.
 - **Look back.** A clog or an old diary that holds old silt says which old diaries that last lay in, most first and then latest first, and how much came fresh. So does its picked stripe.
 
 A filter narrows an old diary's lit specks and the figures for where they are, but a picked stripe always shows whole. While a filter is on, each entry in the lists says how many of its specks match. The filter's card, the day bars and "Who swept" always count the whole city, and looking back isn't filtered. A speck that seeps through a clog is out of sight, unless it's one that's being followed.
