@@ -12,12 +12,12 @@ pub data Corner { name: Text, junction: Size, foot: Height, rise: u16, room: u16
   where rise > 0 and foot + Int(room) * rise <= max_height
 
 // One stuck speck, as it was on its way down. Its number is kept beside it, since looking that up
-// doubles the time that a clog takes to paint.
-pub data Layer { sweeping: Size, number: Size, speck: Speck, arrived: Time }
+// doubles the time that a clog takes to paint. `landed` is the height at which it came to rest.
+pub data Layer { sweeping: Size, number: Size, speck: Speck, arrived: Time, landed: Height }
   where number == speck.number
 
-pub fn Layer.new(sweeping: Size, speck: Speck, arrived: Time) -> Layer {
-  Layer { sweeping, number: speck.number, speck, arrived }
+pub fn Layer.new(sweeping: Size, speck: Speck, arrived: Time, landed: Height) -> Layer {
+  Layer { sweeping, number: speck.number, speck, arrived, landed }
 }
 
 pub type Clog {
@@ -32,18 +32,15 @@ pub type Clog {
   claim every upper in 0..@layers.size {
     every lower in 0..upper { @layers[lower].arrived <= @layers[upper].arrived }
   }
-  // Each is dated by the millisecond in which it came down to where it lies.
-  claim every depth, layer in @layers { layer.came_at(@corner, depth).rounds_up_to(layer.arrived) }
-  // None came to its place before one under it came to its own, even within one millisecond.
+  // Each is dated by the millisecond in which it landed, and lies no higher than it did then.
+  claim every layer in @layers { layer.came_at().rounds_up_to(layer.arrived) }
+  claim every depth, layer in @layers { @corner.foot + depth * @corner.rise <= layer.landed }
+  // None landed before one under it did, even within one millisecond.
   claim every upper in 0..@layers.size {
-    every lower in 0..upper {
-      @layers[lower].came_at(@corner, lower).is_by(@layers[upper].came_at(@corner, upper))
-    }
+    every lower in 0..upper { @layers[lower].came_at().is_by(@layers[upper].came_at()) }
   }
 
-pub spec fn Layer.came_at(self, corner: Corner, depth: Int) -> Instant {
-  @speck.instant_at(corner.foot + depth * corner.rise)
-}
+pub spec fn Layer.came_at(self) -> Instant { @speck.instant_at(@landed) }
 
 pub fn Clog.new(corner: Corner, cause: Cause) -> Clog { Clog { corner, cause } }
 
@@ -58,8 +55,8 @@ pub fn Clog.face(self) -> Height { @corner.height_of(@layers.size) }
 
 pub fn Clog.is_full(self) -> Bool { @layers.size == @corner.room }
 
-// Lays a speck on top, unless there's no room, it came loose from this corner, it's misdated, or it
-// had gone by its place before the top one came to rest.
+// Lays a speck on top, unless there's no room, it came loose from this corner, it's misplaced or
+// misdated, or it had gone by its place before the top one came to rest.
 pub fn Clog.add(edit self, layer: Layer) -> Bool {
   claim result == old @would_take(layer)
   claim @layers == if result { old @layers + [layer] } else { old @layers }
@@ -67,18 +64,17 @@ pub fn Clog.add(edit self, layer: Layer) -> Bool {
 
   if @is_full() or layer.speck.freed_from == @corner.junction { return false }
   arrival = layer.speck.arrival_at(@face())
-  if arrival.time != layer.arrived { return false }
+  if layer.landed != @face() or arrival.time != layer.arrived { return false }
   if @layers.last() is some(top) {
-    depth = @layers.size - 1
-    proof arrivals_compare_exactly(layer.speck, @face(), top.speck, @corner.height_of(depth))
-    if arrival.is_before(top.speck.arrival_at(@corner.height_of(depth))) { return false }
-    spec came = layer.came_at(@corner, @layers.size)
-    proof dates_keep_order(top.came_at(@corner, depth), top.arrived, came, layer.arrived)
+    proof arrivals_compare_exactly(layer.speck, @face(), top.speck, top.landed)
+    if arrival.is_before(top.speck.arrival_at(top.landed)) { return false }
+    spec came = layer.came_at()
+    proof dates_keep_order(top.came_at(), top.arrived, came, layer.arrived)
 
     // It's no sooner than the top one, so it's no sooner than any.
-    prove every lower, under in @layers { under.came_at(@corner, lower).is_by(came) } by {
+    prove every under in @layers { under.came_at().is_by(came) } by {
       // The top one is the link between them.
-      order_is_transitive(under.came_at(@corner, lower), top.came_at(@corner, depth), came)
+      order_is_transitive(under.came_at(), top.came_at(), came)
     }
   }
 
@@ -87,11 +83,12 @@ pub fn Clog.add(edit self, layer: Layer) -> Bool {
 }
 
 pub spec fn Clog.would_take(self, layer: Layer) -> Bool {
-  came = layer.came_at(@corner, @layers.size)
+  came = layer.came_at()
   @layers.size < @corner.room
+    and layer.landed == @corner.foot + @layers.size * @corner.rise
     and layer.speck.freed_from != @corner.junction
     and came.rounds_up_to(layer.arrived)
-    and every depth, under in @layers { under.came_at(@corner, depth).is_by(came) }
+    and every under in @layers { under.came_at().is_by(came) }
 }
 
 // The speck that a layer becomes when the clog gives way. The water that was held back hurries the

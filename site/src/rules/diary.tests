@@ -13,7 +13,9 @@ fn stripes_of(runs: [(Size, Size)]) -> List<Stripe> {
   for (sweeping, count) in runs {
     for number in 0..count {
       arrived = clog.layers.size
-      _ = clog.add(Layer(sweeping, speck(number, clog.face() + arrived, pace: 1), arrived))
+      _ = clog.add(
+        Layer(sweeping, speck(number, clog.face() + arrived, pace: 1), arrived, clog.face())
+      )
     }
   }
 
@@ -50,7 +52,7 @@ test "shares add up, and a growing clog keeps its stripes" (drawn: List<(u8, u8)
 test "the ruler turns over at dawn, and skips a day on which nothing came" {
   var clog = Clog(mouth, :lost(:wheel))
   for number, arrived in [0, 11_999, 12_000, 36_000, 36_000] {
-    expect clog.add(Layer(0, speck(number, clog.face() + arrived, pace: 1), arrived))
+    expect clog.add(Layer(0, speck(number, clog.face() + arrived, pace: 1), arrived, clog.face()))
   }
 
   expect of(clog, sweepings).days.map(span => (span.day, span.from, span.to))

@@ -25,13 +25,15 @@ fn blocked_lane() -> Flow {
 }
 
 fn lodges(edit flow: Flow, number: Size, arrived: Time, sweeping: Size = 0) -> Bool {
-  flow.lodge(mouth.junction, Layer(sweeping, near_mouth[number], arrived))
+  face = flow.clogs[mouth.junction].face()
+  flow.lodge(mouth.junction, Layer(sweeping, near_mouth[number], arrived, face))
 }
 
 test "a speck lodges once, and neither sooner nor later than it gets there" {
   var flow = blocked_lane()
   expect not lodges(edit flow, 0, 9)
   expect not lodges(edit flow, 0, 11)
+  expect not flow.lodge(mouth.junction, Layer(0, near_mouth[0], 10, mouth.foot + 1))
   expect lodges(edit flow, 0, 10)
   expect not lodges(edit flow, 0, 10)
   expect numbers_stuck_at(flow, mouth) == [0] and flow.sweepings[0].moving.size == 4

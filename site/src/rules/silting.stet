@@ -57,7 +57,7 @@ fn layers_caught(clog: Clog, flow: Flow, until: Time) -> List<Layer> {
     most_early = (place - clog.face()).ceil_div(slowest)
     (comer, arrival) = first_to_reach(place, comers[gone..], latest, most_early) else break
     if arrival.time > until { break }
-    layers.push(Layer(comer.sweeping, comer.speck, arrival.time))
+    layers.push(Layer(comer.sweeping, comer.speck, arrival.time, place))
     latest = arrival
   }
 

@@ -10,7 +10,8 @@ test "a fast speck that overtakes a slow one lies under it" {
   (slow, fast) = (speck(0, 456_000, pace: 10), speck(1, 466_050, pace: 100))
   flow.sweep_in(source(north_yard), [slow, fast])
   advance(edit flow, 2000)
-  expect flow.clogs.get(mouth.junction)?.layers == [Layer(0, fast, 201), Layer(0, slow, 999)]
+  expect flow.clogs.get(mouth.junction)?.layers
+    == [Layer(0, fast, 201, 446_000), Layer(0, slow, 999, 446_010)]
 }
 
 test "a speck stops at the first clog on its own route" {
@@ -65,7 +66,7 @@ fn watched(flow: Flow, until: Time) -> List<List<Layer>> {
           moment = moment_at(one, face)
           if clock <= moment <= F64(until) {
             arrived = moment.ceil().to_int_clamped(0, until)
-            touches.push((moment, i, Layer(id, one, arrived)))
+            touches.push((moment, i, Layer(id, one, arrived, face)))
           }
         }
       }
