@@ -91,19 +91,29 @@ pub spec fn Clog.would_take(self, layer: Layer) -> Bool {
     and every under in @layers { under.came_at().is_by(came) }
 }
 
-// The speck that a layer becomes when the clog gives way. The water that was held back hurries the
-// oldest layers most, so the stripes draw out in order and don't slide off in a lump.
-pub fn Clog.loosened(self, depth: Size, now: Time) -> Speck {
-  require depth < @layers.size
+// Takes out the layers from `from` up to `to`, and those above them slide down.
+pub fn Clog.take_out(edit self, from: Size, to: Size) {
+  proved require from <= to <= @layers.size
+  claim @layers == (old @layers)[..from] + (old @layers)[to..]
+  claim @corner == old @corner and @cause == old @cause
+
+  @layers.remove_range(from, to)
+}
+
+// The speck that a layer becomes when those from `from` up to `to` give way. The water that was
+// held back hurries the oldest most, so they draw out in order and don't slide off in a lump.
+pub fn Clog.loosened(self, depth: Size, from: Size, to: Size, now: Time) -> Speck {
+  require from <= depth < to <= @layers.size
   claim result.number == @layers[depth].number and result.freed_from == @corner.junction
   claim result.height_at(now) == @corner.height_of(depth)
+  claim (result.caked_by is not none) == ((depth - from) % 3 == 0)
 
   Speck {
     number: @layers[depth].number,
     started: now,
     start_height: @corner.height_of(depth),
-    pace: usual_pace + 2 * usual_pace * (@layers.size - depth) / @layers.size,
+    pace: usual_pace + 2 * usual_pace * (to - depth) / (to - from),
     freed_from: @corner.junction,
-    caked_by: if depth % 3 == 0 { @cause.thing() } else { none },
+    caked_by: if (depth - from) % 3 == 0 { @cause.thing() } else { none },
   }
 }

@@ -71,6 +71,24 @@ pub fn of(clog: Clog, sweepings: [Sweeping]) -> Diary {
   }
 }
 
+// One of a clog's stripes, as a diary by itself.
+pub fn of_stripe(clog: Clog, stripe: Stripe) -> Diary {
+  proved require stripe.from <= stripe.to <= clog.layers.size
+  claim result.corner == clog.corner and result.cause == clog.cause
+  claim result.size == stripe.to - stripe.from
+  claim result.stripes == [Stripe { ..stripe, from: 0, to: result.size }]
+  claim are_days_of(result.days, clog.layers[stripe.from..stripe.to], result.size)
+
+  layers = clog.layers[stripe.from..stripe.to]
+  Diary {
+    corner: clog.corner,
+    cause: clog.cause,
+    size: layers.size,
+    stripes: [Stripe { ..stripe, from: 0, to: layers.size }],
+    days: days_in(layers),
+  }
+}
+
 spec fn are_from(sweepings: [Sweeping], layers: [Layer]) -> Bool {
   every layer in layers { layer.sweeping < sweepings.size }
 }
@@ -218,6 +236,9 @@ fn shares_in(layers: [Layer], sweepings: [Sweeping]) -> List<Share> {
 
 // A clod isn't there to be seen until the first of its specks has come.
 pub fn Diary.has_formed(self) -> Bool { @size > 0 or @cause is :lost(_) }
+
+// A clog's only stripe has to be plucked.
+pub fn Diary.can_be_raked(self) -> Bool { @stripes.size > 1 }
 
 pub fn Diary.count(self, is_wanted: fn(Source) -> Bool) -> Int {
   @stripes.sum(stripe => stripe.count(is_wanted))

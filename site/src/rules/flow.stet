@@ -213,7 +213,7 @@ pub fn Flow.pluck(edit self, junction: Size) {
   }
 
   clog = @clogs.swap_remove(junction) else return
-  loosen(clog, @now, edit @sweepings)
+  loosen(clog, 0, clog.layers.size, @now, edit @sweepings)
 }
 
 // Every speck of the clog that was at this junction is moving, from just where it lay.
@@ -221,44 +221,71 @@ pub spec fn has_set_loose(before: Flow, after: Flow, junction: Size) -> Bool {
   if before.clogs.get(junction) is some(clog) {
     every depth, layer in clog.layers {
       after.sweepings.get(layer.sweeping) is some(sweeping)
-        and sweeping.moving.has(clog.loosened(depth, after.now))
+        and sweeping.moving.has(clog.loosened(depth, 0, clog.layers.size, after.now))
     }
   }
 }
 
-fn loosen(clog: Clog, now: Time, edit sweepings: List<Sweeping>) {
-  claim has_loosened(clog, clog.layers.size, now, old sweepings, sweepings)
+// Sets a clog's layers from `from` up to `to` moving, and closes the gap.
+pub fn Flow.rake(edit self, junction: Size, from: Size, to: Size) {
+  proved require @clogs.get(junction) is some(clog) and from <= to <= clog.layers.size
+  claim identical(self, Flow { ..old self, sweepings: @sweepings, clogs: @clogs })
+  claim every other, _ in @clogs { (old @clogs).has(other) }
+  claim has_raked(old self, self, junction, from, to)
 
-  for depth, layer in clog.layers {
-    invariant has_loosened(clog, depth, now, old sweepings, sweepings)
+  edit clog = @clogs[junction]
+  loosen(clog, from, to, @now, edit @sweepings)
+  clog.take_out(from, to)
+}
 
-    sweepings[layer.sweeping].moving.push(clog.loosened(depth, now))
+// Just those layers have come loose. The clog has all its others, in the order that it had them,
+// and the other clogs are as they were.
+pub spec fn has_raked(before: Flow, after: Flow, junction: Size, from: Size, to: Size) -> Bool {
+  before.clogs.get(junction) is some(clog)
+    and has_loosened(clog, from, to, to, before.now, before.sweepings, after.sweepings)
+    and after.clogs.get(junction) is some(rest)
+    and rest.corner == clog.corner
+    and rest.cause == clog.cause
+    and rest.layers == clog.layers[..from] + clog.layers[to..]
+    and every other, was in before.clogs { other == junction or after.clogs.get(other) == was }
+}
+
+fn loosen(clog: Clog, from: Size, to: Size, now: Time, edit sweepings: List<Sweeping>) {
+  proved require from <= to <= clog.layers.size
+  claim has_loosened(clog, from, to, to, now, old sweepings, sweepings)
+
+  for depth in from..to {
+    invariant has_loosened(clog, from, to, depth, now, old sweepings, sweepings)
+
+    sweepings[clog.layers[depth].sweeping].moving.push(clog.loosened(depth, from, to, now))
   }
 }
 
-// The clog's first `count` specks have gone back to their own sweepings, and nothing else has
-// changed.
+// Of the layers from `from` up to `to`, those under `reached` have gone back to their own
+// sweepings, and nothing else has changed.
 spec fn has_loosened(
   clog: Clog,
-  count: Size,
+  from: Size,
+  to: Size,
+  reached: Size,
   now: Time,
   before: [Sweeping],
   after: [Sweeping],
 ) -> Bool {
-  count <= clog.layers.size
+  from <= reached <= to <= clog.layers.size
     and keeps_sources(before, after)
-    and (every depth in 0..count {
+    and (every depth in from..reached {
       id = clog.layers[depth].sweeping
-      id < after.size and after[id].moving.has(clog.loosened(depth, now))
+      id < after.size and after[id].moving.has(clog.loosened(depth, from, to, now))
     })
     and every id, sweeping in before {
-      freed = clog.layers[..count].count(layer => layer.sweeping == id)
-      after[id].moving.size == sweeping.moving.size + freed
+      freed = clog.layers[from..reached]
+      after[id].moving.size == sweeping.moving.size + freed.count(layer => layer.sweeping == id)
         and after[id].washed_out == sweeping.washed_out
         and after[id].in_river == sweeping.in_river
         and (every number: Size {
           copies(after[id].moving, number)
-            == copies(sweeping.moving, number) + copies_in(clog.layers[..count], id, number)
+            == copies(sweeping.moving, number) + copies_in(freed, id, number)
         })
         and every speck in sweeping.moving { after[id].moving.has(speck) }
     }

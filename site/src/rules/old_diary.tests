@@ -12,7 +12,7 @@ test "an old diary reads as its clog did, even once its specks have been plucked
     pluck(edit town, name)
     town.run_for(minute)
     kept = town.old_diaries[0]
-    expect (kept.diary.size, kept.diary.stripes.size, kept.plucked_at) == (7048, 24, before.now)
+    expect (kept.diary.size, kept.diary.stripes.size, kept.freed_at) == (7048, 24, before.now)
     expect before.diaries.has(kept.diary)
   }
 

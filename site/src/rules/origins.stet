@@ -12,7 +12,7 @@ pub data Origins { old_silt: List<Origin>, fresh: Int }
 pub fn last_diary_of(speck: Speck, old_diaries: [OldDiary]) -> Size? {
   junction = try speck.freed_from
   old_diaries.find_last_where(
-    kept => kept.plucked_at == speck.started and kept.diary.corner.junction == junction
+    kept => kept.freed_at == speck.started and kept.diary.corner.junction == junction
   )
 }
 

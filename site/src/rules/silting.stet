@@ -3,7 +3,7 @@ import ./calendar { Time }
 import ./chance
 import ./clog { Clog, Corner, Layer }
 import ./drains { Height }
-import ./flow { Flow, has_set_loose, have_arrived_by, keeps_layers, keeps_sources }
+import ./flow { Flow, has_raked, has_set_loose, have_arrived_by, keeps_layers, keeps_sources }
 import ./speck { Arrival, Speck }
 import ./things { Thing }
 
@@ -171,6 +171,21 @@ pub fn unravel(edit flow: Flow, junction: Size, corners: [Corner]) -> Corner? {
 
   if not flow.clogs.has(junction) { return none }
   flow.pluck(junction)
+  pass_on(edit flow, junction, corners)
+}
+
+// Rakes out some of a clog's layers, and sees that the caked ones have somewhere to lodge.
+pub fn rake(edit flow: Flow, junction: Size, from: Size, to: Size, corners: [Corner]) {
+  proved require flow.clogs.get(junction) is some(clog) and from <= to <= clog.layers.size
+  claim identical(flow.drains, old flow.drains) and flow.now == old flow.now
+  claim has_raked(old flow, flow, junction, from, to)
+  claim every other, clog in flow.clogs {
+    (old flow.clogs).has(other) or is_new_clod(clog, corners)
+  }
+
+  claim has_berth(flow, junction, corners)
+
+  flow.rake(junction, from, to)
   pass_on(edit flow, junction, corners)
 }
 

@@ -58,13 +58,15 @@ fn watched(flow: Flow, until: Time) -> List<List<Layer>> {
           continue
         }
 
-        for one in sweeping.moving {
+        // Of two that touch at once, the lower number wins.
+        for one in sweeping.moving.sorted_by(one => one.number) {
           if stuck.has((id, one.number)) or (clog.cause is :clod(_) and one.caked_by is none) {
             continue
           }
 
+          if one.freed_from == clog.corner.junction { continue }
           moment = moment_at(one, face)
-          if clock <= moment <= F64(until) {
+          if F64(flow.now) < moment and clock <= moment <= F64(until) {
             arrived = moment.ceil().to_int_clamped(0, until)
             touches.push((moment, i, Layer(id, one, arrived, face)))
           }
@@ -120,6 +122,29 @@ test "two clogs fill as someone watching would see, however time is cut up" (
   for span in spans.map(drawn => Int(drawn)) + [3000] {
     advance(edit flow, flow.now + span)
     expect piles_in(flow) == expected.map(pile => pile.filter(layer => layer.arrived <= flow.now))
+  }
+}
+
+test "a clog that's raked as it grows goes on filling as someone watching would see" (
+  seed: u32,
+  room: u8,
+) {
+  var rng = random.new(seed), flow = two_lanes()
+  flow.block(Corner { ..bend, foot: 430_000, rise: 40 }, :lost(:seal))
+  flow.block(Corner { ..mouth, room }, :lost(:wheel))
+  specks = List.filled_by(120, n => {
+    speck(n, 446_010 + 10 * rng.below(500), pace: 10 + 10 * rng.below(5))
+  })
+
+  flow.sweep_in(source(north_yard), specks)
+  for _ in 0..8 {
+    size = flow.clogs[mouth.junction].layers.size
+    from = rng.below(size + 1)
+    flow.rake(mouth.junction, from, from + rng.below(size - from + 1))
+    until = flow.now + rng.below(60)
+    expected = watched(flow, until)
+    advance(edit flow, until)
+    expect piles_in(flow) == expected
   }
 }
 
@@ -211,4 +236,26 @@ test "the caked specks that one corner has no room for lodge at the next" {
     expect numbers_stuck_at(flow, bend) == caked[room..]
     expect flow.clogs[bend.junction].cause == :clod(:wheel)
   }
+}
+
+test "a rake frees just its own layers, and every third from the oldest lodges further down" {
+  (from, to) = each((0, 4), (1, 8), (4, 5), (5, 9))
+  var flow = clogged_with(9)
+  numbers = numbers_stuck_at(flow, mouth)
+  rake(edit flow, mouth.junction, from, to, [mouth, bend])
+  expect flow.sweepings[0].moving.map(one => (one.number, one.height_at(flow.now)))
+    == numbers[from..to].map(number => (number, mouth.foot + 10 * number))
+  advance(edit flow, 2000)
+  expect numbers_stuck_at(flow, mouth) == numbers[..from] + numbers[to..]
+  expect numbers_stuck_at(flow, bend) == numbers[from..to].chunks(3).map(three => three[0])
+}
+
+test "a full clog that's raked has just that much room again, and catches at its new face" {
+  var flow = clogged_with(600)
+  rake(edit flow, mouth.junction, 100, 103, [mouth])
+  flow.sweep_in(source(north_yard), List.filled_by(5, n => speck(n, 600_000 + 11 * n)))
+  advance(edit flow, 60_000)
+  expect flow.clogs[mouth.junction].layers[596..].map(layer => (layer.number, layer.landed))
+    == [(599, 451_990), (0, 451_970), (1, 451_980), (2, 451_990)]
+  expect flow.sweepings.map(sweeping => sweeping.washed_out) == [3, 2]
 }

@@ -2,10 +2,11 @@
 import ./calendar { Time, end_of_time, hour }
 import ./chores { Chore, fastest_pace, is_at_home, lowest_start }
 import ./city { city, corner_named }
-import ./clog { Corner }
-import ./diary
+import ./clog { Clog, Corner }
+import ./diary { Stripe }
 import ./flow {
-  Flow, has_set_loose, have_arrived_by, keeps_layers, keeps_sources, stuck_were_swept, were_swept,
+  Flow, has_raked, has_set_loose, have_arrived_by, keeps_layers, keeps_sources, stuck_were_swept,
+  were_swept,
 }
 import ./old_diary { OldDiary }
 import ./silting { has_berth }
@@ -40,7 +41,7 @@ const losses: List<Loss> = [
 
 pub type Town {
   pub readonly flow: Flow,
-  // They're in the order of their plucks, and each is known by its place here.
+  // They're in the order of their plucks and rakes, and each is known by its place here.
   pub readonly old_diaries: List<OldDiary> = [],
   losses_to_come: List<Loss> = losses,
 }
@@ -184,7 +185,8 @@ pub fn Town.pluck(edit self, junction: Size) -> Corner? {
       and identical(@old_diaries, old @old_diaries + [kept])
       and kept.diary == diary.of(clog, old @flow.sweepings)
       and kept.layers == clog.layers
-      and kept.plucked_at == @flow.now
+      and kept.freed_at == @flow.now
+      and not kept.is_raked()
   } else {
     identical(@old_diaries, old @old_diaries)
   }
@@ -194,7 +196,7 @@ pub fn Town.pluck(edit self, junction: Size) -> Corner? {
     @old_diaries.push(OldDiary {
       diary: diary.of(clog, @flow.sweepings),
       layers: clog.layers,
-      plucked_at: @flow.now,
+      freed_at: @flow.now,
     })
   }
 
@@ -205,6 +207,56 @@ spec fn unraveled(before: Flow, junction: Size) -> Flow {
   var after = before
   _ = silting.unravel(edit after, junction, city.corners)
   after
+}
+
+// Rakes out the stripe whose first layer is `from`. Returns false if the clog has no such stripe,
+// or no other.
+pub fn Town.rake(edit self, junction: Size, from: Size) -> Bool {
+  claim never panics
+  claim terminates
+  claim result == (stripe_to_rake(old @flow, junction, from) is not none)
+  claim if not result { identical(self, old self) }
+  claim @flow.now == old @flow.now
+
+  // Just that stripe comes loose, and it's kept as it read, after the earlier diaries.
+  claim if stripe_to_rake(old @flow, junction, from) is some((clog, stripe)) {
+    has_raked(old @flow, @flow, junction, stripe.from, stripe.to)
+      and has_berth(@flow, junction, city.corners)
+      and @old_diaries.last() is some(kept)
+      and identical(@old_diaries, old @old_diaries + [kept])
+      and kept.diary == diary.of_stripe(clog, stripe)
+      and kept.layers == clog.layers[stripe.from..stripe.to]
+      and kept.freed_at == @flow.now
+      and kept.is_raked()
+  }
+
+  // Raking gives no find, and never leaves a clog bare.
+  claim every thing: Thing { @is_found(thing) == old @is_found(thing) }
+  claim if result {
+    @flow.clogs.get(junction) is some(clog) and clog.layers.size > 0
+  }
+
+  clog = @flow.clogs.get(junction) else return false
+  whole = diary.of(clog, @flow.sweepings)
+  stripe = whole.stripes.first_where(band => band.from == from) else return false
+  if not whole.can_be_raked() { return false }
+  proof stuck_were_swept(@flow, junction)
+  @old_diaries.push(OldDiary {
+    diary: diary.of_stripe(clog, stripe),
+    layers: clog.layers[stripe.from..stripe.to],
+    freed_at: @flow.now,
+    left_behind: clog.layers.size - stripe.size(),
+  })
+
+  silting.rake(edit @flow, junction, stripe.from, stripe.to, city.corners)
+  true
+}
+
+spec fn stripe_to_rake(flow: Flow, junction: Size, from: Size) -> (Clog, Stripe)? {
+  clog = try flow.clogs.get(junction)
+  stripes = diary.of(clog, flow.sweepings).stripes
+  if stripes.size < 2 { return none }
+  (clog, try stripes.first_where(stripe => stripe.from == from))
 }
 
 spec fn Town.is_found(self, thing: Thing) -> Bool {

@@ -1,5 +1,6 @@
 import ./calendar { day_length }
 import ./helpers { moment_at }
+import ./visits { minute, rake, stripes_at }
 
 fn moving_count(town: Town) -> Int { town.flow.sweepings.sum(sweeping => sweeping.moving.size) }
 
@@ -114,6 +115,46 @@ test "followed one by one through days of plucking, no speck climbs, doubles or 
       }
     }
   }
+}
+
+test "followed one by one through raking, no speck climbs, doubles or comes back" {
+  set_time_limit(120s)
+  var town = at_opening()
+  for stripe in [0, 12, 23] {
+    for span in [0, 16, 3000] {
+      (before, sweepings) = (heights(town.flow), town.flow.sweepings.size)
+      if span == 0 { rake(edit town, "Fish Lane", stripe: stripe) } else { town.run_for(span) }
+      for speck, height in heights(town.flow) {
+        expect if before.get(speck) is some(was) { height <= was } else { speck.0 >= sweepings }
+      }
+    }
+  }
+}
+
+test "any stripe can be raked, and is kept as it read, while the clog keeps all the rest" {
+  opening = at_opening()
+  junction = corner_named("Fish Lane").junction
+  was = opening.flow.clogs[junction].layers
+  for i, stripe in stripes_at(opening, "Fish Lane") {
+    var town = copy opening
+    rake(edit town, "Fish Lane", stripe: i)
+    expect town.flow.clogs[junction].layers == was[..stripe.from] + was[stripe.to..]
+    expect moving_count(town) == moving_count(opening) + stripe.size() and town.finds() == []
+    [kept] = town.old_diaries else panic("it should be one diary")
+    expect kept.is_raked() and kept.layers == was[stripe.from..stripe.to]
+    expect kept.diary.stripes == [Stripe { ..stripe, from: 0, to: stripe.size() }]
+  }
+}
+
+test "a rake is refused at a clear corner, in the middle of a stripe, and at a clog's only stripe" {
+  var town = at_opening()
+  lane = corner_named("Fish Lane")
+  expect not town.rake(corner_named("Salt Lane").junction, 0) and not town.rake(lane.junction, 1)
+  _ = town.pluck(lane.junction)
+  expect town.drop_in(:die, lane) and not town.rake(lane.junction, 0)
+  town.run_for(1000)
+  expect stripes_at(town, "Fish Lane").map(stripe => stripe.size()) == [62]
+  expect not town.rake(lane.junction, 0) and town.old_diaries.size == 1
 }
 
 // Runs the town, and checks each new layer against the speck as it was moving beforehand.

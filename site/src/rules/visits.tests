@@ -1,11 +1,22 @@
 // Short ways to tell what a visitor does to the town.
 import random
 import ./city { corner_named }
+import ./diary { Stripe }
 import ./town { Town, at_opening }
 
 pub const minute = 60_000
 
 pub fn pluck(edit town: Town, name: Str) { _ = town.pluck(corner_named(name).junction) }
+
+pub fn stripes_at(town: Town, name: Str) -> List<Stripe> {
+  diary.of(town.flow.clogs[corner_named(name).junction], town.flow.sweepings).stripes
+}
+
+// The oldest stripe is 0, and with none given it's the top one.
+pub fn rake(edit town: Town, name: Str, stripe: Size? = none) {
+  stripes = stripes_at(town, name)
+  expect town.rake(corner_named(name).junction, stripes[stripe else (stripes.size - 1)].from)
+}
 
 // Plucks each of these corners in turn, and waits a minute after each.
 pub fn after_plucking(names: [Str]) -> Town {

@@ -1,5 +1,5 @@
 import ./town { Town, at_opening }
-import ./visits { after_plucking, minute, pluck, wander, with_a_mixed_clog }
+import ./visits { after_plucking, minute, pluck, rake, wander, with_a_mixed_clog }
 import ./city
 
 fn told(found: Whereabouts) -> Text {
@@ -97,4 +97,20 @@ test "a diary that's stuck at two corners has the one upstream first" {
   town.run_for(minute)
   found = of(town.old_diaries[0].layers, town.flow, Filter {})
   expect found.stuck.map(lodged => lodged.corner.name) == ["Market Street", "Great Drain"]
+}
+
+test "a raked stripe is all moving at first, and then a third of it has lodged" {
+  var town = at_opening()
+  rake(edit town, "Fish Lane")
+  expect news_of(town, 0) == "240: 240 moving, 0 out"
+  town.run_for(minute)
+  expect news_of(town, 0) == "240: 0 moving, 80 at Ferry Street, 160 out"
+}
+
+test "a stripe that's raked from a clod still belongs to the diary that made the clod" {
+  var town = after_plucking(["Carters' Lane"])
+  rake(edit town, "Market Street")
+  town.run_for(minute)
+  expect news_of(town, 0) == "7048: 0 moving, 2208 at Market Street, 48 at Great Drain, 4792 out"
+  expect news_of(town, 1) == "142: 0 moving, 48 at Great Drain, 94 out"
 }

@@ -69,7 +69,7 @@ view OldEntry(id: Size, kept: OldDiary) {
     <strong>{kept.diary.corner.name}</strong>
     <small>{kept.diary.size.with_noun("speck", "specks")}</small>
     <small>{wording.name_of(kept.diary.cause)}</small>
-    <small>{wording.plucked(kept)}</small>
+    <small>{wording.freed(kept)}</small>
     <Core clog={kept.diary}/>
   </button>
 }

@@ -51,7 +51,7 @@ pub view DiarySheet(id: DiaryId, clog: Diary) {
   <footer>
     <Picture cause={clog.cause}/>
     <div>
-      <p class="hint">{reading.followed.map(wording.plucked) else "At the bottom of it all"}</p>
+      <p class="hint">{reading.followed.map(wording.freed) else "At the bottom of it all"}</p>
       <h3>{wording.name_of(clog.cause)}</h3>
       <p>{wording.story_of(clog.cause)}</p>
     </div>

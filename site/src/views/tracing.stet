@@ -44,7 +44,7 @@ pub view WhereBefore(found: Origins) {
           <button class="link" on.click={reading.read(:kept(origin.old_diary))}>
             "{origin.count.with_commas()} in the {kept.diary.corner.name} diary"
           </button>
-          <small>{wording.plucked(kept)}</small>
+          <small>{wording.freed(kept)}</small>
         </li>
       }
       <li>

@@ -17,8 +17,9 @@ pub fn summary(clog: Diary) -> Text {
   }
 }
 
-pub fn plucked(kept: OldDiary) -> Text {
-  "Plucked on {calendar.describe(kept.plucked_at).lower_ascii()}"
+pub fn freed(kept: OldDiary) -> Text {
+  how = if kept.is_raked() { "Raked" } else { "Plucked" }
+  "{how} on {calendar.describe(kept.freed_at).lower_ascii()}"
 }
 
 pub fn title(stripe: Stripe) -> Text {
