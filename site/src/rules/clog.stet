@@ -108,12 +108,16 @@ pub fn Clog.loosened(self, depth: Size, from: Size, to: Size, now: Time) -> Spec
   claim result.height_at(now) == @corner.height_of(depth)
   claim (result.caked_by is not none) == ((depth - from) % 3 == 0)
 
+  // What's left behind holds back more. Without that, two like stripes that were raked from one
+  // place at one instant would go down side by side, and only one of them could lodge.
+  left_behind = @layers.size - (to - from)
   Speck {
     number: @layers[depth].number,
     started: now,
     start_height: @corner.height_of(depth),
-    pace: usual_pace + 2 * usual_pace * (to - depth) / (to - from),
+    pace: usual_pace + 2 * usual_pace * (to - depth) / (to - from) + left_behind / 16,
     freed_from: @corner.junction,
+    left_behind,
     caked_by: if (depth - from) % 3 == 0 { @cause.thing() } else { none },
   }
 }

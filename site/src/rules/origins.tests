@@ -1,6 +1,6 @@
 import ./city { corner_named }
 import ./town { Town, at_opening }
-import ./visits { after_plucking, minute, pluck, wander, with_a_mixed_clog }
+import ./visits { after_plucking, minute, pluck, rake, wander, with_a_mixed_clog }
 
 fn layers_at(town: Town, name: Str) -> List<Layer> {
   town.flow.clogs[corner_named(name).junction].layers
@@ -41,6 +41,27 @@ test "specks that were only swept together with old silt are fresh" {
   expect clog.size == 10_214 and told(clog, town) == "3900 Carters' Lane, 6314 fresh"
 }
 
+test "a raked diary and a plucked one from the same corner are told apart" {
+  var town = at_opening()
+  rake(edit town, "Fish Lane")
+  town.run_for(minute)
+  pluck(edit town, "Fish Lane")
+  town.run_for(minute)
+  expect of(layers_at(town, "Ferry Street"), town.old_diaries) == Origins {
+    old_silt: [Origin { old_diary: 1, count: 2736 }, Origin { old_diary: 0, count: 80 }],
+    fresh: 0,
+  }
+}
+
+test "two like stripes that are raked from one place at one instant both lodge, under their own names" {
+  var town = at_opening()
+  for _ in 0..2 { rake(edit town, "Fish Lane", stripe: 0) }
+  expect town.old_diaries.map(kept => kept.diary.size) == [336, 336]
+  town.run_for(minute)
+  expect of(layers_at(town, "Ferry Street"), town.old_diaries).old_silt
+    == [Origin { old_diary: 1, count: 112 }, Origin { old_diary: 0, count: 112 }]
+}
+
 // A plain model, which looks for the speck itself among the layers of each earlier diary.
 fn expect_true_origins(town: Town) {
   var latest = Map<(Size, Size), Size>()
@@ -57,4 +78,9 @@ fn expect_true_origins(town: Town) {
 test "whatever is plucked and dropped, each speck is traced to the last diary that held it" {
   set_time_limit(120s)
   wander(each(0..8), expect_true_origins)
+}
+
+test "so is each speck when stripes are raked too" {
+  set_time_limit(120s)
+  wander(each(0..8), expect_true_origins, rakes: true)
 }

@@ -15,6 +15,7 @@ pub data Speck {
   pace: Pace,
   // The junction of the clog that it last came loose from.
   freed_from: Size? = none,
+  left_behind: Size = 0,  // How many specks stayed in that clog.
   // It's sticky from the clog that this thing began, and will cling to the next that it meets.
   caked_by: Thing? = none,
 }

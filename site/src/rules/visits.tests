@@ -44,13 +44,19 @@ const busy_corners: List<Text> = [
   "Carters' Lane", "Salt Lane", "Market Street", "Granary Street", "Great Drain",
 ]
 
-// Plucks, drops and waits at random, and has the town checked after each wait.
-pub fn wander(seed: Int, check: fn(Town)) {
+// Plucks, drops and waits at random, and has the town checked after each wait. With `rakes`, some
+// stripes are raked as well, often from one clog at one instant and just before it's plucked.
+pub fn wander(seed: Int, check: fn(Town), rakes: Bool = false) {
   var rng = random.new(u64(seed)), town = at_opening()
   for name in ["Fish Lane", "Goat Lane"] { pluck(edit town, name) }
   for _ in 0..12 {
     for _ in 0..3 {
       name = busy_corners[rng.below(busy_corners.size)]
+      if rakes {
+        for _ in 0..rng.below(4) { rake_at_random(edit town, name, edit rng) }
+        if rng.below(2) == 0 { continue }
+      }
+
       pluck(edit town, name)
       if rng.below(2) == 0 and town.finds().first() is some(thing) {
         _ = town.drop_in(thing, corner_named(name))
@@ -60,4 +66,10 @@ pub fn wander(seed: Int, check: fn(Town)) {
     town.run_for(rng.below(8000))
     check(town)
   }
+}
+
+fn rake_at_random(edit town: Town, name: Str, edit rng: random.Rng) {
+  if not town.flow.clogs.has(corner_named(name).junction) { return }
+  count = stripes_at(town, name).size
+  if count > 1 { rake(edit town, name, stripe: rng.below(count)) }
 }

@@ -1,5 +1,5 @@
 import ./town { Town, at_opening }
-import ./visits { after_plucking, minute, pluck, rake, wander, with_a_mixed_clog }
+import ./visits { after_plucking, minute, pluck, rake, stripes_at, wander, with_a_mixed_clog }
 import ./city
 
 fn told(found: Whereabouts) -> Text {
@@ -79,13 +79,15 @@ fn searched_for(layers: [Layer], flow: Flow) -> Whereabouts {
   Whereabouts { size: layers.size, moving, stuck, washed_out: missing.size }
 }
 
-test "whatever is plucked and dropped, each diary's specks are where a search finds them" {
+fn expect_true_whereabouts(town: Town) {
+  for kept in town.old_diaries {
+    expect of(kept.layers, town.flow, Filter {}) == searched_for(kept.layers, town.flow)
+  }
+}
+
+test "whatever is plucked, raked and dropped, each diary's specks are where a search finds them" {
   set_time_limit(120s)
-  wander(each(0..4), town => {
-    for kept in town.old_diaries {
-      expect of(kept.layers, town.flow, Filter {}) == searched_for(kept.layers, town.flow)
-    }
-  })
+  wander(each(0..4), expect_true_whereabouts, rakes: each(false, true))
 }
 
 test "a diary that's stuck at two corners has the one upstream first" {
@@ -113,4 +115,24 @@ test "a stripe that's raked from a clod still belongs to the diary that made the
   town.run_for(minute)
   expect news_of(town, 0) == "7048: 0 moving, 2208 at Market Street, 48 at Great Drain, 4792 out"
   expect news_of(town, 1) == "142: 0 moving, 48 at Great Drain, 94 out"
+}
+
+test "whichever stripe is raked, every third speck lodges further down, and no other sticks" {
+  set_time_limit(120s)
+  (name, next) = each(
+    ("Fish Lane", "Ferry Street"),
+    ("Granary Street", "Great Drain"),
+    ("Goat Lane", "Well Street"),
+    ("Carters' Lane", "Market Street"),
+    ("Smoke Lane", "Kiln Street"),
+    ("Scribes' Lane", "Bath Street"),
+  )
+  opening = at_opening()
+  for i, stripe in stripes_at(opening, name) {
+    var town = copy opening
+    rake(edit town, name, stripe: i)
+    town.run_for(minute)
+    (size, caked) = (stripe.size(), stripe.size().ceil_div(3))
+    expect news_of(town, 0) == "{size}: 0 moving, {caked} at {next}, {size - caked} out"
+  }
 }
