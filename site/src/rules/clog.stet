@@ -4,7 +4,7 @@ import ./speck {
   Arrival, Instant, Speck, arrivals_compare_exactly, dates_keep_order, order_is_transitive,
   usual_pace,
 }
-import ./things { Cause }
+import ./things { Cause, Upset }
 
 // A place where a drain turns and things can catch. A clog there builds upstream from `foot`, by
 // `rise` for each speck, until it holds `room` of them. It catches `grip` in every hundred.
@@ -111,6 +111,7 @@ pub fn Clog.loosened(self, depth: Size, from: Size, to: Size, now: Time) -> Spec
   // What's left behind holds back more. Without that, two like stripes that were raked from one
   // place at one instant would go down side by side, and only one of them could lodge.
   left_behind = @layers.size - (to - from)
+  upset: Upset = if left_behind > 0 { :rake } else { @cause.upset_by_pluck() }
   Speck {
     number: @layers[depth].number,
     started: now,
@@ -118,6 +119,6 @@ pub fn Clog.loosened(self, depth: Size, from: Size, to: Size, now: Time) -> Spec
     pace: usual_pace + 2 * usual_pace * (to - depth) / (to - from) + left_behind / 16,
     freed_from: @corner.junction,
     left_behind,
-    caked_by: if (depth - from) % 3 == 0 { @cause.thing() } else { none },
+    caked_by: if (depth - from) % 3 == 0 { upset } else { none },
   }
 }

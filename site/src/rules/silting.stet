@@ -5,7 +5,7 @@ import ./clog { Clog, Corner, Layer }
 import ./drains { Height }
 import ./flow { Flow, has_raked, has_set_loose, have_arrived_by, keeps_layers, keeps_sources }
 import ./speck { Arrival, Speck }
-import ./things { Thing }
+import ./things { Upset }
 
 // A speck that a clog may catch. It's `due` at the face at this time, if the face stays where it
 // is.
@@ -239,13 +239,13 @@ fn pass_on(edit flow: Flow, junction: Size, corners: [Corner]) -> ignorable Corn
     if has_berth(old flow, other, corners) { has_berth(flow, other, corners) }
   }
 
-  (corner, thing) = try next_berth(flow, junction, corners)
-  flow.block(corner, :clod(thing))
+  (corner, upset) = try next_berth(flow, junction, corners)
+  flow.block(corner, :clod(upset))
   corner
 }
 
 // Of two corners on one way down, the nearer has the higher junction.
-fn next_berth(flow: Flow, junction: Size, corners: [Corner]) -> (Corner, Thing)? {
+fn next_berth(flow: Flow, junction: Size, corners: [Corner]) -> (Corner, Upset)? {
   claim if result is some((next, _)) { corners.has(next) and could_lodge(flow, junction, next) }
   claim every corner in corners {
     if could_lodge(flow, junction, corner) {
@@ -259,7 +259,7 @@ fn next_berth(flow: Flow, junction: Size, corners: [Corner]) -> (Corner, Thing)?
 }
 
 // What caked the foremost speck that could lodge at this corner by way of the junction.
-fn first_bound_for(corner: Corner, flow: Flow, junction: Size) -> Thing? {
+fn first_bound_for(corner: Corner, flow: Flow, junction: Size) -> Upset? {
   claim (result is not none) == could_lodge(flow, junction, corner)
 
   depth = flow.clogs.get(corner.junction)?.layers.size else 0

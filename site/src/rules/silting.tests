@@ -112,7 +112,10 @@ test "two clogs fill as someone watching would see, however time is cut up" (
     var specks = List<Speck>()
     for number in 0..60 {
       plain = speck(number, 446_010 + 10 * rng.below(500), pace: 10 + 10 * rng.below(5))
-      specks.push(Speck { ..plain, caked_by: if rng.below(2) == 0 { :wheel } else { none } })
+      specks.push(Speck {
+        ..plain,
+        caked_by: if rng.below(2) == 0 { :pluck(:wheel) } else { none },
+      })
     }
 
     flow.sweep_in(source(yard), specks)
@@ -179,7 +182,7 @@ test "a third of a plucked clog lodges at the next corner, and after the last it
   expect flow.sweepings[0].moving.size == 9
   advance(edit flow, 2000)
   expect numbers_stuck_at(flow, bend) == [0, 3, 6] and flow.sweepings[0].washed_out == 6
-  expect flow.clogs.get(bend.junction)?.cause == some(:clod(:wheel))
+  expect flow.clogs.get(bend.junction)?.cause == some(:clod(:pluck(:wheel)))
 
   expect unravel(edit flow, bend.junction, [mouth, bend]) is none
   advance(edit flow, 3000)
@@ -196,7 +199,7 @@ test "a diary slips past whatever blocks its corner next" (cause: Cause) {
 
 test "fresh specks slip past a clod" {
   var flow = two_lanes()
-  flow.block(bend, :clod(:wheel))
+  flow.block(bend, :clod(:pluck(:wheel)))
   flow.sweep_in(source(north_yard), [speck(0, 500_000)])
   advance(edit flow, 60_000)
   expect flow.sweepings[0].washed_out == 1
@@ -234,7 +237,7 @@ test "the caked specks that one corner has no room for lodge at the next" {
     expect not flow.clogs.has(bend.junction)
   } else {
     expect numbers_stuck_at(flow, bend) == caked[room..]
-    expect flow.clogs[bend.junction].cause == :clod(:wheel)
+    expect flow.clogs[bend.junction].cause == :clod(:pluck(:wheel))
   }
 }
 
@@ -248,6 +251,7 @@ test "a rake frees just its own layers, and every third from the oldest lodges f
   advance(edit flow, 2000)
   expect numbers_stuck_at(flow, mouth) == numbers[..from] + numbers[to..]
   expect numbers_stuck_at(flow, bend) == numbers[from..to].chunks(3).map(three => three[0])
+  expect flow.clogs[bend.junction].cause == :clod(:rake)
 }
 
 test "a full clog that's raked has just that much room again, and catches at its new face" {

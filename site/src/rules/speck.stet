@@ -1,6 +1,6 @@
 import ./calendar { Time }
 import ./drains { Height }
-import ./things { Thing }
+import ./things { Upset }
 
 // The height that a speck loses in each millisecond.
 pub type Pace = Int where 1 <= it <= 100_000
@@ -16,8 +16,8 @@ pub data Speck {
   // The junction of the clog that it last came loose from.
   freed_from: Size? = none,
   left_behind: Size = 0,  // How many specks stayed in that clog.
-  // It's sticky from the clog that this thing began, and will cling to the next that it meets.
-  caked_by: Thing? = none,
+  // It's sticky from the clog that this broke up, and will cling to the next that it meets.
+  caked_by: Upset? = none,
 }
 
 pub fn Speck.height_at(self, time: Time) -> Int { @start_height - @pace * (time - @started) }

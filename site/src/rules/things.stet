@@ -11,11 +11,15 @@ pub table Thing | label: Str         | story: Str {
   weight        | "Chert weight"     | "The grain seller has been guessing ever since."
 }
 
-// What a clog began with. A clod is a lump of the clog that a thing began further upstream.
-pub type Cause = lost(Thing) | clod(Thing)
+// What first broke some old silt loose: plucking out a thing, or raking out a stripe.
+pub type Upset = pluck(Thing) | rake
 
-pub fn Cause.thing(self) -> Thing {
+// What a clog began with. A clod is a lump of a clog that was further upstream.
+pub type Cause = lost(Thing) | clod(Upset)
+
+pub fn Cause.upset_by_pluck(self) -> Upset {
   match self {
-    :lost(thing) | :clod(thing) => thing
+    :lost(thing) => :pluck(thing)
+    :clod(upset) => upset
   }
 }

@@ -46,7 +46,8 @@ pub fn name_of(cause: Cause) -> Text {
 pub fn story_of(cause: Cause) -> Text {
   match cause {
     :lost(thing) => thing.story
-    :clod(thing) =>
+    :clod(:rake) => "It broke away when a stripe was raked out. Only old silt clings to it."
+    :clod(:pluck(thing)) =>
       "It broke away when the {thing.label.lower_ascii()} came out. Only old silt clings to it."
   }
 }

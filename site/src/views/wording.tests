@@ -16,3 +16,8 @@ test "a stripe is put down to the house with most in it, even if that took two s
   expect sweepers(stripe) == "Fig House and 1 other"
   expect title(stripe) == "Hearth ash and potter's clay"
 }
+
+test "a clod says what broke it away" {
+  expect story_of(:clod(:pluck(:die))).starts_with("It broke away when the clay die came out.")
+  expect story_of(:clod(:rake)).starts_with("It broke away when a stripe was raked out.")
+}
