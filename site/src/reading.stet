@@ -123,6 +123,14 @@ pub fn pluck() {
   viewpoint.look_at(course.surroundings(clog.corner).joined(Area(end, end).grown(70.0)).grown(20.0))
 }
 
+// Rakes out the open clog's picked stripe, and returns its old diary.
+pub fn rake() -> Size? {
+  place = copy (try @corner)
+  kept = try world.rake(place, try @picked)
+  open(place)
+  kept
+}
+
 pub fn toggle_holding(thing: Thing) {
   @subject = if @subject == :holding(thing) { :city } else { :holding(thing) }
   viewpoint.show_all()

@@ -54,6 +54,13 @@ pub fn pluck(corner: Corner) -> Corner? {
   next
 }
 
+// Returns the stripe's old diary. The speed is left alone, so that the visitor can go on raking.
+pub fn rake(corner: Corner, from: Size) -> Size? {
+  is_raked = @town.rake(corner.junction, from)
+  take_survey()
+  if is_raked { @town.old_diaries.size - 1 } else { none }
+}
+
 pub fn drop_in(thing: Thing, corner: Corner) -> Bool {
   is_dropped = @town.drop_in(thing, corner)
   take_survey()

@@ -10,12 +10,21 @@ import ../rules/origins
 import ../sifting
 import ../world
 import ./picture { Picture }
+import ./raking { Rake, Raked }
 import ./tracing { WhereBefore, WhereNow }
 import ./wording
 
 pub view DiarySheet(id: DiaryId, clog: Diary) {
+  // The old diary of the stripe that was last raked out, since this clog was opened.
+  var raked: Size? = none
   live past = origins.of(reading.layers, world.old_diaries)
   live has_old_silt = not @past.old_silt.is_empty()
+
+  // The button goes with its stripe, so the focus moves to the news.
+  fn rake() {
+    @raked = reading.rake() else return
+    Window.focus("raked")
+  }
 
   <header>
     <button
@@ -33,6 +42,7 @@ pub view DiarySheet(id: DiaryId, clog: Diary) {
     </div>
     if id is :kept(_) { <strong class="stamp">"Old diary"</strong> }
   </header>
+  if @raked is some(kept) { <Raked id={kept}/> }
   <div class="traces">
     if id is :kept(_) {
       <WhereNow layers={reading.layers} filter={sifting.filter}/>
@@ -45,7 +55,9 @@ pub view DiarySheet(id: DiaryId, clog: Diary) {
         stripe={stripe}
         looks_back={@has_old_silt}
         on.pick={reading.toggle_stripe(id, stripe.from)}
-      />
+      >
+        if id is :clog(_) { <Rake clog={clog} on.rake={rake()}/> }
+      </StripeRow>
     }
   </ol>
   <footer>
@@ -63,7 +75,8 @@ pub view DiarySheet(id: DiaryId, clog: Diary) {
   </footer>
 }
 
-view StripeRow(stripe: Stripe, looks_back: Bool, on.pick) {
+// The children are shown while it's picked.
+view StripeRow(stripe: Stripe, looks_back: Bool, children: view(), on.pick) {
   live materials = stripe.materials()
   live is_sifted_out = admits_none(sifting.filter, stripe)
   live is_picked = reading.stripe?.from == stripe.from
@@ -94,6 +107,7 @@ view StripeRow(stripe: Stripe, looks_back: Bool, on.pick) {
       <small class="when">{calendar.describe(stripe.arrived)}</small>
     </button>
     if @is_picked {
+      children()
       <Shares stripe={stripe}/>
       layers = reading.layers[stripe.from..stripe.to]
       <div class="traces">
