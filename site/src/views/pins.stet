@@ -4,10 +4,12 @@ import ../paint/course
 import ../paint/target { Target }
 import ../reading
 import ../rules/calendar
+import ../rules/census { Filter }
 import ../rules/city { city }
 import ../rules/clog { Corner }
 import ../rules/diary { Stripe }
 import ../rules/geometry { Area, Point }
+import ../rules/whereabouts
 import ../sifting
 import ../viewpoint
 import ../world
@@ -16,6 +18,9 @@ import ./ruler { Ruler }
 import ./wording
 
 const most_sweeper_tags = 10
+
+// Where a pin stands, from the spot that it points at.
+type Side = above | below | left | right
 
 pub view Pins(pointed: Target) {
   if reading.lit.picked() is some((corner, stripe)) {
@@ -28,6 +33,8 @@ pub view Pins(pointed: Target) {
         stripe={stripe}
         words={stripe.size().with_noun("speck", "specks")}
       />
+    } else {
+      <LodgedTags old_corner={corner} stripe={stripe}/>
     }
   } else if reading.subject is :holding(_) {
     <ClearCorners/>
@@ -76,6 +83,30 @@ view StripeTag(corner: Corner, stripe: Stripe, words: Str) {
 
   <Outline area={@area}/>
   <ClogPin corner={corner} part={@area}><div class="tag stripe">{words}</div></ClogPin>
+}
+
+// The corners where an old stripe's specks are stuck. Like the stripe, they aren't filtered.
+view LodgedTags(old_corner: Corner, stripe: Stripe) {
+  live found =
+    whereabouts.of(reading.layers[stripe.from..stripe.to], world.surveyed.flow, Filter {})
+
+  for lodged in @found.stuck key lodged.corner.junction {
+    size = world.surveyed.flow.clogs[lodged.corner.junction].layers.size
+    (at, side) = clear_side(lodged.corner, course.area_of(lodged.corner, 0, size), old_corner)
+    <Pin at={at} side={side}>
+      <button class="plain tag lodged" on.click={reading.open(lodged.corner)}>
+        <span>{lodged.corner.name}</span><small>{lodged.count.with_commas()}</small>
+      </button>
+    </Pin>
+  }
+}
+
+// The houses' tags are west of a street, and a street's tag is on the old corner's bank of the
+// Great Drain. So each corner is tagged from the other side.
+fn clear_side(corner: Corner, clog: Area, old_corner: Corner) -> (Point, Side) {
+  if not course.runs_east(corner) { return (clog.spot(1.0, 0.5), :right) }
+  if course.snag_at(old_corner).top < clog.top { return (clog.spot(0.5, 1.0), :below) }
+  (clog.spot(0.5, 0.0), :above)
 }
 
 view ClogTags() {
@@ -130,17 +161,15 @@ view ClogPin(corner: Corner, part: Area, children: view()) {
   if course.runs_east(corner) {
     <Pin at={part.spot(0.5, 0.0)}>children()</Pin>
   } else {
-    <Pin at={part.spot(0.0, 0.5)} is_beside={true}>children()</Pin>
+    <Pin at={part.spot(0.0, 0.5)} side={:left}>children()</Pin>
   }
 }
 
 // One that's off the map isn't drawn, so that the Tab key doesn't stop there.
-view Pin(at: Point, is_beside: Bool = false, children: view()) {
+view Pin(at: Point, side: Side = :above, children: view()) {
   live spot = viewpoint.camera.to_screen(at)
 
   if viewpoint.camera.seen().has(at) {
-    <div class="pin" class.beside={is_beside} style.left="{@spot.x}px" style.top="{@spot.y}px">
-      children()
-    </div>
+    <div class="pin {side.name}" style.left="{@spot.x}px" style.top="{@spot.y}px">children()</div>
   }
 }

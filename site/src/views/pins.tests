@@ -49,7 +49,7 @@ test "a picked stripe names its true sources, and only it and their routes stay 
   (main_x, main_y) = on_canvas(tab, 640.0, 560.0)
   expect ground_at(tab, x - 40.0, y) == water and ground_at(tab, main_x, main_y) != water
 
-  tab.click(css(".picked button"))
+  tab.click(css(".picked .entry"))
   tab.press_in(css("#specks"), "0")
   settle()
   expect tab.count(css(".shares")) == 0 and ground_at(tab, main_x, main_y) == water
@@ -110,4 +110,33 @@ test "a new clog at an old diary's corner can't be plucked from the old diary" {
   click_map(tab, course.snag_at(corner).middle(), shown: course.way_to_river(corner))
   settle()
   expect tab.is_visible("Nothing has stuck here yet.") and tab.texts(css(".pin")).has("Pluck")
+}
+
+test "an old stripe's corners are tagged with its own counts, whatever the filter, even on a phone" {
+  set_time_limit(240s)
+  tab = open_paused(width: 360, height: 640)
+  pluck(tab, "Carters' Lane")
+  run_for(tab, 20s)
+  tab.click("Read Market Street")
+  tab.press("j")
+  tab.click("Rake it out")
+  run_for(tab, 30s)
+  for step in [css(".where-before button"), css("button", text: "Bead dust")] { tab.click(step) }
+  settle()
+  expect tab.count(css(".lodged")) == 0
+  for key in ["j", "j"] { tab.press(key) }
+  settle()
+  expect tab.texts(css(".picked .where-now li")) == ["16 at Market Street", "38 at Great Drain"]
+  expect tab.texts(css(".lodged > *")) == ["Market Street", "16", "Great Drain", "38"]
+
+  // No tag covers another, or is cut off.
+  boxes = tab.bounding_boxes(css(".tag")).map(box => {
+    Area(Point(box.x, box.y), Point(box.x + box.width, box.y + box.height))
+  })
+
+  expect boxes.size > 2 and boxes.all(box => 0.0 <= box.left and box.right <= 360.0)
+  expect boxes.all(box => boxes.count(other => other.overlaps(box)) == 1)
+
+  tab.tap(css(".lodged", showing: "Great Drain"))
+  expect tab.texts(css(".panel h2")) == ["Great Drain"] and tab.count(css(".lodged")) == 0
 }

@@ -1,5 +1,5 @@
 import test_tabs { BrowserTab, css, role, wait }
-import ../visitor { ledger, numbers, open_paused, pluck, run_for }
+import ../visitor { ledger, numbers, open_paused, pluck, run_for, settle }
 
 with test_tabs
 
@@ -49,6 +49,9 @@ test "a raked stripe lodges, its clog fills again, and the clod looks back to bo
   expect tab.is_visible("Clay die")
   tab.click("Read their old diary")
   expect figures(tab) == ["0 moving, 80 stuck, 160 washed out", "80 at Ferry Street"]
+  tab.press("j")
+  settle()
+  expect tab.texts(css(".lodged > *")) == ["Ferry Street", "80"]
 
   pluck(tab, "Fish Lane")
   run_for(tab, 60s)
