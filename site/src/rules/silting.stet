@@ -177,6 +177,8 @@ pub fn unravel(edit flow: Flow, junction: Size, corners: [Corner]) -> Corner? {
 // Rakes out some of a clog's layers, and sees that the caked ones have somewhere to lodge.
 pub fn rake(edit flow: Flow, junction: Size, from: Size, to: Size, corners: [Corner]) {
   proved require flow.clogs.get(junction) is some(clog) and from <= to <= clog.layers.size
+  proved require junction < flow.drains.junctions.size
+  claim never panics
   claim identical(flow.drains, old flow.drains) and flow.now == old flow.now
   claim has_raked(old flow, flow, junction, from, to)
   claim every other, clog in flow.clogs {

@@ -240,6 +240,19 @@ pub fn Town.rake(edit self, junction: Size, from: Size) -> Bool {
   whole = diary.of(clog, @flow.sweepings)
   stripe = whole.stripes.first_where(band => band.from == from) else return false
   if not whole.can_be_raked() { return false }
+  @rake_out(junction, stripe)
+  true
+}
+
+fn Town.rake_out(edit self, junction: Size, stripe: Stripe) {
+  proved require @flow.clogs.get(junction) is some(clog)
+    and stripe.from <= stripe.to <= clog.layers.size
+
+  // Keeping the diary does nothing to the drains.
+  claim identical(@flow, raked(old @flow, junction, stripe))
+  claim every thing: Thing { @is_found(thing) == old @is_found(thing) }
+
+  clog = @flow.clogs[junction]
   proof stuck_were_swept(@flow, junction)
   @old_diaries.push(OldDiary {
     diary: diary.of_stripe(clog, stripe),
@@ -249,7 +262,16 @@ pub fn Town.rake(edit self, junction: Size, from: Size) -> Bool {
   })
 
   silting.rake(edit @flow, junction, stripe.from, stripe.to, city.corners)
-  true
+  prove every other, was in old @flow.clogs { @flow.clogs.get(other)?.cause == was.cause }
+}
+
+spec fn raked(before: Flow, junction: Size, stripe: Stripe) -> Flow {
+  require before.clogs.get(junction) is some(clog) and stripe.from <= stripe.to <= clog.layers.size
+  require junction < before.drains.junctions.size
+
+  var after = before
+  silting.rake(edit after, junction, stripe.from, stripe.to, city.corners)
+  after
 }
 
 spec fn stripe_to_rake(flow: Flow, junction: Size, from: Size) -> (Clog, Stripe)? {
