@@ -94,3 +94,18 @@ test "clicking about at random among old diaries breaks nothing" {
   tab.run_random_steps(40)
   expect ledger(tab).size == 4
 }
+
+test "clicking about at random in the middle of raking breaks nothing" {
+  set_time_limit(240s)
+  tab = open_paused()
+  tab.click("Read Granary Street")
+  for key in ["k", "j"] {
+    tab.press(key)
+    tab.click("Rake it out")
+    run_for(tab, 6s)
+  }
+
+  tab.press("j")
+  tab.run_random_steps(40)
+  expect ledger(tab).size == 4
+}
