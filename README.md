@@ -21,11 +21,13 @@ It's written in Stet, whose pages are experimental, and has been tried only in C
 
 A filter narrows an old diary's lit specks and the figures for where they are, but a picked stripe always shows whole. While a filter is on, each entry in the lists says how many of its specks match. The filter's card, the day bars and "Who swept" always count the whole city, and looking back isn't filtered. A speck that seeps through a clog is out of sight, unless it's one that's being followed.
 
-A day lasts 12 seconds. P pauses, and holding it counts as one press. The day bars follow today, unless you've paged back, chosen a day, or have the pointer or the focus on them. Every visit begins on the same morning of day 13, and nothing is saved. If you've asked your device for less motion, the page opens paused. A pluck always sets time going at its usual speed. A double click on the map counts as one click.
+A day lasts 12 seconds. P pauses, and holding it counts as one press. The day bars follow today, unless you've paged back, chosen a day, or have the pointer or the focus on them. Every visit begins on the same morning of day 13, and nothing is saved. If you've asked your device for less motion, the page opens paused. A pluck always sets time going at its usual speed, and a rake doesn't. A double click on the map counts as one click.
 
-A clog catches only a share of what reaches it, and stops growing when its stretch of drain is full. The rest seeps through, and so does a speck that's too close behind another to land on top of it. The clod that a pluck leaves catches only old silt, and a plucked diary slips past whatever blocks its own corner next. A diary is dated by when specks arrived, and the day filter goes by when they were swept.
+A clog catches only a share of what reaches it, and stops growing when its stretch of drain is full. The rest seeps through, and so does a speck that's too close behind another to land on top of it. The clod that a pluck or a rake leaves catches only old silt, and what's plucked or raked slips past whatever blocks its own corner. A diary is dated by when specks arrived, and the day filter goes by when they were swept.
 
-Every day is kept, so that any of them can be filtered, and the page slows over hours. With an hour's sweepings a frame took an eighth longer, and with eight hours' half as long again. Every old diary is kept too, but only the open one is followed. With 23 of them, a frame took 14 to 17 ms, where it took 14 after the same plucks with none kept. With the largest open, it took 15 to 18.
+After a rake the clog's stripes are read afresh, so two like ones that now touch may join. Raked specks are out of sight while they seep through the rest of their clog. They go a little faster the more they leave behind, so that two like stripes don't travel side by side. Stripes that come down together can still crowd each other, and then a few caked specks seep through: with 18 raked at one instant, it was under a tenth in all.
+
+Every day is kept, so that any of them can be filtered, and the page slows over hours. With an hour's sweepings a frame took an eighth longer, and with eight hours' half as long again. Every old diary is kept too, but only the open one is followed. With 23 of them, a frame took 14 to 17 ms, where it took 14 after the same plucks with none kept. With the largest open, it took 15 to 18. After the 160 rakes that the opening city allows, it took 13.
 
 ## The rules that it keeps
 
@@ -42,39 +44,45 @@ The proofs are about site/src/rules/. They stop at the figures and lists that th
 - Only tested: that the page passes on the visitor's filter, and puts each figure under the right heading.
 
 **Layers lie strictly in order of arrival.**
-- Proved: no speck came to its place in a clog before one under it came to its own, even by a fraction of a millisecond. Two may arrive at the same instant. Each is dated by the millisecond in which it got there, and isn't stuck before then.
-- Proved: a speck is only ever laid on top, and a clog keeps its corner, its cause and its layers until it's plucked. A caught speck does lodge, if it's on its way there, there's room, it's in turn and it didn't come loose from that corner. No speck can reach a clog in the step that sweeps it in.
+- Proved: no speck landed in a clog before one under it did, even by a fraction of a millisecond. Two may arrive at the same instant. Each is dated by the millisecond in which it got there, and isn't stuck before then.
+- Proved: a speck is only ever laid on top, and a clog keeps its corner, its cause and its layers until it's plucked, apart from those that are raked out. A caught speck does lodge, if it's on its way there, there's room, it's in turn and it didn't come loose from that corner. No speck can reach a clog in the step that sweeps it in.
 - Proved: the stripes cover every layer once, in order. So do the days on the ruler, and each layer is marked with the day that it arrived.
 - Only tested: choosing which specks are caught, so the proofs would allow a clog that caught none. The choice is compared with a plain model, with the time cut up in many ways. Also only tested are finding the highest clog on each house's way, and where one stripe ends and the next begins.
 
 **A plucked diary unravels, and some of it lodges.**
-- Proved: a pluck sets every speck of the diary moving, and none sticks again at the corner that it has just left. Whenever a clog is plucked or fills up, if a corner below has room and a caked speck has yet to pass it, a clog or a clod is waiting at such a corner.
-- Only tested: that a third of the specks are caked, that the clod is left at the nearest such corner and named for the right thing, and that they're then caught.
+- Proved: a pluck sets every speck of the diary moving, and none sticks again at the corner that it has just left. Whenever a clog is plucked, is raked or fills up, if a corner below has room and a caked speck has yet to pass it, a clog or a clod is waiting at such a corner.
+- Proved: every third speck is caked, starting with the oldest.
+- Only tested: that the clod is left at the nearest such corner and named for the right thing, and that the caked specks are then caught.
+
+**A rake frees exactly the picked stripe's specks, and no others.**
+- Proved: it sets every speck of the stripe moving, as the stripe is at that instant, and no other. They unravel by the rules above, and keep their sources. The clog keeps its cause and all its other layers in order, the other clogs are untouched, and the finds are the same.
+- Proved: it's refused, and nothing changes, just when the clog has no such stripe or no other.
+- Only tested: that the page passes on the picked stripe and offers no rake in an old diary, and that a raked clog fills again, which is compared with the plain model.
 
 **An old diary's stripes never change, whatever happens afterwards.**
-- Proved: plucking a clog that holds any specks adds one old diary, with the clog's own stripes and specks and the time of the pluck. Any other pluck adds none. Running time, plucking and dropping a find leave the earlier ones just as they were.
+- Proved: plucking a clog that holds any specks adds one old diary, with the clog's own stripes and specks and the time of the pluck. Any other pluck adds none. A rake adds one that's marked as raked, with just that stripe, its specks and the time. Running time, plucking, raking and dropping a find leave the earlier ones just as they were.
 - Only tested: that the list has the latest first, and that each entry opens its own diary.
 
 **Each speck of an old diary is counted in it just once, where it really is.**
 - Proved: the figures for moving, for each corner and for washed out count just those very specks that are there and that the filter admits, and they add up to all of them. A corner is listed once if it has any, and never after one that it drains to.
 - Proved: the set of specks to light has just the given ones that the filter admits.
 - Proved: in looking back, each speck is counted once, as fresh or under the diary that it was traced to, and the diaries go from most to fewest and then latest first.
-- Only tested: tracing a speck to the last diary that it lay in, which is compared with a plain model through random plucks and drops. Also only tested are that the page asks about the right diary, stripe and filter, and the counts of matches in the lists.
+- Only tested: tracing a speck to the last diary that it lay in, which is compared with a plain model through random plucks, rakes and drops. Also only tested are that the page asks about the right diary, stripe and filter, the tags on the map, and the counts of matches in the lists.
 
 **Keeping or reading old diaries never changes the city's own counts.**
-- Proved: a pluck leaves the drains just as it would if nothing were kept, and the city's counts are taken from the drains alone. The rules that read an old diary can't change anything.
+- Proved: a pluck or a rake leaves the drains just as it would if nothing were kept, and the city's counts are taken from the drains alone. The rules that read an old diary can't change anything.
 
 **Nothing travels uphill.**
-- Proved: every drain falls toward the river and never changes, time never runs backward, and a moving speck only sinks. Sticking doesn't lift a speck, and a pluck starts it from just where it lay.
-- Only tested: that a clog's heights lie within the drain above its corner, and turning a speck's height into a place on the canvas. A test also follows every speck through five plucks.
+- Proved: every drain falls toward the river and never changes, time never runs backward, and a moving speck only sinks. Sticking doesn't lift a speck, and a pluck or a rake starts it from just where it lay. The layers that a rake leaves stay put or slide down.
+- Only tested: that a clog's heights lie within the drain above its corner, and turning a speck's height into a place on the canvas. A test also follows every speck through five plucks, and another through three rakes.
 
 **Panics.**
-- Proved: opening the city, running its time, plucking, dropping a find, and surveying the clogs and sweepings all end without a panic. That assumes enough memory, and that Stet's library works as it says.
+- Proved: opening the city, running its time, plucking, raking, dropping a find, and surveying the clogs and sweepings all end without a panic. That assumes enough memory, and that Stet's library works as it says.
 - Proved: counting where an old diary's specks are, and where they last lay, doesn't panic.
 - Checked at run time: that a find is dropped at one of the city's corners, and that the specks to be counted were really swept. That's proved of every old diary's.
 - Only tested: that the rest doesn't panic, which includes the filters' totals, the painting and the views.
 
-The page tests read back the ledger, a diary, the old diaries, the filters, the table and some pixels. They also try the wheel, a pinch, a canceled drag, double clicks, a held key, a pause, a half-typed name, a phone's screen and random clicking. With no GPU, the whole city ran at about 48 frames a second in Stet's profiler, and at about half that while the camera glided or the city faded.
+The page tests read back the ledger, a diary, a rake, the old diaries, the filters, the table and some pixels. They also try the wheel, a pinch, a canceled drag, double clicks, a held key, a pause, a half-typed name, a phone's screen and random clicking. With no GPU, the whole city ran at about 48 frames a second in Stet's profiler, and at about half that while the camera glided or the city faded.
 
 ## The code
 
@@ -83,6 +91,6 @@ In site/src/, rules/ has the city and its specks, with no vars or views. Start w
 It uses Stet's look, icons, tabs, combobox, dialog, tooltips, shortcuts, data table, gestures and zoom buttons. It leaves three parts that might have fitted:
 - `Zoomable` enlarges a finished picture, and the specks have to be drawn afresh at each zoom.
 - `panes` would add a divider to a panel that's no better at another width, and that moves under the map on a phone.
-- `toasts` go away, and the news of a pluck should stay while the next corner fills.
+- `toasts` go away, and the news of a pluck or a rake should stay while the next corner fills.
 
 A diary is a list and not a data table, since it must never be sorted.
