@@ -25,52 +25,57 @@ A day lasts 12 seconds. P pauses, and holding it counts as one press. The day ba
 
 A clog catches only a share of what reaches it, and stops growing when its stretch of drain is full. The rest seeps through, and so does a speck that's too close behind another to land on top of it. The clod that a pluck or a rake leaves catches only old silt, and what's plucked or raked slips past whatever blocks its own corner. A diary is dated by when specks arrived, and the day filter goes by when they were swept.
 
-After a rake the clog's stripes are read afresh, so two like ones that now touch may join. Raked specks are out of sight while they seep through the rest of their clog. They go a little faster the more they leave behind, so that two like stripes don't travel side by side. Stripes that come down together can still crowd each other, and then a few caked specks seep through: with 18 raked at one instant, it was under a tenth in all.
+After a rake the clog's stripes are read afresh, so two like ones that now touch may join. Raked specks are out of sight while they seep through the rest of their clog. They go a little faster the more they leave behind, so that two like stripes don't travel side by side. Stripes that come down together can still crowd each other, and then some caked specks seep through. With 25 raked at one instant, that was an eighth of them, and a quarter in the worst stripe.
 
 Every day is kept, so that any of them can be filtered, and the page slows over hours. With an hour's sweepings a frame took an eighth longer, and with eight hours' half as long again. Every old diary is kept too, but only the open one is followed. With 23 of them, a frame took 14 to 17 ms, where it took 14 after the same plucks with none kept. With the largest open, it took 15 to 18. After the 160 rakes that the opening city allows, it took 13.
 
 ## The rules that it keeps
 
-The proofs are about site/src/rules/. They stop at the figures and lists that the rules hand to the page, so all that's drawn or worded is only tested. They take three one-line definitions as given: a moving speck's height (`Speck.height_at`), a stuck one's (`Corner.height_of`), and which day it is (`day_of`).
+The proofs are about site/src/rules/. They take three one-line definitions as given: a moving speck's height (`Speck.height_at`), a stuck one's (`Corner.height_of`), and which day it is (`day_of`).
+
+Three things are only tested, for all the rules below:
+- **What the page shows.** The proofs stop at the figures and lists that the rules hand to it. They don't cover what's drawn or worded, or that the page asks about the filter, diary and stripe that you chose.
+- **That specks stick at all.** The proofs would allow a clog that caught nothing. What clogs catch, before and after a rake, is compared with a plain model.
+- **Where one stripe ends and the next begins.** The proofs hold wherever those lines are drawn.
 
 **Every speck keeps its true source.**
-- Proved: a sweeping goes in at the yard of the house that it's put down to, and its house, material, day and size never change. A speck counts to the same sweeping when it sticks and when it comes loose, and can only be stuck where its yard's water passes.
-- Proved: a stripe credits each source with just as many specks as it has there, and names no other. Its houses are those with specks in it, from most to fewest, and its first material is the commonest.
-- Only tested: that each chore is done once, that each house drains by its own lane, when a stripe is called mixed or marked as after a feast, and which specks and routes a stripe lights up.
+- Proved: each sweeping (the specks that a house sweeps in at one time) starts in that house's yard, and its house, material, day and size never change. A speck keeps that source when it sticks and when it comes loose, and can only be stuck downstream of its own yard.
+- Proved: a stripe says exactly how many of its specks came from each source, and names no other source. It lists its houses from most specks to fewest, and is named first for its commonest material.
+- Only tested: that each house sweeps just when it should, that each house drains by its own lane, when a stripe is called mixed or marked as after a feast, and which specks and routes a stripe lights up.
 
 **Every speck is moving, stuck or washed out.**
 - Proved: each speck that was swept is in just one of those places, and there are no others, whatever is done and in whatever order. A speck is washed out just when it's down to the river.
-- Proved: the totals for the city, for a filter and for each house count just the sweepings that match, and add up to what was swept. A house has one row if it swept any of what the filter asks for, and otherwise has none.
-- Only tested: that the page passes on the visitor's filter, and puts each figure under the right heading.
+- Proved: the totals for the city, for a filter and for each house count just the sweepings that match, and add up to what was swept. "Who swept" has one row for each house that swept any of what the filter asks for, and no others.
 
 **Layers lie strictly in order of arrival.**
-- Proved: no speck landed in a clog before one under it did, even by a fraction of a millisecond. Two may arrive at the same instant. Each is dated by the millisecond in which it got there, and isn't stuck before then.
-- Proved: a speck is only ever laid on top, and a clog keeps its corner, its cause and its layers until it's plucked, apart from those that are raked out. A caught speck does lodge, if it's on its way there, there's room, it's in turn and it didn't come loose from that corner. No speck can reach a clog in the step that sweeps it in.
+- Proved: no speck lies on top of one that landed after it, even by a fraction of a millisecond. Two may land at the same instant. Each is dated by when it landed, and isn't stuck before then.
+- Proved: a speck is only ever laid on top, and a clog loses no layer unless it's plucked or raked. It keeps its corner and the thing at its bottom until it's plucked.
 - Proved: the stripes cover every layer once, in order. So do the days on the ruler, and each layer is marked with the day that it arrived.
-- Only tested: choosing which specks are caught, so the proofs would allow a clog that caught none. The choice is compared with a plain model, with the time cut up in many ways. Also only tested are finding the highest clog on each house's way, and where one stripe ends and the next begins.
+- Only tested: that a clog gets the same layers however the time is cut into frames.
 
 **A plucked diary unravels, and some of it lodges.**
-- Proved: a pluck sets every speck of the diary moving, and none sticks again at the corner that it has just left. Whenever a clog is plucked, is raked or fills up, if a corner below has room and a caked speck has yet to pass it, a clog or a clod is waiting at such a corner.
-- Proved: every third speck is caked, starting with the oldest.
-- Only tested: that the clod is left at the nearest such corner and named for the right thing, and that the caked specks are then caught.
+- Proved: a pluck sets every speck of the diary moving, and none sticks again at the corner that it has just left. Every third speck is caked, starting with the oldest.
+- Proved: when a clog is plucked, is raked or fills up, a clog or a clod is waiting further down for its caked specks, if any corner that's still ahead of them has room.
+- Only tested: that it's at the nearest such corner, that a clod is named for the right thing, and that caked specks lodge there. Not all of them do when they come down crowded together.
 
 **A rake frees exactly the picked stripe's specks, and no others.**
-- Proved: it sets every speck of the stripe moving, as the stripe is at that instant, and no other. They unravel by the rules above, and keep their sources. The clog keeps its cause and all its other layers in order, the other clogs are untouched, and the finds are the same.
-- Proved: it's refused, and nothing changes, just when the clog has no such stripe or no other.
-- Only tested: that the page passes on the picked stripe and offers no rake in an old diary, and that a raked clog fills again, which is compared with the plain model.
+- Proved: it sets every speck of the stripe moving, as the stripe is at that instant, and no other. They keep their sources, every third is caked, and none sticks again at that corner. The clog keeps the thing at its bottom and all its other layers, in order. The other clogs and your finds are unchanged.
+- Proved: any stripe of a clog can be raked, unless it's the only one. A rake that's refused changes nothing.
+- Only tested: that an old diary offers no rake.
 
 **An old diary's stripes never change, whatever happens afterwards.**
 - Proved: plucking a clog that holds any specks adds one old diary, with the clog's own stripes and specks and the time of the pluck. Any other pluck adds none. A rake adds one that's marked as raked, with just that stripe, its specks and the time. Running time, plucking, raking and dropping a find leave the earlier ones just as they were.
 - Only tested: that the list has the latest first, and that each entry opens its own diary.
 
 **Each speck of an old diary is counted in it just once, where it really is.**
-- Proved: the figures for moving, for each corner and for washed out count just those very specks that are there and that the filter admits, and they add up to all of them. A corner is listed once if it has any, and never after one that it drains to.
-- Proved: the set of specks to light has just the given ones that the filter admits.
+- Proved: each of its specks that matches the filter is counted where it is now: moving, stuck at a named corner, or washed out. No other speck is counted. Each corner that has any is listed once, upstream first.
+- Proved: given some specks to light, the filter keeps just those that match.
 - Proved: in looking back, each speck is counted once, as fresh or under the diary that it was traced to, and the diaries go from most to fewest and then latest first.
-- Only tested: tracing a speck to the last diary that it lay in, which is compared with a plain model through random plucks, rakes and drops. Also only tested are that the page asks about the right diary, stripe and filter, the tags on the map, and the counts of matches in the lists.
+- Only tested: tracing a speck to the last diary that it lay in, which is compared with a plain model through random plucks, rakes and drops. So are lighting the right diary's specks, the tags on the map, and the counts of matches in the lists.
 
 **Keeping or reading old diaries never changes the city's own counts.**
 - Proved: a pluck or a rake leaves the drains just as it would if nothing were kept, and the city's counts are taken from the drains alone. The rules that read an old diary can't change anything.
+- Not proved: that running time and dropping a find take no notice of the old diaries.
 
 **Nothing travels uphill.**
 - Proved: every drain falls toward the river and never changes, time never runs backward, and a moving speck only sinks. Sticking doesn't lift a speck, and a pluck or a rake starts it from just where it lay. The layers that a rake leaves stay put or slide down.
@@ -79,7 +84,7 @@ The proofs are about site/src/rules/. They stop at the figures and lists that th
 **Panics.**
 - Proved: opening the city, running its time, plucking, raking, dropping a find, and surveying the clogs and sweepings all end without a panic. That assumes enough memory, and that Stet's library works as it says.
 - Proved: counting where an old diary's specks are, and where they last lay, doesn't panic.
-- Checked at run time: that a find is dropped at one of the city's corners, and that the specks to be counted were really swept. That's proved of every old diary's.
+- Checked at run time: that a find is dropped at one of the city's corners, and that the specks to be counted were really swept.
 - Only tested: that the rest doesn't panic, which includes the filters' totals, the painting and the views.
 
 The page tests read back the ledger, a diary, a rake, the old diaries, the filters, the table and some pixels. They also try the wheel, a pinch, a canceled drag, double clicks, a held key, a pause, a half-typed name, a phone's screen and random clicking. With no GPU, the whole city ran at about 48 frames a second in Stet's profiler, and at about half that while the camera glided or the city faded.
