@@ -6,8 +6,9 @@ import ./rules/geometry { Area, Point }
 pub const water = TestColor { r: 227, g: 243, b: 238, a: 255 }
 
 // For someone who asks for less motion, the city opens paused and the camera doesn't glide.
-pub fn open_paused(width: Int = 1280, height: Int = 800) -> BrowserTab {
+pub fn open_paused(width: Int = 1280, height: Int = 800, by_touch: Bool = false) -> BrowserTab {
   tab = open_blank_tab()
+  if by_touch { tab.add_touch_screen() }
   tab.resize(width, height)
   tab.set_reduced_motion(true)
   tab.set_frame_rate(4)
