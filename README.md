@@ -21,6 +21,8 @@ It's written in Stet, whose pages are experimental, and has been tried only in C
 
 A filter narrows an old diary's lit specks and the figures for where they are, but a picked stripe always shows whole. While a filter is on, each entry in the lists says how many of its specks match. The filter's card, the day bars and "Who swept" always count the whole city, and looking back isn't filtered. A speck that seeps through a clog is out of sight, unless it's one that's being followed.
 
+On any screen from 360 by 340 up, the map and a diary's stripes are each at least 130 pixels high. The page scrolls up and down if it has to, and never sideways.
+
 A day lasts 12 seconds. P pauses, and holding it counts as one press. The day bars follow today, unless you've paged back, chosen a day, or have the pointer or the focus on them. Every visit begins on the same morning of day 13, and nothing is saved. If you've asked your device for less motion, the page opens paused. A pluck always sets time going at its usual speed, and a rake doesn't. A double click on the map counts as one click.
 
 A clog catches only a share of what reaches it, and stops growing when its stretch of drain is full. The rest seeps through, and so does a speck that's too close behind another to land on top of it. The clod that a pluck or a rake leaves catches only old silt, and what's plucked or raked slips past whatever blocks its own corner. A diary is dated by when specks arrived, and the day filter goes by when they were swept.
@@ -87,7 +89,7 @@ Three things are only tested, for all the rules below:
 - Checked at run time: that a find is dropped at one of the city's corners, and that the specks to be counted were really swept.
 - Only tested: that the rest doesn't panic, which includes the filters' totals, the painting and the views.
 
-The page tests read back the ledger, a diary, a rake, the old diaries, the filters, the table and some pixels. They also try the wheel, a pinch, a canceled drag, double clicks, a held key, a pause, a half-typed name, a phone's screen and random clicking. With no GPU, the whole city ran at about 48 frames a second in Stet's profiler, and at about half that while the camera glided or the city faded.
+The page tests read back the ledger, a diary, a rake, the old diaries, the filters, the table and some pixels. They also try the wheel, a pinch, a canceled drag, double clicks, a held key, a pause, a half-typed name, forty sizes of screen and random clicking. With no GPU, the whole city ran at about 48 frames a second in Stet's profiler, and at about half that while the camera glided or the city faded.
 
 ## The code
 

@@ -19,10 +19,11 @@
 .of-beads { --material: rgb(24 102 204) }
 .of-ash { --material: rgb(38 32 36) }
 
+/* It fills the screen, and scrolls if that's too short for the map or for a diary's stripes. */
 .app {
   display: grid;
-  grid-template: "masthead masthead" auto "map panel" minmax(0, 1fr) "sieve panel" auto / minmax(0, 1fr) 25rem;
-  height: 100dvh;
+  grid-template: "masthead masthead" auto "map panel" minmax(14rem, 1fr) "sieve panel" auto / minmax(0, 1fr) 25rem;
+  min-height: 100dvh;
   background: var(--paper);
   color: var(--ink);
 
@@ -44,8 +45,7 @@ h2, h3 { font-family: var(--font-heading) }
 @media (max-width: 56rem) {
   html { scroll-padding-top: 40svh }
   .app {
-    grid-template: "masthead" auto "map" 40svh "panel" max(60svh, 28rem) "sieve" auto / minmax(0, 1fr);
-    height: auto;
+    grid-template: "masthead" auto "map" 40svh "panel" minmax(max(60svh, 28rem), auto) "sieve" auto / minmax(0, 1fr);
   }
-  .app:has(.where-now, .where-before) { grid-template-rows: auto 40svh max(60svh, 41rem) auto }
+  .app:has(.where-now, .where-before) { grid-template-rows: auto 40svh minmax(max(60svh, 41rem), auto) auto }
 }

@@ -4,12 +4,14 @@ h3 { margin: 0; font-size: 1.2rem }
 p { margin: 0 }
 .stamp { position: absolute; top: 0.6rem; right: 1.1rem; padding: 0 0.4rem; border: 2px solid; border-radius: 3px; color: var(--primary-text); font-family: var(--font-heading); white-space: nowrap; rotate: -4deg }
 
-/* The list grows upward, so a new stripe doesn't move the ones that are being read. */
+/* The list grows upward, so a new stripe doesn't move the ones that are being read. It asks the
+   page for its least height, however many stripes it holds. */
 .stripes {
   flex: 1;
   display: flex;
   flex-direction: column-reverse;
-  min-height: 0;
+  min-height: 136px;
+  contain: size;
   margin: 0;
   padding: 0;
   border-top: 1px solid var(--rule);
@@ -67,6 +69,10 @@ footer button { grid-column: 1 / -1 }
 .shares .count { margin-left: auto; font-variant-numeric: tabular-nums }
 
 /* However many old diaries are named, the stripes keep most of the room. */
-.traces { flex: none; display: grid; gap: 0.3rem; max-height: 32%; padding: 0 1.1rem 0.4rem; overflow-y: auto }
+.traces { flex: none; display: grid; gap: 0.3rem; max-height: max(27.75svh, 7rem); padding: 0 1.1rem 0.4rem; overflow-y: auto }
 .traces:empty { display: none }
 .picked .traces { max-height: none; padding-left: 5.5rem }
+
+@media (max-width: 56rem) {
+  .traces { max-height: 12rem }
+}

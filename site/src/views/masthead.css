@@ -37,5 +37,6 @@
 @media (max-width: 36rem) {
   .ledger, .clock { width: 100% }
   .ledger div, .clock p { flex: 1 }
-  .clock p { text-align: left }
+  .ledger div { min-width: min-content }
+  .clock p { min-width: 0; line-height: 1.1; text-align: left }
 }

@@ -2,6 +2,9 @@
 .panel :global([role="tablist"]) { flex: none; margin: 0; padding-inline: 1.1rem }
 .panel :global([role="tabpanel"]) { flex: 1; display: flex; flex-direction: column; gap: 0; min-height: 0; margin: 0; padding: 0 }
 
+/* Only a diary can make the page taller. The other sheets scroll in the room that there is. */
+.panel:not(:has(:global(.stripes))) { contain: size }
+
 @media (max-width: 56rem) {
   .panel { border-left: 0 }
 }
