@@ -136,3 +136,30 @@ test "whichever stripe is raked, every third speck lodges further down, and no o
     expect news_of(town, 0) == "{size}: 0 moving, {caked} at {next}, {size - caked} out"
   }
 }
+
+// Market Street and Well Street face each other, and this leaves a like clod in each.
+fn with_facing_clods() -> Town {
+  var town = at_opening()
+  town.run_for(minute)
+  for name in ["Carters' Lane", "Goat Lane"] { pluck(edit town, name) }
+  town.run_for(minute)
+  town
+}
+
+test "like stripes that are raked together from facing streets both lodge" {
+  var town = with_facing_clods()
+  for name in ["Market Street", "Well Street"] { rake(edit town, name) }
+  town.run_for(minute)
+  for id in [2, 3] {
+    expect news_of(town, id) == "48: 0 moving, 16 at Great Drain, 32 out"
+  }
+}
+
+test "so do like clods that are plucked together" {
+  var town = with_facing_clods()
+  for name in ["Market Street", "Well Street"] { pluck(edit town, name) }
+  town.run_for(minute)
+  for id in [2, 3] {
+    expect news_of(town, id) == "2736: 0 moving, 912 at Great Drain, 1824 out"
+  }
+}
