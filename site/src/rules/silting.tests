@@ -1,4 +1,6 @@
 import random
+import ./city { city, corner_named }
+import ./sweeping { Source }
 import ./things { Cause }
 import ./helpers {
   bend, moment_at, mouth, north_yard, numbers_stuck_at, source, south_yard, speck, two_lanes,
@@ -262,4 +264,56 @@ test "a full clog that's raked has just that much room again, and catches at its
   expect flow.clogs[mouth.junction].layers[596..].map(layer => (layer.number, layer.landed))
     == [(599, 451_990), (0, 451_970), (1, 451_980), (2, 451_990)]
   expect flow.sweepings.map(sweeping => sweeping.washed_out) == [3, 2]
+}
+
+// Fills each of the corners from a sweeping of its own.
+fn city_with(clogs: [(Corner, Size)]) -> Flow {
+  var flow = Flow(city.drains)
+  for (corner, size) in clogs {
+    flow.block(Corner { ..corner, grip: 100 }, :lost(:wheel))
+    id = flow.sweepings.size
+    specks = List.filled_by(size, n => speck(n, corner.height_of(n) + 100))
+    flow.sweep_in(Source { house: 0, yard: corner.junction, material: :ash, day: 1 }, specks)
+    for n, one in specks {
+      expect flow.lodge(corner.junction, Layer(id, one, 1, corner.height_of(n)))
+    }
+  }
+
+  flow.run_until(1)
+  flow
+}
+
+// Frees the lowest layers, by a pluck if that's all of them. Only the Great Drain gets a clod.
+fn free(edit flow: Flow, corner: Corner, size: Size) {
+  berths = [corner_named("Great Drain")]
+  if size == flow.clogs[corner.junction].layers.size {
+    _ = unravel(edit flow, corner.junction, berths)
+  } else {
+    rake(edit flow, corner.junction, 0, size, berths)
+  }
+}
+
+test "like stripes or clogs that are freed together both lodge, whichever corners they leave" {
+  set_time_limit(120s)
+  sizes = each((48, 48), (96, 96), (600, 600), (600, 601))
+  left = each((0, 0), (48, 48), (0, 15), (48, 64), (80, 48))
+  drain = corner_named("Great Drain")
+  corners = city.corners.filter(corner => corner != drain)
+  for one in corners {
+    for other in corners {
+      // What's left of a street's clog would catch its lanes' specks on the way.
+      if one.junction <= other.junction or city.drains.passes(one.junction, other.junction) {
+        continue
+      }
+
+      var flow = city_with([(one, sizes.0 + left.0), (other, sizes.1 + left.1)])
+      free(edit flow, one, sizes.0)
+      free(edit flow, other, sizes.1)
+      advance(edit flow, 120_000)
+      for id, size in [sizes.0, sizes.1] {
+        lodged = flow.clogs[drain.junction].layers.count(layer => layer.sweeping == id)
+        expect 8 * lodged >= 7 * size.ceil_div(3)
+      }
+    }
+  }
 }
