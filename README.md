@@ -27,7 +27,9 @@ A day lasts 12 seconds. P pauses, and holding it counts as one press. The day ba
 
 A clog catches only a share of what reaches it, and stops growing when its stretch of drain is full. The rest seeps through, and so does a speck that's too close behind another to land on top of it. The clod that a pluck or a rake leaves catches only old silt, and what's plucked or raked slips past whatever blocks its own corner. A diary is dated by when specks arrived, and the day filter goes by when they were swept.
 
-After a rake the clog's stripes are read afresh, so two like ones that now touch may join. Raked specks are out of sight while they seep through the rest of their clog. They go a little faster the more they leave behind, so that two like stripes don't travel side by side. Stripes that come down together can still crowd each other, and then some caked specks seep through. With 25 raked at one instant, that was an eighth of them, and a quarter in the worst stripe.
+After a rake the clog's stripes are read afresh, so two like ones that now touch may join. Raked specks are out of sight while they seep through the rest of their clog. They go a little faster the more they leave behind.
+
+Like stripes or clogs that are freed together both lodge, whichever corners they leave: the later one is hurried just enough that they don't travel side by side. What comes down together can still be crowded, and then some caked specks seep through. Raking Fish Lane's oldest stripe 25 times at one instant loses 296 of 2,656, or a ninth. With each opening clog raked down to one stripe, from either end, the worst stripe lost 7 of its 32. Two large clogs that were plucked together from facing streets lost up to 7% each. Those are the worst that were found, and not limits.
 
 Every day is kept, so that any of them can be filtered, and the page slows over hours. With an hour's sweepings a frame took an eighth longer, and with eight hours' half as long again. Every old diary is kept too, but only the open one is followed. With 23 of them, a frame took 14 to 17 ms, where it took 14 after the same plucks with none kept. With the largest open, it took 15 to 18. After the 160 rakes that the opening city allows, it took 13.
 
@@ -58,7 +60,7 @@ Three things are only tested, for all the rules below:
 **A plucked diary unravels, and some of it lodges.**
 - Proved: a pluck sets every speck of the diary moving, and none sticks again at the corner that it has just left. Every third speck is caked, starting with the oldest.
 - Proved: when a clog is plucked, is raked or fills up, a clog or a clod is waiting further down for its caked specks, if any corner that's still ahead of them has room.
-- Only tested: that it's at the nearest such corner, that a clod is named for the right thing, and that caked specks lodge there. Not all of them do when they come down crowded together.
+- Only tested: that it's at the nearest such corner, that a clod is named for the right thing, and that caked specks lodge there, even when like ones are freed together from any two corners. Not all of them do when they come down crowded together.
 
 **A rake frees exactly the picked stripe's specks, and no others.**
 - Proved: it sets every speck of the stripe moving, as the stripe is at that instant, and no other. They keep their sources, every third is caked, and none sticks again at that corner. The clog keeps the thing at its bottom and all its other layers, in order. The other clogs and your finds are unchanged.

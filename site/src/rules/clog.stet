@@ -100,9 +100,13 @@ pub fn Clog.take_out(edit self, from: Size, to: Size) {
   @layers.remove_range(from, to)
 }
 
+// A little extra pace, for all the specks that come loose together.
+pub const most_haste = 15
+pub type Haste = Int where 0 <= it <= most_haste
+
 // The speck that a layer becomes when those from `from` up to `to` give way. The water that was
 // held back hurries the oldest most, so they draw out in order and don't slide off in a lump.
-pub fn Clog.loosened(self, depth: Size, from: Size, to: Size, now: Time) -> Speck {
+pub fn Clog.loosened(self, depth: Size, from: Size, to: Size, now: Time, haste: Haste) -> Speck {
   require from <= depth < to <= @layers.size
   claim result.number == @layers[depth].number and result.freed_from == @corner.junction
   claim result.height_at(now) == @corner.height_of(depth)
@@ -116,7 +120,7 @@ pub fn Clog.loosened(self, depth: Size, from: Size, to: Size, now: Time) -> Spec
     number: @layers[depth].number,
     started: now,
     start_height: @corner.height_of(depth),
-    pace: usual_pace + 2 * usual_pace * (to - depth) / (to - from) + left_behind / 16,
+    pace: usual_pace + 2 * usual_pace * (to - depth) / (to - from) + left_behind / 16 + haste,
     freed_from: @corner.junction,
     left_behind,
     caked_by: if (depth - from) % 3 == 0 { upset } else { none },

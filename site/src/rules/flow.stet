@@ -1,6 +1,6 @@
 // Everything that's in the drains. Only this file can change it, so its claims hold for the page.
 import ./calendar { Time }
-import ./clog { Clog, Corner, Layer }
+import ./clog { Clog, Corner, Haste, Layer, most_haste }
 import ./drains { Drains }
 import ./speck { Speck }
 import ./sweeping { Source, Sweeping, copies }
@@ -219,9 +219,10 @@ pub fn Flow.pluck(edit self, junction: Size) {
 // Every speck of the clog that was at this junction is moving, from just where it lay.
 pub spec fn has_set_loose(before: Flow, after: Flow, junction: Size) -> Bool {
   if before.clogs.get(junction) is some(clog) {
+    haste = haste_for(clog, 0, clog.layers.size, before.now, before.sweepings)
     every depth, layer in clog.layers {
       after.sweepings.get(layer.sweeping) is some(sweeping)
-        and sweeping.moving.has(clog.loosened(depth, 0, clog.layers.size, after.now))
+        and sweeping.moving.has(clog.loosened(depth, 0, clog.layers.size, after.now, haste))
     }
   }
 }
@@ -254,11 +255,36 @@ fn loosen(clog: Clog, from: Size, to: Size, now: Time, edit sweepings: List<Swee
   proved require from <= to <= clog.layers.size
   claim has_loosened(clog, from, to, to, now, old sweepings, sweepings)
 
+  haste = haste_for(clog, from, to, now, sweepings)
   for depth in from..to {
     invariant has_loosened(clog, from, to, depth, now, old sweepings, sweepings)
 
-    sweepings[clog.layers[depth].sweeping].moving.push(clog.loosened(depth, from, to, now))
+    sweepings[clog.layers[depth].sweeping].moving.push(clog.loosened(depth, from, to, now, haste))
   }
+}
+
+// Two specks that set out together from one height at one pace come down side by side, even from
+// different streets, and only one of them can lodge. This is the least haste that makes the fewest
+// such twins, so layers that come loose alone get none.
+fn haste_for(clog: Clog, from: Size, to: Size, now: Time, sweepings: [Sweeping]) -> Haste {
+  proved require from <= to <= clog.layers.size
+  claim never panics
+
+  others = sweepings.flat_map(sweeping => sweeping.moving.filter(speck => speck.started == now))
+  taken = Set.of(others.map(speck => (speck.start_height, speck.pace)))
+  var best: Haste = 0, fewest = to - from
+  for haste in 0..=most_haste {
+    var twins = 0
+    for depth in from..to {
+      speck = clog.loosened(depth, from, to, now, haste)
+      if taken.has((speck.start_height, speck.pace)) { twins += 1 }
+    }
+
+    if twins == 0 { return haste }
+    if twins < fewest { (best, fewest) = (haste, twins) }
+  }
+
+  best
 }
 
 // Of the layers from `from` up to `to`, those under `reached` have gone back to their own
@@ -276,7 +302,8 @@ spec fn has_loosened(
     and keeps_sources(before, after)
     and (every depth in from..reached {
       id = clog.layers[depth].sweeping
-      id < after.size and after[id].moving.has(clog.loosened(depth, from, to, now))
+      haste = haste_for(clog, from, to, now, before)
+      id < after.size and after[id].moving.has(clog.loosened(depth, from, to, now, haste))
     })
     and every id, sweeping in before {
       freed = clog.layers[from..reached]

@@ -163,3 +163,12 @@ test "so do like clods that are plucked together" {
     expect news_of(town, id) == "2736: 0 moving, 912 at Great Drain, 1824 out"
   }
 }
+
+// README.md gives this figure.
+test "of 25 stripes that are raked at once, a ninth of the caked specks seep through" {
+  var town = at_opening()
+  for _ in 0..25 { rake(edit town, "Fish Lane", stripe: 0) }
+  town.run_for(minute)
+  freed = town.old_diaries.flat_map(kept => kept.layers)
+  expect told(of(freed, town.flow, Filter {})) == "7968: 0 moving, 2360 at Ferry Street, 5608 out"
+}
