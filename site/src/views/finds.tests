@@ -1,5 +1,5 @@
-import test_tabs { css, role }
-import ../visitor { open_paused, pluck, settle }
+import test_tabs { BrowserTab, css, role }
+import ../visitor { open_paused, pluck, run_for, settle }
 
 with test_tabs
 
@@ -39,4 +39,32 @@ test "the filter's card keeps clear of the drop pins, or lies under them on a sm
 
   tab.click("Drop it in Smoke Lane")
   expect tab.texts(css(".panel h2")) == ["Smoke Lane"]
+}
+
+// A raked stripe is bound for the Great Drain, until the die catches it at Market Street after all.
+fn after_a_false_alarm() -> BrowserTab {
+  tab = open_paused()
+  pluck(tab, "Fish Lane")
+  run_for(tab, 1s)
+  for step in ["Clay die", "Drop it in Market Street", "All blockages", "Read Carters' Lane"] {
+    tab.click(step)
+  }
+
+  tab.press("j")
+  tab.click("Rake it out")
+  pluck(tab, "Market Street")
+  for step in ["Clay die", "Drop it in Market Street"] { tab.click(step) }
+  run_for(tab, 60s)
+  tab
+}
+
+test "a clod isn't put down to a rake whose specks never came" {
+  set_time_limit(240s)
+  tab = after_a_false_alarm()
+  pluck(tab, "Granary Street")
+  run_for(tab, 60s)
+  tab.click("Read Great Drain")
+  expect tab.texts(css(".where-before li"))
+    == ["3,405 in the Granary Street diary Plucked on day 18, morning", "None came fresh"]
+  expect tab.has_text(css(".panel footer"), "It broke away when the chert weight came out.")
 }
