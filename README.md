@@ -25,7 +25,7 @@ On any screen from 360 by 340 up, the map and a diary's stripes are each at leas
 
 A day lasts 12 seconds. P pauses, and holding it counts as one press. The day bars follow today, unless you've paged back, chosen a day, or have the pointer or the focus on them. Every visit begins on the same morning of day 13, and nothing is saved. If you've asked your device for less motion, the page opens paused. A pluck always sets time going at its usual speed, and a rake doesn't. A double click on the map counts as one click.
 
-A clog catches only a share of what reaches it, and stops growing when its stretch of drain is full. The rest seeps through, and so does a speck that's too close behind another to land on top of it. The clod that a pluck or a rake leaves catches only old silt, and what's plucked or raked slips past whatever blocks its own corner. A diary is dated by when specks arrived, and the day filter goes by when they were swept.
+A clog catches only a share of what reaches it, and stops growing when its stretch of drain is full. The rest seeps through, and so does a speck that's too close behind another to land on top of it. The clod that a pluck or a rake leaves catches only old silt, and what's plucked or raked slips past whatever blocks its own corner. A clod is put down to the pluck or the rake that broke its bottom speck loose, so that can change if its bottom stripe is raked out. Plucking a clod doesn't count, and its specks keep the blame that they had. A diary is dated by when specks arrived, and the day filter goes by when they were swept.
 
 After a rake the clog's stripes are read afresh, so two like ones that now touch may join. Raked specks are out of sight while they seep through the rest of their clog. They go a little faster the more they leave behind.
 
@@ -60,7 +60,8 @@ Three things are only tested, for all the rules below:
 **A plucked diary unravels, and some of it lodges.**
 - Proved: a pluck sets every speck of the diary moving, and none sticks again at the corner that it has just left. Every third speck is caked, starting with the oldest.
 - Proved: when a clog is plucked, is raked or fills up, a clog or a clod is waiting further down for its caked specks, if any corner that's still ahead of them has room.
-- Only tested: that it's at the nearest such corner, that a clod is named for the right thing, and that caked specks lodge there, even when like ones are freed together from any two corners. Not all of them do when they come down crowded together.
+- Proved: a clod holds only caked specks, and is only put down to a pluck or a rake that one of them is marked with.
+- Only tested: that a speck is marked with the pluck or the rake that freed it. So is that the clod is at the nearest such corner, and that caked specks lodge there, even when like ones are freed together from any two corners. Not all of them do when they come down crowded together.
 
 **A rake frees exactly the picked stripe's specks, and no others.**
 - Proved: it sets every speck of the stripe moving, as the stripe is at that instant, and no other. They keep their sources, every third is caked, and none sticks again at that corner. The clog keeps the thing at its bottom and all its other layers, in order. The other clogs and your finds are unchanged.

@@ -16,7 +16,7 @@ pub fn of(cause: Cause) -> List<Shape> {
     :lost(:comb) => comb
     :lost(:bead) => bead
     :lost(:weight) => weight
-    :clod(_) => clod
+    :clod => clod
   }
 }
 

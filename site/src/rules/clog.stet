@@ -28,6 +28,8 @@ pub type Clog {
   claim @layers.size <= @corner.room
   // What's plucked loose goes down the street, and doesn't settle back where it was.
   claim every layer in @layers { layer.speck.freed_from != @corner.junction }
+  // Only old silt clings to a clod.
+  claim every layer in @layers { @cause != :clod or layer.speck.caked_by is not none }
   // No speck lies under one that arrived before it.
   claim every upper in 0..@layers.size {
     every lower in 0..upper { @layers[lower].arrived <= @layers[upper].arrived }
@@ -55,14 +57,24 @@ pub fn Clog.face(self) -> Height { @corner.height_of(@layers.size) }
 
 pub fn Clog.is_full(self) -> Bool { @layers.size == @corner.room }
 
-// Lays a speck on top, unless there's no room, it came loose from this corner, it's misplaced or
-// misdated, or it had gone by its place before the top one came to rest.
+// What a clod with these layers is put down to. There's nothing to say until a speck has come.
+pub fn upset_behind(layers: [Layer]) -> Upset? {
+  claim if result is some(upset) {
+    any layer in layers { layer.speck.caked_by == upset }
+  }
+
+  layers.first()?.speck.caked_by
+}
+
+// Lays a speck on top, unless there's no room, it came loose from this corner, it can't cling, it's
+// misplaced or misdated, or it had gone by its place before the top one came to rest.
 pub fn Clog.add(edit self, layer: Layer) -> Bool {
   claim result == old @would_take(layer)
   claim @layers == if result { old @layers + [layer] } else { old @layers }
   claim @corner == old @corner and @cause == old @cause
 
   if @is_full() or layer.speck.freed_from == @corner.junction { return false }
+  if @cause is :clod and layer.speck.caked_by is none { return false }
   arrival = layer.speck.arrival_at(@face())
   if layer.landed != @face() or arrival.time != layer.arrived { return false }
   if @layers.last() is some(top) {
@@ -87,6 +99,7 @@ pub spec fn Clog.would_take(self, layer: Layer) -> Bool {
   @layers.size < @corner.room
     and layer.landed == @corner.foot + @layers.size * @corner.rise
     and layer.speck.freed_from != @corner.junction
+    and (@cause != :clod or layer.speck.caked_by is not none)
     and came.rounds_up_to(layer.arrived)
     and every under in @layers { under.came_at().is_by(came) }
 }
@@ -115,7 +128,12 @@ pub fn Clog.loosened(self, depth: Size, from: Size, to: Size, now: Time, haste: 
   // What's left behind holds back more. Without that, two like stripes that were raked from one
   // place at one instant would go down side by side, and only one of them could lodge.
   left_behind = @layers.size - (to - from)
-  upset: Upset = if left_behind > 0 { :rake } else { @cause.upset_by_pluck() }
+  upset: Upset? = match @cause {
+    _ if left_behind > 0 => :rake
+    :lost(thing) => :pluck(thing)
+    :clod => @layers[depth].speck.caked_by
+  }
+
   Speck {
     number: @layers[depth].number,
     started: now,

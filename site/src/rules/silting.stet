@@ -5,7 +5,6 @@ import ./clog { Clog, Corner, Layer }
 import ./drains { Height }
 import ./flow { Flow, has_raked, has_set_loose, have_arrived_by, keeps_layers, keeps_sources }
 import ./speck { Arrival, Speck }
-import ./things { Upset }
 
 // A speck that a clog may catch. It's `due` at the face at this time, if the face stays where it
 // is.
@@ -128,7 +127,7 @@ fn comers_down_to(level: Height, clog: Clog, flow: Flow, until: Time) -> List<Co
 fn catches(clog: Clog, sweeping: Size, speck: Speck) -> Bool {
   if speck.freed_from == clog.corner.junction { return false }
   if speck.caked_by is not none { return true }
-  if clog.cause is :clod(_) { return false }
+  if clog.cause is :clod { return false }
   chance.roll(100, clog.corner.junction, sweeping, speck.number) < clog.corner.grip
 }
 
@@ -218,7 +217,7 @@ pub fn overflow(edit flow: Flow, were_full: [Size], corners: [Corner]) {
 }
 
 spec fn is_new_clod(clog: Clog, corners: [Corner]) -> Bool {
-  clog.cause is :clod(_) and clog.layers.is_empty() and corners.has(clog.corner)
+  clog.cause is :clod and clog.layers.is_empty() and corners.has(clog.corner)
 }
 
 spec fn has_only_left_clods(before: Flow, after: Flow, corners: [Corner]) -> Bool {
@@ -241,40 +240,36 @@ fn pass_on(edit flow: Flow, junction: Size, corners: [Corner]) -> ignorable Corn
     if has_berth(old flow, other, corners) { has_berth(flow, other, corners) }
   }
 
-  (corner, upset) = try next_berth(flow, junction, corners)
-  flow.block(corner, :clod(upset))
+  corner = try next_berth(flow, junction, corners)
+  flow.block(corner, :clod)
   corner
 }
 
 // Of two corners on one way down, the nearer has the higher junction.
-fn next_berth(flow: Flow, junction: Size, corners: [Corner]) -> (Corner, Upset)? {
-  claim if result is some((next, _)) { corners.has(next) and could_lodge(flow, junction, next) }
+fn next_berth(flow: Flow, junction: Size, corners: [Corner]) -> Corner? {
+  claim if result is some(next) { corners.has(next) and could_lodge(flow, junction, next) }
   claim every corner in corners {
     if could_lodge(flow, junction, corner) {
-      result is some((next, _)) and corner.junction <= next.junction
+      result is some(next) and corner.junction <= next.junction
     }
   }
 
-  corners
-    .filter_map(corner => (corner, try first_bound_for(corner, flow, junction)))
-    .max_by(((corner, _)) => corner.junction)
+  corners.filter(corner => is_bound_for(corner, flow, junction)).max_by(corner => corner.junction)
 }
 
-// What caked the foremost speck that could lodge at this corner by way of the junction.
-fn first_bound_for(corner: Corner, flow: Flow, junction: Size) -> Upset? {
-  claim (result is not none) == could_lodge(flow, junction, corner)
+// Whether any caked speck could lodge at this corner by way of the junction.
+fn is_bound_for(corner: Corner, flow: Flow, junction: Size) -> Bool {
+  claim result == could_lodge(flow, junction, corner)
 
   depth = flow.clogs.get(corner.junction)?.layers.size else 0
-  if corner.junction == junction or depth >= corner.room { return none }
-  if not flow.drains.passes(junction, corner.junction) { return none }
+  if corner.junction == junction or depth >= corner.room { return false }
+  if not flow.drains.passes(junction, corner.junction) { return false }
   face = corner.height_of(depth)
-  coming = flow.sweepings
-    .filter(sweeping => flow.drains.passes(sweeping.source.yard, junction))
-    .flat_map(sweeping => sweeping.moving.filter(speck => {
+  flow.sweepings.any(sweeping => {
+    flow.drains.passes(sweeping.source.yard, junction) and sweeping.moving.any(speck => {
       speck.caked_by is not none
         and speck.freed_from != corner.junction
         and speck.height_at(flow.now) > face
-    }))
-
-  coming.min_by(speck => speck.height_at(flow.now))?.caked_by
+    })
+  })
 }

@@ -1,7 +1,8 @@
 import random
 import ./city { city, corner_named }
 import ./sweeping { Source }
-import ./things { Cause }
+import ./clog { upset_behind }
+import ./things { Cause, Upset }
 import ./helpers {
   bend, moment_at, mouth, north_yard, numbers_stuck_at, source, south_yard, speck, two_lanes,
 }
@@ -62,7 +63,7 @@ fn watched(flow: Flow, until: Time) -> List<List<Layer>> {
 
         // Of two that touch at once, the lower number wins.
         for one in sweeping.moving.sorted_by(one => one.number) {
-          if stuck.has((id, one.number)) or (clog.cause is :clod(_) and one.caked_by is none) {
+          if stuck.has((id, one.number)) or (clog.cause is :clod and one.caked_by is none) {
             continue
           }
 
@@ -178,13 +179,18 @@ fn clogged_with(count: Size) -> Flow {
   flow
 }
 
+fn is_clod_of(flow: Flow, corner: Corner, upset: Upset) -> Bool {
+  clog = flow.clogs[corner.junction]
+  clog.cause is :clod and upset_behind(clog.layers) == upset
+}
+
 test "a third of a plucked clog lodges at the next corner, and after the last it all washes out" {
   var flow = clogged_with(9)
   expect unravel(edit flow, mouth.junction, [mouth, bend]) == bend
   expect flow.sweepings[0].moving.size == 9
   advance(edit flow, 2000)
   expect numbers_stuck_at(flow, bend) == [0, 3, 6] and flow.sweepings[0].washed_out == 6
-  expect flow.clogs.get(bend.junction)?.cause == some(:clod(:pluck(:wheel)))
+  expect is_clod_of(flow, bend, :pluck(:wheel))
 
   expect unravel(edit flow, bend.junction, [mouth, bend]) is none
   advance(edit flow, 3000)
@@ -201,7 +207,7 @@ test "a diary slips past whatever blocks its corner next" (cause: Cause) {
 
 test "fresh specks slip past a clod" {
   var flow = two_lanes()
-  flow.block(bend, :clod(:pluck(:wheel)))
+  flow.block(bend, :clod)
   flow.sweep_in(source(north_yard), [speck(0, 500_000)])
   advance(edit flow, 60_000)
   expect flow.sweepings[0].washed_out == 1
@@ -239,7 +245,7 @@ test "the caked specks that one corner has no room for lodge at the next" {
     expect not flow.clogs.has(bend.junction)
   } else {
     expect numbers_stuck_at(flow, bend) == caked[room..]
-    expect flow.clogs[bend.junction].cause == :clod(:pluck(:wheel))
+    expect is_clod_of(flow, bend, :pluck(:wheel))
   }
 }
 
@@ -253,7 +259,7 @@ test "a rake frees just its own layers, and every third from the oldest lodges f
   advance(edit flow, 2000)
   expect numbers_stuck_at(flow, mouth) == numbers[..from] + numbers[to..]
   expect numbers_stuck_at(flow, bend) == numbers[from..to].chunks(3).map(three => three[0])
-  expect flow.clogs[bend.junction].cause == :clod(:rake)
+  expect is_clod_of(flow, bend, :rake)
 }
 
 test "a full clog that's raked has just that much room again, and catches at its new face" {

@@ -14,12 +14,6 @@ pub table Thing | label: Str         | story: Str {
 // What first broke some old silt loose: plucking out a thing, or raking out a stripe.
 pub type Upset = pluck(Thing) | rake
 
-// What a clog began with. A clod is a lump of a clog that was further upstream.
-pub type Cause = lost(Thing) | clod(Upset)
-
-pub fn Cause.upset_by_pluck(self) -> Upset {
-  match self {
-    :lost(thing) => :pluck(thing)
-    :clod(upset) => upset
-  }
-}
+// What a clog began with. A clod is a lump of a clog that was further upstream, and only its specks
+// can say what upset that.
+pub type Cause = lost(Thing) | clod

@@ -65,7 +65,7 @@ pub view DiarySheet(id: DiaryId, clog: Diary) {
     <div>
       <p class="hint">{reading.followed.map(wording.freed) else "At the bottom of it all"}</p>
       <h3>{wording.name_of(clog.cause)}</h3>
-      <p>{wording.story_of(clog.cause)}</p>
+      <p>{wording.story_of(clog.cause, reading.layers)}</p>
     </div>
     if id is :clog(_) {
       <button class="primary" disabled={not clog.has_formed()} on.click={reading.pluck()}>

@@ -2,6 +2,7 @@
 import ../rules/calendar
 import ../rules/census { Filter, Tally }
 import ../rules/city { city }
+import ../rules/clog { Layer, upset_behind }
 import ../rules/diary { Diary, Stripe }
 import ../rules/old_diary { OldDiary }
 import ../rules/things { Cause }
@@ -43,11 +44,12 @@ pub fn name_of(cause: Cause) -> Text {
   if cause is :lost(thing) { thing.label } else { "Clod of old silt" }
 }
 
-pub fn story_of(cause: Cause) -> Text {
-  match cause {
-    :lost(thing) => thing.story
-    :clod(:rake) => "It broke away when a stripe was raked out. Only old silt clings to it."
-    :clod(:pluck(thing)) =>
+pub fn story_of(cause: Cause, layers: [Layer]) -> Text {
+  if cause is :lost(thing) { return thing.story }
+  match upset_behind(layers) {
+    none => "It has yet to form. Only old silt will cling to it."
+    some(:rake) => "It broke away when a stripe was raked out. Only old silt clings to it."
+    some(:pluck(thing)) =>
       "It broke away when the {thing.label.lower_ascii()} came out. Only old silt clings to it."
   }
 }

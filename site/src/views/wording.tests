@@ -1,5 +1,7 @@
 import ../rules/diary { Share }
 import ../rules/helpers { north_yard, source, south_yard }
+import ../rules/speck { Speck }
+import ../rules/things { Upset }
 import ../rules/town { Town }
 import ../rules/visits { wander }
 
@@ -20,8 +22,11 @@ test "a stripe is put down to the house with most in it, even if that took two s
 }
 
 test "a clod says what broke it away" {
-  expect story_of(:clod(:pluck(:die))).starts_with("It broke away when the clay die came out.")
-  expect story_of(:clod(:rake)).starts_with("It broke away when a stripe was raked out.")
+  upsets: List<Upset> = [:pluck(:die), :rake]
+  layers = upsets.map(upset => Layer(0, Speck { ..helpers.speck(0, 0), caked_by: upset }, 0, 0))
+  expect story_of(:clod, layers).starts_with("It broke away when the clay die came out.")
+  expect story_of(:clod, layers[1..]).starts_with("It broke away when a stripe was raked out.")
+  expect story_of(:clod, []).starts_with("It has yet to form.")
 }
 
 // A plain model, which looks for the clod's specks among the layers of each old diary.
@@ -39,7 +44,7 @@ fn expect_true_stories(town: Town) {
       }
     }
 
-    story = Text(story_of(clog.cause).cut('.').0)
+    story = Text(story_of(clog.cause, clog.layers).cut('.').0)
     if not specks.is_empty() { expect true_stories.has(story) }
   }
 }
