@@ -68,3 +68,27 @@ test "a clod isn't put down to a rake whose specks never came" {
     == ["3,405 in the Granary Street diary Plucked on day 18, morning", "None came fresh"]
   expect tab.has_text(css(".panel footer"), "It broke away when the chert weight came out.")
 }
+
+test "a corner takes a find when the specks that were bound for it never came" {
+  set_time_limit(240s)
+  tab = after_a_false_alarm()
+  pluck(tab, "Goat Lane")
+  tab.click("Shell bangle")
+  expect not tab.is_visible("Read Great Drain") and tab.is_visible("Drop it in Great Drain")
+  tab.click("Drop it in Great Drain")
+  expect tab.texts(css(".panel :is(h2, footer h3)")) == ["Great Drain", "Shell bangle"]
+}
+
+test "a corner takes a find while caked specks are on their way, and they lodge on it" {
+  set_time_limit(240s)
+  tab = open_paused()
+  pluck(tab, "Fish Lane")
+  tab.click("Clay die")
+  settle()
+  expect tab.count(css(".drop")) == 13
+  tab.click("Drop it in Ferry Street")
+  run_for(tab, 60s)
+  expect tab.texts(css(".panel :is(h2, footer h3)")) == ["Ferry Street", "Clay die"]
+  (count, diary) = tab.texts(css(".where-before button"))[0].replace(",", "").cut(' ')
+  expect diary == "in the Fish Lane diary" and (count.to_int() else 0) >= 2700
+}
