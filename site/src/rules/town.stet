@@ -296,13 +296,20 @@ pub fn Town.finds(self) -> List<Thing> {
   })
 }
 
+// Nothing is stuck at the corner, and no lost thing lies there.
+spec fn is_clear(flow: Flow, corner: Corner) -> Bool {
+  if flow.clogs.get(corner.junction) is some(clog) {
+    clog.layers.is_empty() and clog.cause is not :lost(_)
+  }
+}
+
 pub fn Town.drop_in(edit self, thing: Thing, corner: Corner) -> Bool {
   require city.corners.has(corner)
   claim never panics
   claim terminates
   claim @flow.now == old @flow.now and keeps_the_past(old @flow, @flow)
   claim identical(@old_diaries, old @old_diaries)
-  claim result == old (@is_found(thing) and not @flow.clogs.has(corner.junction))
+  claim result == old (@is_found(thing) and is_clear(@flow, corner))
   claim if result {
     @flow.clogs.get(corner.junction)?.cause == some(:lost(thing))
   }
