@@ -13,7 +13,7 @@ It's written in Stet, whose pages are experimental, and has been tried only in C
 - **Open a blockage** from the map or the list. Drag to move, and scroll or pinch to zoom.
 - **Pick a stripe.** The city fades, leaving its specks and the routes back to their houses. J and K step through the stripes, and Escape steps back.
 - **Filter** by material, house or day. "Who swept" ranks the households, and marks those who cooked for a feast.
-- **Pluck out** what lies at the bottom. The diary unravels, and its caked specks lodge at the next corner that has room. If that fills up, they go on to the one after. Drop what you found at any clear corner to start another.
+- **Pluck out** what lies at the bottom. The diary unravels, and its caked specks lodge at the next corner that has room. If that fills up, they go on to the one after. Drop what you found at any corner with no stuck speck and no lost thing, to start another. Caked specks that are on their way there then lodge on it.
 - **Rake out** a picked stripe. All of it unravels as a plucked diary does, whatever the filter. The layers above it slide down, and the clog has that much room again. The clog stays open, the speed stays as it was, and there's no find. A clog's only stripe has to be plucked.
 - **Read an old diary.** Each rake, and each pluck that frees any specks, is kept for the visit under "Old diaries", latest first. It reads as it did then, and can't be plucked or raked.
 - **Follow its specks.** An old diary, its picked stripe and the news of a pluck light just their own specks, and count them as moving, stuck or washed out. The corners where they're stuck are listed upstream first. A picked stripe also shows its routes to the old corner, and the map tags each corner where its specks are stuck with their count.
@@ -53,7 +53,7 @@ Three things are only tested, for all the rules below:
 
 **Layers lie strictly in order of arrival.**
 - Proved: no speck lies on top of one that landed after it, even by a fraction of a millisecond. Two may land at the same instant. Each is dated by when it landed, and isn't stuck before then.
-- Proved: a speck is only ever laid on top, and a clog loses no layer unless it's plucked or raked. It keeps its corner and the thing at its bottom until it's plucked.
+- Proved: a speck is only ever laid on top, and a clog loses no layer unless it's plucked or raked. It keeps its corner and the thing at its bottom until it's plucked. Only a clod that has yet to form gives way to a find.
 - Proved: the stripes cover every layer once, in order. So do the days on the ruler, and each layer is marked with the day that it arrived.
 - Only tested: that a clog gets the same layers however the time is cut into frames.
 
@@ -62,6 +62,10 @@ Three things are only tested, for all the rules below:
 - Proved: when a clog is plucked, is raked or fills up, a clog or a clod is waiting further down for its caked specks, if any corner that's still ahead of them has room.
 - Proved: a clod holds only caked specks, and is only put down to a pluck or a rake that one of them is marked with.
 - Only tested: that a speck is marked with the pluck or the rake that freed it. So is that the clod is at the nearest such corner, and that caked specks lodge there, even when like ones are freed together from any two corners. Not all of them do when they come down crowded together.
+
+**A corner takes a find just when nothing is stuck there and no lost thing lies there.**
+- Proved: dropping a thing that you've found works just then, and starts a clog there with that thing at its bottom. No speck moves, and no other corner changes. A drop that's refused changes nothing.
+- Only tested: that just those corners have a drop button, and that caked specks lodge on the find.
 
 **A rake frees exactly the picked stripe's specks, and no others.**
 - Proved: it sets every speck of the stripe moving, as the stripe is at that instant, and no other. They keep their sources, every third is caked, and none sticks again at that corner. The clog keeps the thing at its bottom and all its other layers, in order. The other clogs and your finds are unchanged.

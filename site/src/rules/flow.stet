@@ -4,7 +4,7 @@ import ./clog { Clog, Corner, Haste, Layer, most_haste }
 import ./drains { Drains }
 import ./speck { Speck }
 import ./sweeping { Source, Sweeping, copies }
-import ./things { Cause }
+import ./things { Cause, Thing }
 
 pub type Flow {
   pub readonly drains: Drains,
@@ -137,6 +137,43 @@ pub fn Flow.block(edit self, corner: Corner, cause: Cause) -> ignorable Bool {
   if @clogs.has(corner.junction) { return false }
   @clogs[corner.junction] = Clog(corner, cause)
   true
+}
+
+// Nothing is stuck at the corner, and no lost thing lies there.
+pub spec fn Flow.is_clear(self, junction: Size) -> Bool {
+  if @clogs.get(junction) is some(clog) { clog.layers.is_empty() and clog.cause is not :lost(_) }
+}
+
+// Starts a clog at a clear corner. It takes the place of any clod that has yet to form there.
+pub fn Flow.drop_in(edit self, thing: Thing, corner: Corner) -> Bool {
+  claim result == old @is_clear(corner.junction)
+  claim has_only_dropped(old self, self, corner)
+  claim if result {
+    @clogs.get(corner.junction) is some(clog)
+      and clog.corner == corner
+      and clog.cause == :lost(thing)
+  } else {
+    identical(self, old self)
+  }
+
+  if @clogs.get(corner.junction) is some(clog) and (clog.cause != :clod or clog.layers.size > 0) {
+    return false
+  }
+
+  @clogs[corner.junction] = Clog(corner, :lost(thing))
+  true
+}
+
+// No speck has moved, and only a clear corner has changed.
+pub spec fn has_only_dropped(before: Flow, after: Flow, corner: Corner) -> Bool {
+  identical(after, Flow { ..before, clogs: after.clogs })
+    and (every junction, clog in before.clogs {
+      after.clogs.get(junction) == clog
+        or (junction == corner.junction and before.is_clear(junction))
+    })
+    and every junction, clog in after.clogs {
+      before.clogs.get(junction) == clog or (junction == corner.junction and clog.layers.is_empty())
+    }
 }
 
 // Moves a speck to the top of a clog. It's refused unless the speck really comes down to the clog's

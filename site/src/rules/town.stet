@@ -5,8 +5,8 @@ import ./city { city, corner_named }
 import ./clog { Clog, Corner }
 import ./diary { Stripe }
 import ./flow {
-  Flow, has_raked, has_set_loose, have_arrived_by, keeps_layers, keeps_sources, stuck_were_swept,
-  were_swept,
+  Flow, has_only_dropped, has_raked, has_set_loose, have_arrived_by, keeps_layers, keeps_sources,
+  stuck_were_swept, were_swept,
 }
 import ./old_diary { OldDiary }
 import ./silting { has_berth }
@@ -296,23 +296,17 @@ pub fn Town.finds(self) -> List<Thing> {
   })
 }
 
-// Nothing is stuck at the corner, and no lost thing lies there.
-spec fn is_clear(flow: Flow, corner: Corner) -> Bool {
-  if flow.clogs.get(corner.junction) is some(clog) {
-    clog.layers.is_empty() and clog.cause is not :lost(_)
-  }
-}
-
 pub fn Town.drop_in(edit self, thing: Thing, corner: Corner) -> Bool {
   require city.corners.has(corner)
   claim never panics
   claim terminates
-  claim @flow.now == old @flow.now and keeps_the_past(old @flow, @flow)
+  claim has_only_dropped(old @flow, @flow, corner)
   claim identical(@old_diaries, old @old_diaries)
-  claim result == old (@is_found(thing) and is_clear(@flow, corner))
+  claim result == old (@is_found(thing) and @flow.is_clear(corner.junction))
+  claim if not result { identical(self, old self) }
   claim if result {
     @flow.clogs.get(corner.junction)?.cause == some(:lost(thing))
   }
 
-  @finds().has(thing) and @flow.block(corner, :lost(thing))
+  @finds().has(thing) and @flow.drop_in(thing, corner)
 }

@@ -172,3 +172,16 @@ test "of 25 stripes that are raked at once, a ninth of the caked specks seep thr
   freed = town.old_diaries.flat_map(kept => kept.layers)
   expect told(of(freed, town.flow, Filter {})) == "7968: 0 moving, 2360 at Ferry Street, 5608 out"
 }
+
+test "a diary lodges on a find that's dropped in its way, or else on a clod" {
+  var town = at_opening()
+  pluck(edit town, "Fish Lane")
+  var with_die = copy town
+  expect with_die.drop_in(:die, city.corner_named("Ferry Street"))
+  town.run_for(minute)
+  with_die.run_for(minute)
+  expect news_of(town, 0) == "8208: 0 moving, 2736 at Ferry Street, 5472 out"
+
+  // Unlike a clod, a find also catches its share of those that aren't caked.
+  expect news_of(with_die, 0) == "8208: 0 moving, 4560 at Ferry Street, 3648 out"
+}

@@ -13,8 +13,8 @@ test "a find can be taken up, put back, and dropped at a clear corner" {
   tab.click(wheel)
   settle()
 
-  // Of the 18 corners, five have clogs and one is waiting for its clod.
-  expect tab.count(css(".drop")) == 12 and not tab.is_visible("Drop it in Fish Lane")
+  // Of the 18 corners, five have clogs. The one that's waiting for its clod is still clear.
+  expect tab.count(css(".drop")) == 13 and not tab.is_visible("Drop it in Fish Lane")
   tab.click(wheel)
   expect tab.count(css(".drop")) == 0
 

@@ -129,7 +129,7 @@ view ClogTags() {
 
 view ClearCorners() {
   for corner in city.corners key corner.junction {
-    if not world.survey.diaries.any(clog => clog.corner == corner) {
+    if not world.survey.diaries.any(clog => clog.corner == corner and clog.has_formed()) {
       <Pin at={course.snag_at(corner).middle()}>
         <button
           class="plain tag drop"
