@@ -158,3 +158,28 @@ test "on a phone a stripe can be raked by touch, and the news is in sight below 
   tab.tap("Read their old diary")
   expect tab.is_visible("Raked on day 13, morning")
 }
+
+fn foot(tab: BrowserTab) -> List<Text> { tab.texts(css(".panel footer :is(p, h3)")) }
+
+test "a raked diary says that just a stripe came out, even once the thing under it is plucked" {
+  raked: List<Text> = [
+    "Raked on day 13, morning",
+    "A stripe from above the toy cart's wheel",
+    "The rake took just this stripe, and left the rest.",
+  ]
+  tab = open_paused()
+  rake_top(tab, "Carters' Lane")
+  tab.click("Read their old diary")
+  expect foot(tab) == raked
+
+  pluck(tab, "Carters' Lane")
+  tab.click("Read its old diary")
+  expect foot(tab)[..2] == ["Plucked on day 13, morning", "Toy cart's wheel"]
+  tab.click(role(:button, "All blockages"))
+  expect tab.texts(css(".old-diary")) == [
+    "Carters' Lane 6,960 specks Toy cart's wheel Plucked on day 13, morning",
+    "Carters' Lane 88 specks A stripe from above the toy cart's wheel Raked on day 13, morning",
+  ]
+  tab.click(css(".old-diary", showing: "88 specks"))
+  expect foot(tab) == raked
+}
