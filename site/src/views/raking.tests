@@ -183,3 +183,26 @@ test "a raked diary says that just a stripe came out, even once the thing under 
   tab.click(css(".old-diary", showing: "88 specks"))
   expect foot(tab) == raked
 }
+
+test "every old diary names what came out, in the list and at its foot, be it of a clog or a clod" {
+  set_time_limit(240s)
+  tab = open_paused()
+  var came_out = List<Text>()
+  for (name, bottom) in [
+    ("Goat Lane", "Shell bangle"),
+    ("Well Street", "Clod of old silt"),
+    ("Great Drain", "Clod of old silt"),
+  ] {
+    rake_top(tab, name)
+    pluck(tab, name)
+    came_out.extend(["A stripe from above the {bottom.lower_ascii()}", bottom])
+    run_for(tab, 24s)
+  }
+
+  for id, words in came_out {
+    tab.click(role(:button, "All blockages"))
+    expect tab.texts(css("#old-diary-{id} small"))[1] == words
+    tab.click(css("#old-diary-{id}"))
+    expect foot(tab)[1] == words
+  }
+}
