@@ -15,7 +15,7 @@ It's written in Stet, whose pages are experimental, and has been tried only in C
 - **Filter** by material, house or day. "Who swept" ranks the households, and marks those who cooked for a feast.
 - **Pluck out** what lies at the bottom. The diary unravels, and its caked specks lodge at the next corner that has room. If that fills up, they go on to the one after. Drop what you found at any corner with no stuck speck and no lost thing, to start another. Caked specks that are on their way there then lodge on it.
 - **Rake out** a picked stripe. All of it unravels as a plucked diary does, whatever the filter. The layers above it slide down, and the clog has that much room again. The clog stays open, the speed stays as it was, and there's no find. A clog's only stripe has to be plucked.
-- **Read an old diary.** Each rake, and each pluck that frees any specks, is kept for the visit under "Old diaries", latest first. It reads as it did then, and can't be plucked or raked.
+- **Read an old diary.** Each rake, and each pluck that frees any specks, is kept for the visit under "Old diaries", latest first. It reads as it did then, and can't be plucked or raked. A raked one says that it's just a stripe, and what it lay above.
 - **Follow its specks.** An old diary, its picked stripe and the news of a pluck light just their own specks, and count them as moving, stuck or washed out. The corners where they're stuck are listed upstream first. A picked stripe also shows its routes to the old corner, and the map tags each corner where its specks are stuck with their count.
 - **Look back.** A clog or an old diary that holds old silt says which old diaries that last lay in, most first and then latest first, and how much came fresh. So does its picked stripe.
 

@@ -68,7 +68,7 @@ view OldEntry(id: Size, kept: OldDiary) {
   <button id="old-diary-{id}" class="plain old-diary" on.click={reading.read(:kept(id))}>
     <strong>{kept.diary.corner.name}</strong>
     <small>{kept.diary.size.with_noun("speck", "specks")}</small>
-    <small>{wording.name_of(kept.diary.cause)}</small>
+    <small>{wording.what_came_out(kept)}</small>
     <small>{wording.freed(kept)}</small>
     <Core clog={kept.diary}/>
   </button>

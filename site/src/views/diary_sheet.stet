@@ -64,8 +64,13 @@ pub view DiarySheet(id: DiaryId, clog: Diary) {
     <Picture cause={clog.cause}/>
     <div>
       <p class="hint">{reading.followed.map(wording.freed) else "At the bottom of it all"}</p>
-      <h3>{wording.name_of(clog.cause)}</h3>
-      <p>{wording.story_of(clog.cause, reading.layers)}</p>
+      if reading.followed is some(kept) and kept.is_raked() {
+        <h3>{wording.what_came_out(kept)}</h3>
+        <p>"The rake took just this stripe, and left the rest."</p>
+      } else {
+        <h3>{wording.name_of(clog.cause)}</h3>
+        <p>{wording.story_of(clog.cause, reading.layers)}</p>
+      }
     </div>
     if id is :clog(_) {
       <button class="primary" disabled={not clog.has_formed()} on.click={reading.pluck()}>

@@ -36,7 +36,8 @@ test "a rake frees one stripe, leaves the clog open and paused, and keeps an old
   expect numbers(tab, ".shares .count") == [226, 9, 5] and tab.count(css(".rake")) == 0
 
   tab.click(role(:button, "All blockages"))
-  expect tab.texts(css(".old-diary")) == ["Fish Lane 240 specks Clay die Raked on day 13, morning"]
+  expect tab.texts(css(".old-diary"))
+    == ["Fish Lane 240 specks A stripe from above the clay die Raked on day 13, morning"]
   expect tab.is_visible("The lost things that you pluck out are kept here.")
 }
 

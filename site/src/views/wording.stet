@@ -23,6 +23,11 @@ pub fn freed(kept: OldDiary) -> Text {
   "{how} on {calendar.describe(kept.freed_at).lower_ascii()}"
 }
 
+pub fn what_came_out(kept: OldDiary) -> Text {
+  name = name_of(kept.diary.cause)
+  if kept.is_raked() { "A stripe from above the {name.lower_ascii()}" } else { name }
+}
+
 pub fn title(stripe: Stripe) -> Text {
   match stripe.materials() {
     (first, none) => first.label
