@@ -189,6 +189,20 @@ test "the clogs are the same after two days of short frames as after one long st
   expect watched.flow.clogs == hurried.flow.clogs
 }
 
+fn run_in_frames(edit town: Town, span: Time, frame: Time) {
+  end = town.flow.now + span
+  while town.flow.now < end { town.run_for(min(frame, end - town.flow.now)) }
+}
+
+test "the things that are lost during a visit gather the same layers at any frame rate" {
+  set_time_limit(240s)
+  var town = at_opening(), hurried = copy town
+  hurried.run_for(200_000)
+  run_in_frames(edit town, 200_000, each(999, 268, 16))
+  expect ["Sparrow Lane", "Dancers' Lane"].map(name => stripes_at(town, name).size) == [26, 29]
+  expect town.flow.clogs.size == 8 and town.flow.clogs == hurried.flow.clogs
+}
+
 test "the highest clog on a house's way is a full one in its own lane" {
   lanes = city.houses.map(house => corner_named(house.lane))
   expect highest_clogs == lanes.map(lane => lane.foot + Int(lane.room) * lane.rise)
