@@ -1,6 +1,7 @@
+import random
 import ./calendar { day_length }
 import ./helpers { moment_at }
-import ./visits { minute, rake, stripes_at }
+import ./visits { minute, pluck, rake, rake_at_random, stripes_at }
 
 fn moving_count(town: Town) -> Int { town.flow.sweepings.sum(sweeping => sweeping.moving.size) }
 
@@ -201,6 +202,58 @@ test "the things that are lost during a visit gather the same layers at any fram
   run_in_frames(edit town, 200_000, each(999, 268, 16))
   expect ["Sparrow Lane", "Dancers' Lane"].map(name => stripes_at(town, name).size) == [26, 29]
   expect town.flow.clogs.size == 8 and town.flow.clogs == hurried.flow.clogs
+}
+
+// Finds go in the streets, where they fill up while old silt is still coming down the lanes.
+fn meddle(edit town: Town, edit rng: random.Rng) {
+  (lane, street) = [
+    ("Carters' Lane", "Market Street"),
+    ("Goat Lane", "Well Street"),
+    ("Fish Lane", "Ferry Street"),
+    ("Smoke Lane", "Kiln Street"),
+  ][rng.below(4)]
+  match rng.below(6) {
+    0 => pluck(edit town, "Great Drain")
+    1 => rake_at_random(edit town, lane, edit rng)
+    2 => rake_at_random(edit town, street, edit rng)
+    else => pluck(edit town, lane)
+  }
+
+  for name in [street, lane] {
+    if town.finds().first() is some(thing) { _ = town.drop_in(thing, corner_named(name)) }
+  }
+}
+
+test "whatever is done, every clog is the same however the time is cut into frames" {
+  set_time_limit(240s)
+  var rng = random.new(u64(each(0..6))), town = at_opening()
+  for _ in 0..24 {
+    meddle(edit town, edit rng)
+    var hurried = copy town
+    span = rng.below(10_000)
+    hurried.run_for(span)
+    run_in_frames(edit town, span, 50 + rng.below(950))
+    expect sizes_of_clogs(town) == sizes_of_clogs(hurried)
+    expect town.flow.clogs == hurried.flow.clogs
+  }
+}
+
+test "what overflows a find lodges the same at any frame rate, whenever the find fills" {
+  set_time_limit(120s)
+  var town = at_opening()
+  pluck(edit town, "Goat Lane")
+  expect town.drop_in(:bangle, corner_named("Ferry Street"))
+  town.run_for(each(28_000, 34_000, 40_000, 46_000))
+  pluck(edit town, "Fish Lane")
+  var hurried = copy town
+  hurried.run_for(20_000)
+  run_in_frames(edit town, 20_000, each(50, 999))
+  expect town.flow.clogs[corner_named("Great Drain").junction].layers.size > 0
+  expect sizes_of_clogs(town) == sizes_of_clogs(hurried) and town.flow.clogs == hurried.flow.clogs
+}
+
+fn sizes_of_clogs(town: Town) -> List<(Text, Size)> {
+  town.flow.clogs.map((_, clog) => (clog.corner.name, clog.layers.size))
 }
 
 test "the highest clog on a house's way is a full one in its own lane" {

@@ -68,7 +68,7 @@ pub fn wander(seed: Int, check: fn(Town), rakes: Bool = false) {
   }
 }
 
-fn rake_at_random(edit town: Town, name: Str, edit rng: random.Rng) {
+pub fn rake_at_random(edit town: Town, name: Str, edit rng: random.Rng) {
   if not town.flow.clogs.has(corner_named(name).junction) { return }
   count = stripes_at(town, name).size
   if count > 1 { rake(edit town, name, stripe: rng.below(count)) }
