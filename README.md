@@ -55,7 +55,7 @@ Three things are only tested, for all the rules below:
 - Proved: no speck lies on top of one that landed after it, even by a fraction of a millisecond. Two may land at the same instant. Each is dated by when it landed, and isn't stuck before then.
 - Proved: a speck is only ever laid on top, and a clog loses no layer unless it's plucked or raked. It keeps its corner and the thing at its bottom until it's plucked. Only a clod that has yet to form gives way to a find.
 - Proved: the stripes cover every layer once, in order. So do the days on the ruler, and each layer is marked with the day that it arrived.
-- Only tested: that a clog gets the same layers however the time is cut into frames.
+- Only tested: that a clog gets the same layers however the time is cut into frames. That includes the things that are lost during a visit, and the clods that a full clog overflows to.
 
 **A plucked diary unravels, and some of it lodges.**
 - Proved: a pluck sets every speck of the diary moving, and none sticks again at the corner that it has just left. Every third speck is caked, starting with the oldest.

@@ -15,6 +15,8 @@ pub fn day_of(time: Time) -> Int { time / day_length + 1 }
 
 pub fn start_of(day: Int) -> Time { (day - 1) * day_length }
 
+pub fn next_dawn(time: Time) -> Int { day_of(time) * day_length }
+
 pub fn describe(time: Time) -> Text {
   part = time % day_length * parts_of_day.size / day_length
   "Day {day_of(time)}, {parts_of_day[part]}"

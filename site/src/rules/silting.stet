@@ -198,6 +198,26 @@ pub fn full_clogs(flow: Flow) -> List<Size> {
   flow.clogs.keys().filter(junction => flow.clogs.get(junction) is some(clog) and clog.is_full())
 }
 
+// When the next clog fills up that could overflow to a new clod, or else `until`. Each is asked by
+// itself, so `until` has to be too soon for a speck that one of them would catch to fill another.
+pub fn next_filling(flow: Flow, until: Time, corners: [Corner]) -> Time {
+  proved require flow.now < until
+  claim flow.now < result <= until
+
+  var first = until
+  for junction, clog in flow.clogs {
+    below = corners.filter(corner => flow.drains.passes(junction, corner.junction))
+    if below.all(corner => flow.clogs.has(corner.junction)) { continue }
+    layers = layers_caught(clog, flow, first)
+    top = layers.last() else continue
+    if clog.layers.size + layers.size == clog.corner.room and flow.now < top.arrived {
+      first = top.arrived
+    }
+  }
+
+  first
+}
+
 // When a clog fills up, the caked specks that it has no room for go on to the next corner.
 pub fn overflow(edit flow: Flow, were_full: [Size], corners: [Corner]) {
   proved require every junction, _ in flow.clogs { junction < flow.drains.junctions.size }

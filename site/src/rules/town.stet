@@ -1,5 +1,5 @@
 // The life of the city: days pass, houses sweep, and things are lost and found.
-import ./calendar { Time, end_of_time, hour }
+import ./calendar { Time, end_of_time, hour, next_dawn }
 import ./chores { Chore, fastest_pace, is_at_home, lowest_start }
 import ./city { city, corner_named }
 import ./clog { Clog, Corner }
@@ -83,12 +83,15 @@ pub fn Town.run_for(edit self, span: Time) {
   while @flow.now < end {
     invariant @flow.now <= end and keeps_the_past(old @flow, @flow)
 
-    @step(min(@flow.now + longest_step, end))
+    // A thing is lost at dawn, and a clod is left when a clog fills. A step ends at each of those,
+    // so that neither waits for the end of a frame.
+    until = min(min(@flow.now + longest_step, next_dawn(@flow.now)), end)
+    @step(silting.next_filling(@flow, until, city.corners))
   }
 }
 
 fn Town.step(edit self, until: Time) {
-  proved require @flow.now <= until <= @flow.now + longest_step
+  proved require @flow.now <= until <= min(@flow.now + longest_step, next_dawn(@flow.now))
   claim @flow.now == until and keeps_the_past(old @flow, @flow)
 
   // A clog that fills up doesn't leave the old silt that was bound for it with nowhere to lodge.

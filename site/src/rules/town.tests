@@ -261,6 +261,17 @@ test "the highest clog on a house's way is a full one in its own lane" {
   expect highest_clogs == lanes.map(lane => lane.foot + Int(lane.room) * lane.rise)
 }
 
+// Old silt is faster, but it only meets two clogs in a step if the second is the Great Drain's, and
+// that has nowhere to overflow to.
+test "a step is too short for a fresh speck to get from one clog to the next" {
+  for upper in city.corners {
+    for lower in city.corners {
+      if upper == lower or not city.drains.passes(upper.junction, lower.junction) { continue }
+      expect upper.foot - lower.height_of(lower.room) > fastest_pace * longest_step
+    }
+  }
+}
+
 test "the town runs to the end of time, and stops there" {
   var town = Town()
   town.flow.run_until(end_of_time - 4 * day_length)
