@@ -29,7 +29,7 @@ A clog catches only a share of what reaches it, and stops growing when its stret
 
 After a rake the clog's stripes are read afresh, so two like ones that now touch may join. Raked specks are out of sight while they seep through the rest of their clog. They go a little faster the more they leave behind.
 
-Like stripes or clogs that are freed together both lodge, whichever corners they leave: the later one is hurried just enough that they don't travel side by side. What comes down together can still be crowded, and then some caked specks seep through. Raking Fish Lane's oldest stripe 25 times at one instant loses 296 of 2,656, or a ninth. With each opening clog raked down to one stripe, from either end, the worst stripe lost 7 of its 32. Two large clogs that were plucked together from facing streets lost up to 7% each. Those are the worst that were found, and not limits.
+Like stripes or clogs that are freed together both lodge, whichever corners they leave: the later one is hurried just enough that they don't travel side by side. What comes down together can still be crowded, and then some caked specks seep through. Raking Fish Lane's oldest stripe 25 times at one instant loses 296 of 2,656, or a ninth. Two large clogs that were plucked together from facing streets lost up to 7% each. In 260 random bursts of up to 50 rakes and two plucks at one instant, the worst lost an eighth in all, and the worst stripe lost 6 of its 16. Those are the worst that were found, and not limits.
 
 Every day is kept, so that any of them can be filtered, and the page slows over hours. With an hour's sweepings a frame took an eighth longer, and with eight hours' half as long again. Every old diary is kept too, but only the open one is followed. With 23 of them, a frame took 14 to 17 ms, where it took 14 after the same plucks with none kept. With the largest open, it took 15 to 18. After the 160 rakes that the opening city allows, it took 13.
 

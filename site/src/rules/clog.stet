@@ -125,8 +125,7 @@ pub fn Clog.loosened(self, depth: Size, from: Size, to: Size, now: Time, haste: 
   claim result.height_at(now) == @corner.height_of(depth)
   claim (result.caked_by is not none) == ((depth - from) % 3 == 0)
 
-  // What's left behind holds back more. Without that, two like stripes that were raked from one
-  // place at one instant would go down side by side, and only one of them could lodge.
+  // What's left behind holds back more, which draws apart the stripes that are raked from one clog.
   left_behind = @layers.size - (to - from)
   upset: Upset? = match @cause {
     _ if left_behind > 0 => :rake
