@@ -251,6 +251,8 @@ fn Town.rake_out(edit self, junction: Size, stripe: Stripe) {
   proved require @flow.clogs.get(junction) is some(clog)
     and stripe.from <= stripe.to <= clog.layers.size
 
+  claim has_raked(old @flow, @flow, junction, stripe.from, stripe.to)
+
   // Keeping the diary does nothing to the drains.
   claim identical(@flow, raked(old @flow, junction, stripe))
   claim every thing: Thing { @is_found(thing) == old @is_found(thing) }
