@@ -243,6 +243,8 @@ pub fn Town.rake(edit self, junction: Size, from: Size) -> Bool {
   whole = diary.of(clog, @flow.sweepings)
   stripe = whole.stripes.first_where(band => band.from == from) else return false
   if not whole.can_be_raked() { return false }
+  prove stripe_to_rake(@flow, junction, from) == some((clog, stripe))
+  prove stripe.size() < clog.layers.size
   @rake_out(junction, stripe)
   true
 }
@@ -252,6 +254,7 @@ fn Town.rake_out(edit self, junction: Size, stripe: Stripe) {
     and stripe.from <= stripe.to <= clog.layers.size
 
   claim has_raked(old @flow, @flow, junction, stripe.from, stripe.to)
+  claim has_berth(@flow, junction, city.corners)
 
   // Keeping the diary does nothing to the drains.
   claim identical(@flow, raked(old @flow, junction, stripe))
