@@ -1,6 +1,8 @@
 import test_tabs { css, open_tab, wait }
 import ./rules/town
-import ./visitor { ground_at, ledger, on_canvas, open_paused, pluck, run_for, settle, water }
+import ./visitor {
+  adds_up, ground_at, ledger, on_canvas, open_paused, pluck, rake, run_for, settle, water,
+}
 
 with test_tabs
 
@@ -62,7 +64,7 @@ test "the ledger counts every speck, and stands still only while time does" {
   a_day_on = ledger(tab)
   expect tab.is_visible("Day 14, morning") and a_day_on[2] > at_first[2]
   wait(2s)
-  expect ledger(tab) == a_day_on
+  expect ledger(tab) == a_day_on and adds_up(at_first) and adds_up(a_day_on)
 }
 
 test "on a phone nothing spills sideways, and a clog can be read and plucked" {
@@ -79,7 +81,7 @@ test "clicking about at random breaks nothing, and the ledger still adds up" {
   set_time_limit(240s)
   tab = open_paused()
   tab.run_random_steps(30)
-  expect ledger(tab).size == 4
+  expect adds_up(ledger(tab))
 }
 
 test "clicking about at random among old diaries breaks nothing" {
@@ -92,20 +94,18 @@ test "clicking about at random among old diaries breaks nothing" {
 
   tab.click("Read its old diary")
   tab.run_random_steps(40)
-  expect ledger(tab).size == 4
+  expect adds_up(ledger(tab))
 }
 
 test "clicking about at random in the middle of raking breaks nothing" {
   set_time_limit(240s)
   tab = open_paused()
   tab.click("Read Granary Street")
-  for key in ["k", "j"] {
-    tab.press(key)
-    tab.click("Rake it out")
-    run_for(tab, 6s)
-  }
-
+  rake(tab, stripe: 0)
+  run_for(tab, 6s)
+  rake(tab)
+  run_for(tab, 6s)
   tab.press("j")
   tab.run_random_steps(40)
-  expect ledger(tab).size == 4
+  expect adds_up(ledger(tab))
 }

@@ -1,6 +1,6 @@
 // The page on screens of all shapes.
 import test_tabs { BrowserTab, css }
-import ./visitor { open_paused, pluck, run_for }
+import ./visitor { open_paused, pluck, rake, run_for }
 
 with test_tabs
 
@@ -53,16 +53,11 @@ test "from 360 by 340 up, the map and the fullest diaries have room, and nothing
 
   // This makes a clod that looks back to five diaries, and has the news of a rake.
   tab.click("Read Fish Lane")
-  for _ in 0..4 {
-    tab.press("k")
-    tab.click("Rake it out")
-  }
-
+  for _ in 0..4 { rake(tab, stripe: 0) }
   pluck(tab, "Fish Lane")
   run_for(tab, 20s)
   for step in ["Chaff", "Read Ferry Street"] { tab.click(step) }
-  tab.press("j")
-  tab.click("Rake it out")
+  rake(tab)
   expect tab.count(css(".raked")) == 1 and tab.count(css(".where-before button")) == 5
   expect_room_on_every_screen(tab)
 

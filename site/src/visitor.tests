@@ -57,20 +57,40 @@ pub fn numbers(tab: BrowserTab, selector: Str) -> List<Int> {
     .map(text => text.replace(",", "").to_int() else panic("not a number: {text}"))
 }
 
-// Moving, stuck, washed out and swept in, which have to add up.
-pub fn ledger(tab: BrowserTab) -> List<Int> {
-  figures = numbers(tab, ".ledger dd")
-  expect figures[..3].sum() == figures[3]
-  figures
-}
+// Moving, stuck, washed out and swept in.
+pub fn ledger(tab: BrowserTab) -> List<Int> { numbers(tab, ".ledger dd") }
 
-// Plucks a clog from the list, and pauses on the news before any time has passed.
-pub fn pluck(tab: BrowserTab, name: Str) {
+pub fn adds_up(figures: [Int]) -> Bool { figures.size == 4 and figures[..3].sum() == figures[3] }
+
+pub fn summary(tab: BrowserTab) -> Text { tab.texts(css(".summary"))[0] }
+
+// The lines under "Where they are now".
+pub fn where_now(tab: BrowserTab) -> List<Text> { tab.texts(css(".where-now :is(small, p, li)")) }
+
+// Opens a clog from the list, whatever the panel was showing.
+pub fn open_clog(tab: BrowserTab, name: Str) {
   back = role(:button, "All blockages")
   if tab.is_visible(back) { tab.click(back) }
   tab.click("Read {name}")
+}
+
+// Plucks a clog, and pauses on the news before any time has passed.
+pub fn pluck(tab: BrowserTab, name: Str) {
+  open_clog(tab, name)
   tab.click("Pluck it out")
   tab.click("Pause")
+}
+
+// Rakes a stripe out of the open clog. The oldest is 0, and with none given it's the top one.
+pub fn rake(tab: BrowserTab, stripe: Size? = none) {
+  row = if stripe is some(depth) { depth + 1 } else { tab.count(css(".stripes > li")) }
+  tab.click(css(".stripes > li:nth-child({row}) .entry"))
+  tab.click("Rake it out")
+}
+
+pub fn rake_top(tab: BrowserTab, name: Str) {
+  open_clog(tab, name)
+  rake(tab)
 }
 
 // Lets this much of the city's time pass. Hurrying takes a quarter of the frames.

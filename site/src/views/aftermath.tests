@@ -1,7 +1,7 @@
 import test_tabs { css, role, wait }
 import ../paint/course
 import ../rules/city { corner_named }
-import ../visitor { click_map, ledger, numbers, open_paused }
+import ../visitor { adds_up, click_map, ledger, numbers, open_paused }
 
 with test_tabs
 
@@ -12,6 +12,7 @@ test "a pluck sets the whole diary moving, and some of it lodges at the next cor
   (size, before) = (numbers(tab, ".stripes .size").sum(), ledger(tab))
   tab.click("Pluck it out")
   expect ledger(tab) == [before[0] + size, before[1] - size, before[2], before[3]]
+  expect adds_up(before)
   expect tab.is_visible("Out comes the toy cart's wheel")
   expect tab.has_text(role(:status), "That set {size.with_commas()} specks loose")
   expect tab.texts(css(".blockage small")) == ["nothing stuck yet"]

@@ -1,5 +1,5 @@
 import test_tabs { BrowserTab, css, role }
-import ../visitor { open_paused, pluck, run_for, settle }
+import ../visitor { open_paused, pluck, rake_top, run_for, settle }
 
 with test_tabs
 
@@ -46,12 +46,8 @@ fn after_a_false_alarm() -> BrowserTab {
   tab = open_paused()
   pluck(tab, "Fish Lane")
   run_for(tab, 1s)
-  for step in ["Clay die", "Drop it in Market Street", "All blockages", "Read Carters' Lane"] {
-    tab.click(step)
-  }
-
-  tab.press("j")
-  tab.click("Rake it out")
+  for step in ["Clay die", "Drop it in Market Street"] { tab.click(step) }
+  rake_top(tab, "Carters' Lane")
   pluck(tab, "Market Street")
   for step in ["Clay die", "Drop it in Market Street"] { tab.click(step) }
   run_for(tab, 60s)

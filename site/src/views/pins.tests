@@ -2,7 +2,7 @@ import test_tabs { BrowserTab, css }
 import ../rules/city { bounds, corner_named }
 import ../rules/town
 import ../visitor {
-  click_map, ground_at, numbers, on_canvas, open_paused, pluck, run_for, settle, water,
+  click_map, ground_at, numbers, on_canvas, open_paused, pluck, rake, run_for, settle, water,
 }
 
 with test_tabs
@@ -118,8 +118,7 @@ test "an old stripe's corners are tagged with its own counts, whatever the filte
   pluck(tab, "Carters' Lane")
   run_for(tab, 20s)
   tab.click("Read Market Street")
-  tab.press("j")
-  tab.click("Rake it out")
+  rake(tab)
   run_for(tab, 30s)
   for step in [css(".where-before button"), css("button", text: "Bead dust")] { tab.click(step) }
   settle()

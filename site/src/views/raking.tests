@@ -1,21 +1,11 @@
 import test_tabs { BrowserTab, css, role, wait }
-import ../visitor { ledger, numbers, open_paused, pluck, run_for, settle }
+import ../visitor {
+  adds_up, ledger, numbers, open_paused, pluck, rake_top, run_for, settle, summary, where_now,
+}
 
 with test_tabs
 
-const top_stripe = ".stripes > li:last-child .entry"
 const news = ".panel [role=status]"
-
-fn rake_top(tab: BrowserTab, name: Str) {
-  back = role(:button, "All blockages")
-  if tab.is_visible(back) { tab.click(back) }
-  for step in [css("[aria-label=\"Read {name}\"]"), css(top_stripe)] { tab.click(step) }
-  tab.click("Rake it out")
-}
-
-fn summary(tab: BrowserTab) -> Text { tab.texts(css(".summary"))[0] }
-
-fn figures(tab: BrowserTab) -> List<Text> { tab.texts(css(".where-now :is(small, p, li)")) }
 
 test "a rake frees one stripe, leaves the clog open and paused, and keeps an old diary" {
   tab = open_paused()
@@ -23,7 +13,7 @@ test "a rake frees one stripe, leaves the clog open and paused, and keeps an old
   expect tab.attribute("Pause", "aria-pressed") == "true"
   expect tab.texts(css(".panel h2")) == ["Fish Lane"] and tab.count(css(".picked")) == 0
   expect summary(tab) == "7,968 specks in 25 stripes, newest on top."
-  expect ledger(tab)[..3] == [100_948, 42_867, 179_161]
+  expect ledger(tab)[..3] == [100_948, 42_867, 179_161] and adds_up(ledger(tab))
   expect tab.texts(css(news)) == ["Raked out 240 specks. Read their old diary"]
 
   tab.click("Read their old diary")
@@ -49,7 +39,7 @@ test "a raked stripe lodges, its clog fills again, and the clod looks back to bo
   expect summary(tab).starts_with("8,208 specks") and summary(tab).ends_with("packed full.")
   expect tab.is_visible("Clay die")
   tab.click("Read their old diary")
-  expect figures(tab) == ["0 moving, 80 stuck, 160 washed out", "80 at Ferry Street"]
+  expect where_now(tab) == ["0 moving, 80 stuck, 160 washed out", "80 at Ferry Street"]
   tab.press("j")
   settle()
   expect tab.texts(css(".lodged > *")) == ["Ferry Street", "80"]
@@ -75,10 +65,10 @@ test "a rake frees the whole stripe whatever the filter, and its old diary is fi
   expect tab.has_text(css(news), "Raked out 88 specks.")
   expect summary(tab) == "6,960 specks in 23 stripes, newest on top."
   tab.click("Read their old diary")
-  expect figures(tab) == ["Chaff: 65 specks", "65 moving, 0 stuck, 0 washed out"]
+  expect where_now(tab) == ["Chaff: 65 specks", "65 moving, 0 stuck, 0 washed out"]
   tab.click("Clear the filter")
   run_for(tab, 60s)
-  expect figures(tab) == ["0 moving, 30 stuck, 58 washed out", "30 at Market Street"]
+  expect where_now(tab) == ["0 moving, 30 stuck, 58 washed out", "30 at Market Street"]
 }
 
 test "a clod can be raked, and the diary that made it follows the specks" {
@@ -90,7 +80,7 @@ test "a clod can be raked, and the diary that made it follows the specks" {
   expect tab.has_text(css(news), "Raked out 142 specks.")
   run_for(tab, 60s)
   tab.click("2,208 in the Carters' Lane diary")
-  expect figures(tab)
+  expect where_now(tab)
     == ["0 moving, 2,256 stuck, 4,792 washed out", "2,208 at Market Street", "48 at Great Drain"]
 }
 

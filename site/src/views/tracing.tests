@@ -1,19 +1,17 @@
 import test_tabs { BrowserTab, css }
-import ../visitor { ledger, open_paused, pluck, run_for }
+import ../visitor { adds_up, ledger, open_paused, pluck, run_for, where_now }
 
 with test_tabs
-
-fn figures(tab: BrowserTab) -> List<Text> { tab.texts(css(".where-now :is(small, p, li)")) }
 
 test "the news of a pluck counts its diary at once, keeps up, and follows the filter" {
   set_time_limit(120s)
   tab = open_paused()
   pluck(tab, "Granary Street")
-  expect figures(tab) == ["7,100 moving, 0 stuck, 0 washed out"]
+  expect where_now(tab) == ["7,100 moving, 0 stuck, 0 washed out"]
   run_for(tab, 60s)
-  expect figures(tab) == ["0 moving, 2,367 stuck, 4,733 washed out", "2,367 at Great Drain"]
+  expect where_now(tab) == ["0 moving, 2,367 stuck, 4,733 washed out", "2,367 at Great Drain"]
   tab.click("Day 10")
-  expect figures(tab)[0] == "Everything swept on day 10: 2,071 specks"
+  expect where_now(tab)[0] == "Everything swept on day 10: 2,071 specks"
 }
 
 test "an old diary's figures are filtered, its stripe's are whole, and a corner opens its clog" {
@@ -21,18 +19,19 @@ test "an old diary's figures are filtered, its stripe's are whole, and a corner 
   tab = open_paused()
   pluck(tab, "Carters' Lane")
   tab.click("Read its old diary")
-  expect figures(tab) == ["7,048 moving, 0 stuck, 0 washed out"]
+  expect where_now(tab) == ["7,048 moving, 0 stuck, 0 washed out"]
   run_for(tab, 60s)
   counts = ledger(tab)
   ash = css(".entry", showing: "624")
   of_stripe: List<Text> = ["0 moving, 208 stuck, 416 washed out", "208 at Market Street"]
   tab.click(ash)
-  expect figures(tab)[..2] == ["0 moving, 2,350 stuck, 4,698 washed out", "2,350 at Market Street"]
-  expect figures(tab)[2..] == of_stripe
+  expect where_now(tab)[..2]
+    == ["0 moving, 2,350 stuck, 4,698 washed out", "2,350 at Market Street"]
+  expect where_now(tab)[2..] == of_stripe
 
   tab.type("Filter by house", "Peacock")
   tab.press("enter")
-  expect figures(tab) == [
+  expect where_now(tab) == [
     "Everything from Peacock House: 1,324 specks",
     "0 moving, 450 stuck, 874 washed out",
     "450 at Market Street",
@@ -41,16 +40,16 @@ test "an old diary's figures are filtered, its stripe's are whole, and a corner 
 
   tab.click("Day 10")
   tab.click(ash)
-  expect figures(tab)[..3] == [
+  expect where_now(tab)[..3] == [
     "Everything from Peacock House swept on day 10: 880 specks",
     "0 moving, 300 stuck, 580 washed out",
     "300 at Market Street",
   ]
-  expect figures(tab)[3..] == of_stripe
+  expect where_now(tab)[3..] == of_stripe
 
   tab.press_in("208 at Market Street", "enter")
   expect tab.texts(css(".panel h2")) == ["Market Street"] and tab.is_enabled("Pluck it out")
-  expect figures(tab) == [] and ledger(tab) == counts
+  expect where_now(tab) == [] and ledger(tab) == counts and adds_up(counts)
 }
 
 fn looking_back(tab: BrowserTab) -> List<Text> { tab.texts(css(".where-before li")) }
@@ -85,7 +84,7 @@ test "a clod, its stripe and its old diary say where their specks last lay, and 
   tab.press_in("784 in the Market Street diary", "enter")
   tab.press_in("2,350 in the Carters' Lane diary", "enter")
   expect tab.texts(css(".panel h2")) == ["Carters' Lane"] and looking_back(tab) == []
-  expect figures(tab) == ["784 moving, 0 stuck, 6,264 washed out"]
+  expect where_now(tab) == ["784 moving, 0 stuck, 6,264 washed out"]
 }
 
 test "a clog says how much of it came fresh, if it holds any old silt" {
