@@ -1,7 +1,7 @@
 import test_tabs { css }
 import ../rules/sweeping { Material }
 import ../rules/town
-import ../visitor { open_paused, pluck, run_for, settle }
+import ../visitor { ledger, open_paused, pluck, run_for, settle }
 
 with test_tabs
 
@@ -78,4 +78,14 @@ test "while a filter is on, each blockage and old diary says how many specks mat
     == ["1,031 specks match the filter", "0 specks match the filter"]
   tab.click("Clear the filter")
   expect tab.count(css(".matches")) == 0
+}
+
+test "once every clog is plucked, the drains are running clear and nothing is stuck" {
+  set_time_limit(120s)
+  tab = open_paused()
+  for name in tab.texts(css(".blockages strong")) { pluck(tab, name) }
+  tab.click("All blockages")
+  expect tab.is_visible("Every drain is running clear.")
+  expect tab.count(css(".old-diary")) == 6 and tab.count(css(".finds button")) == 6
+  expect ledger(tab) == [143_815, 0, 179_161, 322_976]
 }

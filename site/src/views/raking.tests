@@ -1,6 +1,7 @@
 import test_tabs { BrowserTab, css, role, wait }
 import ../visitor {
-  adds_up, ledger, numbers, open_paused, pluck, rake_top, run_for, settle, summary, where_now,
+  adds_up, ledger, numbers, open_clog, open_paused, pluck, rake, rake_top, run_for, settle, summary,
+  where_now,
 }
 
 with test_tabs
@@ -196,4 +197,31 @@ test "every old diary names what came out, in the list and at its foot, be it of
     tab.click(css("#old-diary-{id}"))
     expect foot(tab)[1] == words
   }
+}
+
+test "raking a clod's oldest stripe can change what the clod is put down to" {
+  set_time_limit(240s)
+  tab = open_paused()
+  rake_top(tab, "Granary Street")
+  expect tab.has_text(css(news), "Raked out 92 specks.")
+  run_for(tab, 60s)
+  pluck(tab, "Granary Street")
+  run_for(tab, 60s)
+  open_clog(tab, "Great Drain")
+  expect summary(tab) == "3,436 specks in 38 stripes, newest on top."
+  expect foot(tab)[2].starts_with("It broke away when a stripe was raked out.")
+
+  rake(tab, stripe: 0)
+  expect tab.has_text(css(news), "Raked out 48 specks.")
+  expect summary(tab) == "3,388 specks in 37 stripes, newest on top."
+  expect foot(tab)[2].starts_with("It broke away when the chert weight came out.")
+}
+
+test "two like stripes join when the one between them is raked out" {
+  tab = open_paused()
+  open_clog(tab, "Carters' Lane")
+  expect numbers(tab, ".stripes .size")[..5] == [96, 240, 336, 240, 144]
+  rake(tab, stripe: 3)
+  expect summary(tab) == "6,808 specks in 22 stripes, newest on top."
+  expect numbers(tab, ".stripes .size")[..4] == [96, 240, 480, 288]
 }

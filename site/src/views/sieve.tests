@@ -62,3 +62,12 @@ test "a filter lets go of a picked stripe, and dims the stripes that have none o
   dimmed = tab.texts(css(".dimmed strong"))
   expect dimmed.size > 0 and not dimmed.any(title => title.contains("ash"))
 }
+
+test "typing a lane or a trade offers its houses, in order of name" {
+  tab = open_paused()
+  tab.type("Filter by house", "fish lane")
+  expect tab.texts(css(".option")).map(words => Text(words.cut(' ').0))
+    == ["Crane", "Dove", "Jar", "Loom", "Melon", "Oar", "Pipal", "Rhino"]
+  tab.type("Filter by house", "bakers")
+  expect tab.count(css(".option")) == 22
+}
