@@ -1,10 +1,5 @@
-import ./city { corner_named }
 import ./town { Town, at_opening }
-import ./visits { after_plucking, minute, pluck, rake, wander, with_a_mixed_clog }
-
-fn layers_at(town: Town, name: Str) -> List<Layer> {
-  town.flow.clogs[corner_named(name).junction].layers
-}
+import ./visits { after_plucking, layers_at, minute, pluck, rake, wander, with_a_mixed_clog }
 
 fn told(layers: [Layer], town: Town) -> Text {
   found = of(layers, town.old_diaries)
@@ -75,12 +70,7 @@ fn expect_true_origins(town: Town) {
   }
 }
 
-test "whatever is plucked and dropped, each speck is traced to the last diary that held it" {
-  set_time_limit(120s)
-  wander(each(0..8), expect_true_origins)
-}
-
-test "so is each speck when stripes are raked too" {
-  set_time_limit(120s)
-  wander(each(0..8), expect_true_origins, rakes: true)
+test "whatever is plucked, raked and dropped, each speck is traced to the last diary that held it" {
+  set_time_limit(240s)
+  wander(each(0..8), expect_true_origins, rakes: each(false, true))
 }

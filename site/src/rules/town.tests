@@ -1,7 +1,7 @@
 import random
 import ./calendar { day_length }
 import ./helpers { moment_at }
-import ./visits { minute, pluck, rake, rake_at_random, stripes_at }
+import ./visits { Haunt, layers_at, meddle, pluck, rake, stripes_at }
 
 fn moving_count(town: Town) -> Int { town.flow.sweepings.sum(sweeping => sweeping.moving.size) }
 
@@ -24,7 +24,7 @@ test "each chore is done once, however time is cut up" {
 test "a thing can be dropped in only once it's found, and only at a clear corner" {
   var town = at_opening()
   expect town.finds() == [] and not town.drop_in(:wheel, corner_named("Salt Lane"))
-  expect town.pluck(corner_named("Carters' Lane").junction)?.name == "Market Street"
+  expect pluck(edit town, "Carters' Lane") == "Market Street"
   expect town.finds() == [:wheel] and not town.drop_in(:wheel, corner_named("Fish Lane"))
   expect town.drop_in(:wheel, corner_named("Salt Lane")) and town.finds() == []
 }
@@ -32,11 +32,11 @@ test "a thing can be dropped in only once it's found, and only at a clear corner
 test "a thing whose corner is taken is lost later" {
   var town = at_opening()
   corner = corner_named("Dancers' Lane")
-  _ = town.pluck(corner_named("Carters' Lane").junction)
+  pluck(edit town, "Carters' Lane")
   expect town.drop_in(:wheel, corner)
   town.run_for(4 * day_length)
   expect town.flow.clogs.get(corner.junction)?.cause == some(:lost(:wheel))
-  _ = town.pluck(corner.junction)
+  pluck(edit town, corner.name)
   town.run_for(1)
   expect town.flow.clogs.get(corner.junction)?.cause == some(:lost(:bead))
 }
@@ -44,15 +44,15 @@ test "a thing whose corner is taken is lost later" {
 test "a diary unravels even if another thing is waiting to be lost at its corner" {
   var town = at_opening()
   corner = corner_named("Dancers' Lane")
-  _ = town.pluck(corner_named("Carters' Lane").junction)
+  pluck(edit town, "Carters' Lane")
   expect town.drop_in(:wheel, corner)
   town.run_for(5 * day_length)
   (size, plucked_at) = (town.flow.clogs[corner.junction].layers.size, town.flow.now)
-  expect town.pluck(corner.junction)?.name == "Well Street"
+  expect pluck(edit town, corner.name) == "Well Street"
   town.run_for(2 * day_length)
   in_lane = town.flow.clogs[corner.junction].layers
   expect in_lane.size > 0 and in_lane.count(layer => layer.speck.started == plucked_at) == 0
-  expect town.flow.clogs[corner_named("Well Street").junction].layers.size > size / 4
+  expect layers_at(town, "Well Street").size > size / 4
 }
 
 // How many of the specks that a pluck at this time set loose have stuck again.
@@ -64,11 +64,11 @@ fn lodged_from(town: Town, plucked_at: Time) -> Int {
 test "some of a diary lodges even if the next corner fills before it gets there" {
   var town = at_opening()
   lane = corner_named("Sparrow Lane")
-  _ = town.pluck(corner_named("Fish Lane").junction)
+  pluck(edit town, "Fish Lane")
   expect town.drop_in(:die, lane)
   town.run_for(23_000)
   (size, plucked_at) = (town.flow.clogs[lane.junction].layers.size, town.flow.now)
-  expect town.pluck(lane.junction)?.name == "Granary Street"
+  expect pluck(edit town, lane.name) == "Granary Street"
   frame = each(100, longest_step)
   for _ in 0..4 * day_length / frame { town.run_for(frame) }
   expect lodged_from(town, plucked_at) > size / 4
@@ -77,11 +77,11 @@ test "some of a diary lodges even if the next corner fills before it gets there"
 test "some of a diary lodges even if a bare thing is plucked from the next corner" {
   var town = at_opening()
   (lane, street) = (corner_named("Goat Lane"), corner_named("Well Street"))
-  _ = town.pluck(corner_named("Fish Lane").junction)
+  pluck(edit town, "Fish Lane")
   town.run_for(1)
   plucked_at = town.flow.now
-  expect town.drop_in(:die, street) and town.pluck(lane.junction) == street
-  _ = town.pluck(street.junction)
+  expect town.drop_in(:die, street) and pluck(edit town, lane.name) == street.name
+  pluck(edit town, street.name)
   town.run_for(4 * day_length)
   expect lodged_from(town, plucked_at) > lane.room / 4
 }
@@ -104,31 +104,31 @@ fn heights(flow: Flow) -> Map<(Int, Int), Int> {
   by_speck
 }
 
-test "followed one by one through days of plucking, no speck climbs, doubles or comes back" {
-  set_time_limit(120s)
-  var town = at_opening()
-  for name in ["Carters' Lane", "Granary Street", "Market Street", "Fish Lane", "Great Drain"] {
-    for span in [0, 16, 9000] {
-      (before, sweepings) = (heights(town.flow), town.flow.sweepings.size)
-      if span == 0 { _ = town.pluck(corner_named(name).junction) } else { town.run_for(span) }
-      for speck, height in heights(town.flow) {
-        expect if before.get(speck) is some(was) { height <= was } else { speck.0 >= sweepings }
-      }
+// Follows every speck through a deed, a short frame and then a wait. None may climb, be in two
+// places, or come back from the river.
+fn follow_every_speck(edit town: Town, deed: fn(edit Town), wait: Time) {
+  for span in [0, 16, wait] {
+    (before, sweepings) = (heights(town.flow), town.flow.sweepings.size)
+    if span == 0 { deed(edit town) } else { town.run_for(span) }
+    for speck, height in heights(town.flow) {
+      expect if before.get(speck) is some(was) { height <= was } else { speck.0 >= sweepings }
     }
   }
 }
 
-test "followed one by one through raking, no speck climbs, doubles or comes back" {
-  set_time_limit(120s)
-  var town = at_opening()
+test "followed one by one through plucks or rakes, no speck climbs, doubles or comes back" {
+  set_time_limit(240s)
+  var plucked = at_opening(), raked = copy plucked
+  for name in ["Carters' Lane", "Granary Street", "Market Street", "Fish Lane", "Great Drain"] {
+    follow_every_speck(edit plucked, (edit town) => pluck(edit town, name), 9000)
+  }
+
   for stripe in [0, 12, 23] {
-    for span in [0, 16, 3000] {
-      (before, sweepings) = (heights(town.flow), town.flow.sweepings.size)
-      if span == 0 { rake(edit town, "Fish Lane", stripe: stripe) } else { town.run_for(span) }
-      for speck, height in heights(town.flow) {
-        expect if before.get(speck) is some(was) { height <= was } else { speck.0 >= sweepings }
-      }
-    }
+    follow_every_speck(
+      edit raked,
+      (edit town) => rake(edit town, "Fish Lane", stripe: stripe),
+      3000,
+    )
   }
 }
 
@@ -151,7 +151,7 @@ test "a rake is refused at a clear corner, in the middle of a stripe, and at a c
   var town = at_opening()
   lane = corner_named("Fish Lane")
   expect not town.rake(corner_named("Salt Lane").junction, 0) and not town.rake(lane.junction, 1)
-  _ = town.pluck(lane.junction)
+  pluck(edit town, lane.name)
   expect town.drop_in(:die, lane) and not town.rake(lane.junction, 0)
   town.run_for(1000)
   expect stripes_at(town, "Fish Lane").map(stripe => stripe.size()) == [62]
@@ -177,64 +177,58 @@ fn watch_arrivals(edit town: Town, span: Time) {
 
 test "each speck is dated by when it came to where it lies, and came after those under it" {
   var town = at_opening()
-  _ = town.pluck(corner_named("Goat Lane").junction)
+  pluck(edit town, "Goat Lane")
   for span in [16, 1000, 250, 1000, 1, 1000] { watch_arrivals(edit town, span) }
 }
 
-test "the clogs are the same after two days of short frames as after one long step" {
-  var watched = at_opening()
-  _ = watched.pluck(corner_named("Scribes' Lane").junction)
-  var hurried = copy watched
-  hurried.run_for(2 * day_length)
-  for _ in 0..2 * day_length / 160 { watched.run_for(160) }
-  expect watched.flow.clogs == hurried.flow.clogs
+fn sizes_of_clogs(town: Town) -> List<(Text, Size)> {
+  town.flow.clogs.map((_, clog) => (clog.corner.name, clog.layers.size))
 }
 
-fn run_in_frames(edit town: Town, span: Time, frame: Time) {
-  end = town.flow.now + span
-  while town.flow.now < end { town.run_for(min(frame, end - town.flow.now)) }
+// Runs the town in frames, and compares it with a copy that runs the whole span at once.
+fn expect_same_clogs_in_frames(edit town: Town, span: Time, frame: Time) {
+  var hurried = copy town
+  hurried.run_for(span)
+  while town.flow.now < hurried.flow.now {
+    town.run_for(min(frame, hurried.flow.now - town.flow.now))
+  }
+
+  // The sizes come first, since a difference in them is easier to read.
+  expect sizes_of_clogs(town) == sizes_of_clogs(hurried)
+  expect town.flow.clogs == hurried.flow.clogs
+}
+
+test "the clogs are the same after two days of short frames as after one long step" {
+  var town = at_opening()
+  pluck(edit town, "Scribes' Lane")
+  expect_same_clogs_in_frames(edit town, 2 * day_length, 160)
 }
 
 test "the things that are lost during a visit gather the same layers at any frame rate" {
   set_time_limit(240s)
-  var town = at_opening(), hurried = copy town
-  hurried.run_for(200_000)
-  run_in_frames(edit town, 200_000, each(999, 268, 16))
+  var town = at_opening()
+  expect_same_clogs_in_frames(edit town, 200_000, each(999, 268, 16))
   expect ["Sparrow Lane", "Dancers' Lane"].map(name => stripes_at(town, name).size) == [26, 29]
-  expect town.flow.clogs.size == 8 and town.flow.clogs == hurried.flow.clogs
+  expect town.flow.clogs.size == 8
 }
 
 // Finds go in the streets, where they fill up while old silt is still coming down the lanes.
-fn meddle(edit town: Town, edit rng: random.Rng) {
-  (lane, street) = [
-    ("Carters' Lane", "Market Street"),
-    ("Goat Lane", "Well Street"),
-    ("Fish Lane", "Ferry Street"),
-    ("Smoke Lane", "Kiln Street"),
-  ][rng.below(4)]
-  match rng.below(6) {
-    0 => pluck(edit town, "Great Drain")
-    1 => rake_at_random(edit town, lane, edit rng)
-    2 => rake_at_random(edit town, street, edit rng)
-    else => pluck(edit town, lane)
-  }
-
-  for name in [street, lane] {
-    if town.finds().first() is some(thing) { _ = town.drop_in(thing, corner_named(name)) }
-  }
-}
+const lanes_and_streets = [
+  ("Carters' Lane", "Market Street"),
+  ("Goat Lane", "Well Street"),
+  ("Fish Lane", "Ferry Street"),
+  ("Smoke Lane", "Kiln Street"),
+].flat_map(((lane, street)) => [
+  Haunt { corner: lane, drop_at: street },
+  Haunt { corner: street, drop_at: lane },
+]) + [Haunt { corner: "Great Drain", drop_at: "Great Drain" }]
 
 test "whatever is done, every clog is the same however the time is cut into frames" {
   set_time_limit(240s)
   var rng = random.new(u64(each(0..6))), town = at_opening()
   for _ in 0..24 {
-    meddle(edit town, edit rng)
-    var hurried = copy town
-    span = rng.below(10_000)
-    hurried.run_for(span)
-    run_in_frames(edit town, span, 50 + rng.below(950))
-    expect sizes_of_clogs(town) == sizes_of_clogs(hurried)
-    expect town.flow.clogs == hurried.flow.clogs
+    for _ in 0..2 { meddle(edit town, edit rng, lanes_and_streets, rakes: true) }
+    expect_same_clogs_in_frames(edit town, rng.below(10_000), 50 + rng.below(950))
   }
 }
 
@@ -245,15 +239,8 @@ test "what overflows a find lodges the same at any frame rate, whenever the find
   expect town.drop_in(:bangle, corner_named("Ferry Street"))
   town.run_for(each(28_000, 34_000, 40_000, 46_000))
   pluck(edit town, "Fish Lane")
-  var hurried = copy town
-  hurried.run_for(20_000)
-  run_in_frames(edit town, 20_000, each(50, 999))
-  expect town.flow.clogs[corner_named("Great Drain").junction].layers.size > 0
-  expect sizes_of_clogs(town) == sizes_of_clogs(hurried) and town.flow.clogs == hurried.flow.clogs
-}
-
-fn sizes_of_clogs(town: Town) -> List<(Text, Size)> {
-  town.flow.clogs.map((_, clog) => (clog.corner.name, clog.layers.size))
+  expect_same_clogs_in_frames(edit town, 20_000, each(50, 999))
+  expect layers_at(town, "Great Drain").size > 0
 }
 
 test "the highest clog on a house's way is a full one in its own lane" {
@@ -276,8 +263,8 @@ test "the town runs to the end of time, and stops there" {
   var town = Town()
   town.flow.run_until(end_of_time - 4 * day_length)
   town.run_for(3 * day_length)
-  expect town.pluck(corner_named("Fish Lane").junction)?.name == "Ferry Street"
+  expect pluck(edit town, "Fish Lane") == "Ferry Street"
   for _ in 0..7 { watch_arrivals(edit town, longest_step) }
   expect town.flow.now == end_of_time
-  expect town.flow.clogs[corner_named("Ferry Street").junction].layers.size > 0
+  expect layers_at(town, "Ferry Street").size > 0
 }

@@ -1,12 +1,20 @@
 // Short ways to tell what a visitor does to the town.
 import random
 import ./city { corner_named }
+import ./clog { Layer }
 import ./diary { Stripe }
 import ./town { Town, at_opening }
 
 pub const minute = 60_000
 
-pub fn pluck(edit town: Town, name: Str) { _ = town.pluck(corner_named(name).junction) }
+// Returns the name of the corner where some of the clog will lodge.
+pub fn pluck(edit town: Town, name: Str) -> ignorable Text? {
+  town.pluck(corner_named(name).junction)?.name
+}
+
+pub fn layers_at(town: Town, name: Str) -> List<Layer> {
+  town.flow.clogs[corner_named(name).junction].layers
+}
 
 pub fn stripes_at(town: Town, name: Str) -> List<Stripe> {
   diary.of(town.flow.clogs[corner_named(name).junction], town.flow.sweepings).stripes
@@ -39,37 +47,42 @@ pub fn with_a_mixed_clog() -> Town {
   town
 }
 
-// These corners are on two ways that meet, so that the same specks are plucked again and again.
-const busy_corners: List<Text> = [
-  "Carters' Lane", "Salt Lane", "Market Street", "Granary Street", "Great Drain",
-]
+// A corner that a visitor keeps coming back to, and where a find goes once it's plucked.
+pub data Haunt { corner: Text, drop_at: Text }
 
-// Plucks, drops and waits at random, and has the town checked after each wait. With `rakes`, some
-// stripes are raked as well, often from one clog at one instant and just before it's plucked.
-pub fn wander(seed: Int, check: fn(Town), rakes: Bool = false) {
-  var rng = random.new(u64(seed)), town = at_opening()
-  for name in ["Fish Lane", "Goat Lane"] { pluck(edit town, name) }
-  for _ in 0..12 {
-    for _ in 0..3 {
-      name = busy_corners[rng.below(busy_corners.size)]
-      if rakes {
-        for _ in 0..rng.below(4) { rake_at_random(edit town, name, edit rng) }
-        if rng.below(2) == 0 { continue }
-      }
+// With `rakes`, this first rakes up to three stripes at one instant, and may stop there. Then it
+// plucks the same clog, and may drop a find. It's all at random.
+pub fn meddle(edit town: Town, edit rng: random.Rng, haunts: [Haunt], rakes: Bool) {
+  haunt = haunts[rng.below(haunts.size)]
+  if rakes {
+    for _ in 0..rng.below(4) { rake_at_random(edit town, haunt.corner, edit rng) }
+    if rng.below(2) == 0 { return }
+  }
 
-      pluck(edit town, name)
-      if rng.below(2) == 0 and town.finds().first() is some(thing) {
-        _ = town.drop_in(thing, corner_named(name))
-      }
-    }
-
-    town.run_for(rng.below(8000))
-    check(town)
+  pluck(edit town, haunt.corner)
+  if rng.below(2) == 0 and town.finds().first() is some(thing) {
+    _ = town.drop_in(thing, corner_named(haunt.drop_at))
   }
 }
 
-pub fn rake_at_random(edit town: Town, name: Str, edit rng: random.Rng) {
+fn rake_at_random(edit town: Town, name: Str, edit rng: random.Rng) {
   if not town.flow.clogs.has(corner_named(name).junction) { return }
   count = stripes_at(town, name).size
   if count > 1 { rake(edit town, name, stripe: rng.below(count)) }
+}
+
+// These corners are on two ways that meet, so that the same specks are plucked again and again.
+const busy_corners = [
+  "Carters' Lane", "Salt Lane", "Market Street", "Granary Street", "Great Drain",
+].map(corner => Haunt { corner, drop_at: corner })
+
+// Meddles and waits at random, and has the town checked after each wait.
+pub fn wander(seed: Int, check: fn(Town), rakes: Bool) {
+  var rng = random.new(u64(seed)), town = at_opening()
+  for name in ["Fish Lane", "Goat Lane"] { pluck(edit town, name) }
+  for _ in 0..12 {
+    for _ in 0..3 { meddle(edit town, edit rng, busy_corners, rakes) }
+    town.run_for(rng.below(8000))
+    check(town)
+  }
 }
