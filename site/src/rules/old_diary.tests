@@ -1,6 +1,6 @@
 import ./census
 import ./city { city, corner_named }
-import ./silting
+import ./lodging
 import ./survey { Survey }
 import ./town { at_opening }
 import ./visits { minute, pluck }
@@ -36,6 +36,6 @@ test "a bare thing leaves no diary, and two plucks of one thing at one corner le
 test "the city's counts are the same as if no diary had been kept" {
   var town = at_opening(), unkept = copy town.flow
   pluck(edit town, "Granary Street")
-  _ = silting.unravel(edit unkept, corner_named("Granary Street").junction, city.corners)
+  _ = lodging.pluck(edit unkept, corner_named("Granary Street").junction, city.corners)
   expect census.of(town.flow) == census.of(unkept) and town.flow.clogs == unkept.clogs
 }

@@ -8,8 +8,9 @@ import ./flow {
   Flow, has_only_dropped, has_raked, has_set_loose, have_arrived_by, keeps_layers, keeps_sources,
   stuck_were_swept, were_swept,
 }
+import ./lodging { has_berth }
 import ./old_diary { OldDiary }
-import ./silting { has_berth }
+import ./silting
 import ./sweeping { Sweeping }
 import ./things { Thing }
 
@@ -17,7 +18,7 @@ import ./things { Thing }
 const opening_time = calendar.start_of(13) + 4 * hour
 
 // No speck can get from its yard to a clog this quickly, so none is swept in too late to be caught.
-// `sweep` has the claim.
+// `sweep` has the claim. `lodging.next_filling` counts on a step being this short, too.
 const longest_step = 4 * hour
 
 // For each house, the top of the highest clog that its water could ever meet.
@@ -86,7 +87,7 @@ pub fn Town.run_for(edit self, span: Time) {
     // A thing is lost at dawn, and a clod is left when a clog fills. A step ends at each of those,
     // so that neither waits for the end of a frame.
     until = min(min(@flow.now + longest_step, next_dawn(@flow.now)), end)
-    @step(silting.next_filling(@flow, until, city.corners))
+    @step(lodging.next_filling(@flow, until, city.corners))
   }
 }
 
@@ -101,11 +102,11 @@ fn Town.step(edit self, until: Time) {
     }
   }
 
-  (since, were_full) = (@flow.now, silting.full_clogs(@flow))
+  (since, were_full) = (@flow.now, lodging.full_clogs(@flow))
   @lose_things()
   silting.advance(edit @flow, until)
   do_chores(edit @flow, since)
-  silting.overflow(edit @flow, were_full, city.corners)
+  lodging.overflow(edit @flow, were_full, city.corners)
 }
 
 fn do_chores(edit flow: Flow, since: Time) {
@@ -180,7 +181,7 @@ pub fn Town.pluck(edit self, junction: Size) -> Corner? {
   claim every other, clog in old @flow.clogs { other == junction or @flow.clogs.get(other) == clog }
 
   // Keeping the diary does nothing to the drains.
-  claim identical(@flow, unraveled(old @flow, junction))
+  claim identical(@flow, plucked(old @flow, junction))
 
   // A clog that held any specks is kept just as it read, and the earlier ones are as they were.
   claim if (old @flow.clogs).get(junction) is some(clog) and clog.layers.size > 0 {
@@ -203,12 +204,12 @@ pub fn Town.pluck(edit self, junction: Size) -> Corner? {
     })
   }
 
-  silting.unravel(edit @flow, junction, city.corners)
+  lodging.pluck(edit @flow, junction, city.corners)
 }
 
-spec fn unraveled(before: Flow, junction: Size) -> Flow {
+spec fn plucked(before: Flow, junction: Size) -> Flow {
   var after = before
-  _ = silting.unravel(edit after, junction, city.corners)
+  _ = lodging.pluck(edit after, junction, city.corners)
   after
 }
 
@@ -269,7 +270,7 @@ fn Town.rake_out(edit self, junction: Size, stripe: Stripe) {
     left_behind: clog.layers.size - stripe.size(),
   })
 
-  silting.rake(edit @flow, junction, stripe.from, stripe.to, city.corners)
+  lodging.rake(edit @flow, junction, stripe.from, stripe.to, city.corners)
   prove every other, was in old @flow.clogs { @flow.clogs.get(other)?.cause == was.cause }
 }
 
@@ -278,7 +279,7 @@ spec fn raked(before: Flow, junction: Size, stripe: Stripe) -> Flow {
   require junction < before.drains.junctions.size
 
   var after = before
-  silting.rake(edit after, junction, stripe.from, stripe.to, city.corners)
+  lodging.rake(edit after, junction, stripe.from, stripe.to, city.corners)
   after
 }
 

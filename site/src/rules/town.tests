@@ -248,8 +248,7 @@ test "the highest clog on a house's way is a full one in its own lane" {
   expect highest_clogs == lanes.map(lane => lane.foot + Int(lane.room) * lane.rise)
 }
 
-// Old silt is faster, but it only meets two clogs in a step if the second is the Great Drain's, and
-// that has nowhere to overflow to.
+// `lodging.next_filling` counts on this.
 test "a step is too short for a fresh speck to get from one clog to the next" {
   for upper in city.corners {
     for lower in city.corners {

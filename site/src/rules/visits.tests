@@ -1,9 +1,11 @@
 // Short ways to tell what a visitor does to the town.
 import random
+import ./census { Filter }
 import ./city { corner_named }
 import ./clog { Layer }
 import ./diary { Stripe }
 import ./town { Town, at_opening }
+import ./whereabouts { Whereabouts }
 
 pub const minute = 60_000
 
@@ -24,6 +26,16 @@ pub fn stripes_at(town: Town, name: Str) -> List<Stripe> {
 pub fn rake(edit town: Town, name: Str, stripe: Size? = none) {
   stripes = stripes_at(town, name)
   expect town.rake(corner_named(name).junction, stripes[stripe else (stripes.size - 1)].from)
+}
+
+pub fn told(found: Whereabouts) -> Text {
+  stuck = found.stuck.map(lodged => "{lodged.count} at {lodged.corner.name}, ").join("")
+  "{found.size}: {found.moving} moving, {stuck}{found.washed_out} out"
+}
+
+// Where the specks of an old diary are now.
+pub fn news_of(town: Town, id: Size, filter: Filter = Filter {}) -> Text {
+  told(whereabouts.of(town.old_diaries[id].layers, town.flow, filter))
 }
 
 // Plucks each of these corners in turn, and waits a minute after each.
