@@ -2,7 +2,6 @@ import ./calendar { Time }
 import ./drains { Height, max_height }
 import ./speck {
   Arrival, Instant, Speck, arrivals_compare_exactly, dates_keep_order, order_is_transitive,
-  usual_pace,
 }
 import ./things { Cause, Upset }
 
@@ -111,35 +110,4 @@ pub fn Clog.take_out(edit self, from: Size, to: Size) {
   claim @corner == old @corner and @cause == old @cause
 
   @layers.remove_range(from, to)
-}
-
-// A little extra pace, for all the specks that come loose together.
-pub const most_haste = 15
-pub type Haste = Int where 0 <= it <= most_haste
-
-// The speck that a layer becomes when those from `from` up to `to` give way. The water that was
-// held back hurries the oldest most, so they draw out in order and don't slide off in a lump.
-pub fn Clog.loosened(self, depth: Size, from: Size, to: Size, now: Time, haste: Haste) -> Speck {
-  require from <= depth < to <= @layers.size
-  claim result.number == @layers[depth].number and result.freed_from == @corner.junction
-  claim result.height_at(now) == @corner.height_of(depth)
-  claim (result.caked_by is not none) == ((depth - from) % 3 == 0)
-
-  // What's left behind holds back more, which draws apart the stripes that are raked from one clog.
-  left_behind = @layers.size - (to - from)
-  upset: Upset? = match @cause {
-    _ if left_behind > 0 => :rake
-    :lost(thing) => :pluck(thing)
-    :clod => @layers[depth].speck.caked_by
-  }
-
-  Speck {
-    number: @layers[depth].number,
-    started: now,
-    start_height: @corner.height_of(depth),
-    pace: usual_pace + 2 * usual_pace * (to - depth) / (to - from) + left_behind / 16 + haste,
-    freed_from: @corner.junction,
-    left_behind,
-    caked_by: if (depth - from) % 3 == 0 { upset } else { none },
-  }
 }

@@ -1,7 +1,8 @@
 // Everything that's in the drains. Only this file can change it, so its claims hold for the page.
 import ./calendar { Time }
-import ./clog { Clog, Corner, Haste, Layer, most_haste }
+import ./clog { Clog, Corner, Layer }
 import ./drains { Drains }
+import ./loosening { Loosening, haste_for, loosened }
 import ./speck { Speck }
 import ./sweeping { Source, Sweeping, copies }
 import ./things { Cause, Thing }
@@ -250,16 +251,21 @@ pub fn Flow.pluck(edit self, junction: Size) {
   }
 
   clog = @clogs.swap_remove(junction) else return
-  loosen(clog, 0, clog.layers.size, @now, edit @sweepings)
+  loosen(
+    clog,
+    Loosening { deed: :pluck, from: 0, to: clog.layers.size, time: @now },
+    edit @sweepings,
+  )
 }
 
 // Every speck of the clog that was at this junction is moving, from just where it lay.
 pub spec fn has_set_loose(before: Flow, after: Flow, junction: Size) -> Bool {
   if before.clogs.get(junction) is some(clog) {
-    haste = haste_for(clog, 0, clog.layers.size, before.now, before.sweepings)
+    how = Loosening { deed: :pluck, from: 0, to: clog.layers.size, time: before.now }
+    haste = haste_for(clog, how, before.sweepings)
     every depth, layer in clog.layers {
       after.sweepings.get(layer.sweeping) is some(sweeping)
-        and sweeping.moving.has(clog.loosened(depth, 0, clog.layers.size, after.now, haste))
+        and sweeping.moving.has(loosened(clog, depth, how, haste))
     }
   }
 }
@@ -272,15 +278,16 @@ pub fn Flow.rake(edit self, junction: Size, from: Size, to: Size) {
   claim has_raked(old self, self, junction, from, to)
 
   edit clog = @clogs[junction]
-  loosen(clog, from, to, @now, edit @sweepings)
+  loosen(clog, Loosening { deed: :rake, from, to, time: @now }, edit @sweepings)
   clog.take_out(from, to)
 }
 
 // Just those layers have come loose. The clog has all its others, in the order that it had them,
 // and the other clogs are as they were.
 pub spec fn has_raked(before: Flow, after: Flow, junction: Size, from: Size, to: Size) -> Bool {
+  how = Loosening { deed: :rake, from, to, time: before.now }
   before.clogs.get(junction) is some(clog)
-    and has_loosened(clog, from, to, to, before.now, before.sweepings, after.sweepings)
+    and has_loosened(clog, how, to, before.sweepings, after.sweepings)
     and after.clogs.get(junction) is some(rest)
     and rest.corner == clog.corner
     and rest.cause == clog.cause
@@ -288,62 +295,36 @@ pub spec fn has_raked(before: Flow, after: Flow, junction: Size, from: Size, to:
     and every other, was in before.clogs { other == junction or after.clogs.get(other) == was }
 }
 
-fn loosen(clog: Clog, from: Size, to: Size, now: Time, edit sweepings: List<Sweeping>) {
-  proved require from <= to <= clog.layers.size
-  claim has_loosened(clog, from, to, to, now, old sweepings, sweepings)
+fn loosen(clog: Clog, how: Loosening, edit sweepings: List<Sweeping>) {
+  proved require how.from <= how.to <= clog.layers.size
+  claim has_loosened(clog, how, how.to, old sweepings, sweepings)
 
-  haste = haste_for(clog, from, to, now, sweepings)
-  for depth in from..to {
-    invariant has_loosened(clog, from, to, depth, now, old sweepings, sweepings)
+  haste = haste_for(clog, how, sweepings)
+  for depth in how.from..how.to {
+    invariant has_loosened(clog, how, depth, old sweepings, sweepings)
 
-    sweepings[clog.layers[depth].sweeping].moving.push(clog.loosened(depth, from, to, now, haste))
+    sweepings[clog.layers[depth].sweeping].moving.push(loosened(clog, depth, how, haste))
   }
 }
 
-// Two specks that set out together from one height at one pace come down side by side, even from
-// different streets, and only one of them can lodge. This is the least haste that makes the fewest
-// such twins, so layers that come loose alone get none.
-fn haste_for(clog: Clog, from: Size, to: Size, now: Time, sweepings: [Sweeping]) -> Haste {
-  proved require from <= to <= clog.layers.size
-  claim never panics
-
-  others = sweepings.flat_map(sweeping => sweeping.moving.filter(speck => speck.started == now))
-  taken = Set.of(others.map(speck => (speck.start_height, speck.pace)))
-  var best: Haste = 0, fewest = to - from
-  for haste in 0..=most_haste {
-    var twins = 0
-    for depth in from..to {
-      speck = clog.loosened(depth, from, to, now, haste)
-      if taken.has((speck.start_height, speck.pace)) { twins += 1 }
-    }
-
-    if twins == 0 { return haste }
-    if twins < fewest { (best, fewest) = (haste, twins) }
-  }
-
-  best
-}
-
-// Of the layers from `from` up to `to`, those under `reached` have gone back to their own
-// sweepings, and nothing else has changed.
+// Of the layers that are giving way, those under `reached` have gone back to their own sweepings,
+// and nothing else has changed.
 spec fn has_loosened(
   clog: Clog,
-  from: Size,
-  to: Size,
+  how: Loosening,
   reached: Size,
-  now: Time,
   before: [Sweeping],
   after: [Sweeping],
 ) -> Bool {
-  from <= reached <= to <= clog.layers.size
+  how.from <= reached <= how.to <= clog.layers.size
     and keeps_sources(before, after)
-    and (every depth in from..reached {
+    and (every depth in how.from..reached {
       id = clog.layers[depth].sweeping
-      haste = haste_for(clog, from, to, now, before)
-      id < after.size and after[id].moving.has(clog.loosened(depth, from, to, now, haste))
+      haste = haste_for(clog, how, before)
+      id < after.size and after[id].moving.has(loosened(clog, depth, how, haste))
     })
     and every id, sweeping in before {
-      freed = clog.layers[from..reached]
+      freed = clog.layers[how.from..reached]
       after[id].moving.size == sweeping.moving.size + freed.count(layer => layer.sweeping == id)
         and after[id].washed_out == sweeping.washed_out
         and after[id].in_river == sweeping.in_river

@@ -149,3 +149,13 @@ test "like stripes or clogs that are freed together both lodge, whichever corner
     }
   }
 }
+
+// There are more of them than there are hastes, so it's what each leaves behind that parts them.
+test "two dozen like stripes that are raked from one clog at one instant all lodge" {
+  (lane, drain) = (corner_named("Fish Lane"), corner_named("Great Drain"))
+  var flow = city_with([(lane, 25 * 48)])
+  for _ in 0..24 { free(edit flow, lane, 48) }
+  advance(edit flow, 120_000)
+  lodged = numbers_stuck_at(flow, drain)
+  for stripe in 0..24 { expect lodged.count(number => number / 48 == stripe) == 16 }
+}

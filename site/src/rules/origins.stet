@@ -7,15 +7,9 @@ pub data Origin { old_diary: Size, count: Int }
 
 pub data Origins { old_silt: List<Origin>, fresh: Int }
 
-// A speck that has come loose knows where and when, and how many it left behind. No two old diaries
-// have all three in common, since each leaves fewer, and a clog takes time to gather any more.
 pub fn last_diary_of(speck: Speck, old_diaries: [OldDiary]) -> Size? {
-  junction = try speck.freed_from
-  old_diaries.find_last_where(kept => {
-    kept.freed_at == speck.started
-      and kept.left_behind == speck.left_behind
-      and kept.diary.corner.junction == junction
-  })
+  if speck.freed_from is none { return none }  // Most specks are fresh, and need no search.
+  old_diaries.find_last_where(kept => kept.was_last_to_hold(speck))
 }
 
 spec fn count_from(id: Size, layers: [Layer], old_diaries: [OldDiary]) -> Int {

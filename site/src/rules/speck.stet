@@ -13,10 +13,12 @@ pub data Speck {
   started: Time,
   start_height: Height,
   pace: Pace,
-  // The junction of the clog that it last came loose from.
+  // The junction of the clog that it last came loose from, at the time that it `started`.
   freed_from: Size? = none,
-  left_behind: Size = 0,  // How many specks stayed in that clog.
-  // It's sticky from the clog that this broke up, and will cling to the next that it meets.
+  // How many specks stayed in that clog. It's kept only to tell which old diary the speck lay in,
+  // since several may be freed from one corner at one time (`OldDiary.was_last_to_hold`).
+  left_behind: Size = 0,
+  // A caked speck clings to the next clog that it meets. This is what's blamed for freeing it.
   caked_by: Upset? = none,
 }
 

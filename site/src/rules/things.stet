@@ -11,7 +11,8 @@ pub table Thing | label: Str         | story: Str {
   weight        | "Chert weight"     | "The grain seller has been guessing ever since."
 }
 
-// What first broke some old silt loose: plucking out a thing, or raking out a stripe.
+// What's blamed for breaking some old silt loose: the latest rake, or pluck of a thing, that freed
+// it. Plucking a clod doesn't count.
 pub type Upset = pluck(Thing) | rake
 
 // What a clog began with. A clod is a lump of a clog that was further upstream, and only its specks

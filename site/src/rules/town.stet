@@ -191,17 +191,14 @@ pub fn Town.pluck(edit self, junction: Size) -> Corner? {
       and kept.layers == clog.layers
       and kept.freed_at == @flow.now
       and not kept.is_raked()
+      and kept.left_behind == 0
   } else {
     identical(@old_diaries, old @old_diaries)
   }
 
   if @flow.clogs.get(junction) is some(clog) and not clog.layers.is_empty() {
     proof stuck_were_swept(@flow, junction)
-    @old_diaries.push(OldDiary {
-      diary: diary.of(clog, @flow.sweepings),
-      layers: clog.layers,
-      freed_at: @flow.now,
-    })
+    @old_diaries.push(old_diary.of_pluck(clog, diary.of(clog, @flow.sweepings), @flow.now))
   }
 
   lodging.pluck(edit @flow, junction, city.corners)
@@ -232,6 +229,8 @@ pub fn Town.rake(edit self, junction: Size, from: Size) -> Bool {
       and kept.layers == clog.layers[stripe.from..stripe.to]
       and kept.freed_at == @flow.now
       and kept.is_raked()
+      and 0 < kept.left_behind
+      and kept.left_behind == clog.layers.size - kept.layers.size
   }
 
   // Raking gives no find, and never leaves a clog bare.
@@ -263,13 +262,7 @@ fn Town.rake_out(edit self, junction: Size, stripe: Stripe) {
 
   clog = @flow.clogs[junction]
   proof stuck_were_swept(@flow, junction)
-  @old_diaries.push(OldDiary {
-    diary: diary.of_stripe(clog, stripe),
-    layers: clog.layers[stripe.from..stripe.to],
-    freed_at: @flow.now,
-    left_behind: clog.layers.size - stripe.size(),
-  })
-
+  @old_diaries.push(old_diary.of_rake(clog, stripe, @flow.now))
   lodging.rake(edit @flow, junction, stripe.from, stripe.to, city.corners)
   prove every other, was in old @flow.clogs { @flow.clogs.get(other)?.cause == was.cause }
 }
