@@ -69,7 +69,10 @@ pub fn rake(edit flow: Flow, junction: Size, from: Size, to: Size, corners: [Cor
   claim identical(flow.drains, old flow.drains) and flow.now == old flow.now
   claim has_raked(old flow, flow, junction, from, to)
   claim every other, clog in flow.clogs {
-    (old flow.clogs).has(other) or is_new_clod(clog, corners)
+    match (old flow.clogs).get(other) {
+      some(was) => clog.corner == was.corner and clog.cause == was.cause
+      none => is_new_clod(clog, corners)
+    }
   }
 
   claim has_berth(flow, junction, corners)
@@ -90,8 +93,9 @@ pub fn full_clogs(flow: Flow) -> List<Size> {
 //
 // Each clog is asked by itself, which would go wrong if one counted on a speck that another catches
 // first. So `until` must be no more than the town's longest step away. That's too short for a fresh
-// speck to get from one clog to the next. Old silt is faster, but it only meets two clogs in a step
-// if the second is the Great Drain's, which has nowhere to overflow to and isn't asked.
+// speck to get from one clog to the next. Old silt is faster, but it slips past the corner that it
+// left. So if two clogs could catch it, the second is the Great Drain's, which has nowhere to
+// overflow to and isn't asked.
 pub fn next_filling(flow: Flow, until: Time, corners: [Corner]) -> Time {
   proved require flow.now < until
   claim flow.now < result <= until

@@ -204,7 +204,9 @@ pub fn Town.pluck(edit self, junction: Size) -> Corner? {
   lodging.pluck(edit @flow, junction, city.corners)
 }
 
-spec fn plucked(before: Flow, junction: Size) -> Flow {
+// The drains after a pluck that keeps no diary. This and `raked` are only for the claims, but a
+// spec function can't count on the code that it calls to return.
+fn plucked(before: Flow, junction: Size) -> Flow {
   var after = before
   _ = lodging.pluck(edit after, junction, city.corners)
   after
@@ -233,43 +235,47 @@ pub fn Town.rake(edit self, junction: Size, from: Size) -> Bool {
       and kept.left_behind == clog.layers.size - kept.layers.size
   }
 
+  // Keeping the diary does nothing to the drains.
+  claim if stripe_to_rake(old @flow, junction, from) is some((_, stripe)) {
+    identical(@flow, raked(old @flow, junction, stripe))
+  }
+
   // Raking gives no find, and never leaves a clog bare.
   claim every thing: Thing { @is_found(thing) == old @is_found(thing) }
   claim if result {
     @flow.clogs.get(junction) is some(clog) and clog.layers.size > 0
   }
 
-  clog = @flow.clogs.get(junction) else return false
-  whole = diary.of(clog, @flow.sweepings)
-  stripe = whole.stripes.first_where(band => band.from == from) else return false
-  if not whole.can_be_raked() { return false }
-  prove stripe_to_rake(@flow, junction, from) == some((clog, stripe))
-  prove stripe.size() < clog.layers.size
-  @rake_out(junction, stripe)
+  stripe = find_stripe(@flow, junction, from) else return false
+  proof stuck_were_swept(@flow, junction)
+  @old_diaries.push(old_diary.of_rake(@flow.clogs[junction], stripe, @flow.now))
+  lodging.rake(edit @flow, junction, stripe.from, stripe.to, city.corners)
   true
 }
 
-fn Town.rake_out(edit self, junction: Size, stripe: Stripe) {
-  proved require @flow.clogs.get(junction) is some(clog)
-    and stripe.from <= stripe.to <= clog.layers.size
+// The clog's stripe whose first layer is `from`, unless it's the only one.
+fn find_stripe(flow: Flow, junction: Size, from: Size) -> Stripe? {
+  claim match stripe_to_rake(flow, junction, from) {
+    some((_, stripe)) => identical(result, some(stripe))
+    none => result is none
+  }
 
-  claim has_raked(old @flow, @flow, junction, stripe.from, stripe.to)
-  claim has_berth(@flow, junction, city.corners)
+  claim if result is some(stripe) {
+    flow.clogs.get(junction) is some(clog)
+      and stripe.from < stripe.to <= clog.layers.size
+      and stripe.size() < clog.layers.size
+  }
 
-  // Keeping the diary does nothing to the drains.
-  claim identical(@flow, raked(old @flow, junction, stripe))
-  claim every thing: Thing { @is_found(thing) == old @is_found(thing) }
-
-  clog = @flow.clogs[junction]
-  proof stuck_were_swept(@flow, junction)
-  @old_diaries.push(old_diary.of_rake(clog, stripe, @flow.now))
-  lodging.rake(edit @flow, junction, stripe.from, stripe.to, city.corners)
-  prove every other, was in old @flow.clogs { @flow.clogs.get(other)?.cause == was.cause }
+  whole = diary.of(try flow.clogs.get(junction), flow.sweepings)
+  if not whole.can_be_raked() { return none }
+  whole.stripes.first_where(stripe => stripe.from == from)
 }
 
-spec fn raked(before: Flow, junction: Size, stripe: Stripe) -> Flow {
+fn raked(before: Flow, junction: Size, stripe: Stripe) -> Flow {
   require before.clogs.get(junction) is some(clog) and stripe.from <= stripe.to <= clog.layers.size
   require junction < before.drains.junctions.size
+  claim never panics
+  claim terminates
 
   var after = before
   lodging.rake(edit after, junction, stripe.from, stripe.to, city.corners)

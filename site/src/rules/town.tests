@@ -248,13 +248,23 @@ test "the highest clog on a house's way is a full one in its own lane" {
   expect highest_clogs == lanes.map(lane => lane.foot + Int(lane.room) * lane.rise)
 }
 
-// `lodging.next_filling` counts on this.
+// `lodging.next_filling` counts on this and on the next.
 test "a step is too short for a fresh speck to get from one clog to the next" {
   for upper in city.corners {
     for lower in city.corners {
       if upper == lower or not city.drains.passes(upper.junction, lower.junction) { continue }
       expect upper.foot - lower.height_of(lower.room) > fastest_pace * longest_step
     }
+  }
+}
+
+test "the only corner with two others above it on one way is the Great Drain, which is the last" {
+  drain = corner_named("Great Drain")
+  for upper in city.corners {
+    below = city.corners.filter(
+      lower => lower != upper and city.drains.passes(upper.junction, lower.junction)
+    )
+    expect below.count(lower => lower != drain) <= 1 and below.is_empty() == (upper == drain)
   }
 }
 
