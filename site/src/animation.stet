@@ -21,7 +21,7 @@ pub fn run(canvas: HTMLCanvasElement) {
     is_new = painted != scene
     if is_new { stage.paint_ground(scene) }
     if is_new or painted_revision != world.revision {
-      stage.paint_specks(scene, world.town.flow, world.survey.diaries)
+      stage.paint_specks(scene, world.town.flow, world.survey.blockages)
     }
 
     (painted, painted_revision) = (scene, world.revision)

@@ -35,12 +35,19 @@ live picked: Size? = if @subject is :diary(_, from) { from } else { none }
 
 // These two are only for a clog that's still in its drain.
 pub live corner: Corner? = if @opened is some(:clog(place)) { place } else { none }
-pub live blockage = world.survey.diaries.first_where(clog => clog.corner == @corner)
+
+pub live blockage: Diary? = if @corner is some(place) {
+  world.survey.blockage_at(place)
+} else {
+  none
+}
 
 pub live diary: Diary? = if @opened is some(:kept(id)) {
   world.old_diaries[id].diary
+} else if @corner is some(place) {
+  world.survey.diary_at(place)
 } else {
-  @blockage
+  none
 }
 
 pub live stripe = @diary?.stripes.first_where(band => band.from == @picked)
@@ -114,7 +121,6 @@ pub fn pluck() {
   // The clog may have grown since the last survey.
   world.take_survey()
   clog = copy (@blockage else return)
-  if not clog.has_formed() { return }
   next = world.pluck(clog.corner)
   kept: Size? = if clog.size > 0 { world.old_diaries.size - 1 } else { none }
   turn_to(:plucked(Plucked { cause: clog.cause, kept, next }))

@@ -25,7 +25,7 @@ pub fn Stage.paint_ground(self, scene: Scene) {
   ground.draw(@below, scene)
 }
 
-pub fn Stage.paint_specks(edit self, scene: Scene, flow: Flow, diaries: [Diary]) {
+pub fn Stage.paint_specks(edit self, scene: Scene, flow: Flow, blockages: [Diary]) {
   sharp = in_device_pixels(scene.camera)
   (width, height) = sharp.pixel_size()
   if (@picture.width, @picture.height) != (width, height) { @picture = ImageData(width, height) }
@@ -36,7 +36,7 @@ pub fn Stage.paint_specks(edit self, scene: Scene, flow: Flow, diaries: [Diary])
 
   aim(@above, sharp)
   @above.put_image_data(@picture, 0, 0)
-  backing.draw(@above, diaries, scene)
+  backing.draw(@above, blockages, scene)
   trails.draw(@above, scene.lit, flow.now)
 }
 

@@ -17,13 +17,12 @@ pub fn can_pick_stripes(camera: Camera) -> Bool {
 }
 
 // From far off a clog is one target, with room around it for a finger.
-pub fn at(point: Point, diaries: [Diary], shows_stripes: Bool) -> Target {
-  for clog in diaries {
-    if not clog.has_formed() { continue }
-    (corner, snag) = (clog.corner, course.snag_at(clog.corner))
-    if not course.area_of(corner, 0, clog.size).joined(snag).grown(12.0).has(point) { continue }
+pub fn at(point: Point, blockages: [Diary], shows_stripes: Bool) -> Target {
+  for blockage in blockages {
+    (corner, snag) = (blockage.corner, course.snag_at(blockage.corner))
+    if not course.area_of(corner, 0, blockage.size).joined(snag).grown(12.0).has(point) { continue }
     if not shows_stripes { return :clog(corner) }
-    for stripe in clog.stripes {
+    for stripe in blockage.stripes {
       if course.area_of(corner, stripe.from, stripe.to).has(point) {
         return :stripe(corner, stripe)
       }

@@ -54,6 +54,11 @@ pub fn Corner.height_of(self, depth: Size) -> Height {
 // The height at which the next speck would come to rest.
 pub fn Clog.face(self) -> Height { @corner.height_of(@layers.size) }
 
+// Caked specks need something to cling to, so an empty clod is left at the corner that they're
+// bound for. It's among the clogs from then on, since only a clog can catch a speck. But until the
+// first one comes, which may be never, it has yet to form. To a visitor its corner is still clear.
+pub fn Clog.has_formed(self) -> Bool { @cause is :lost(_) or not @layers.is_empty() }
+
 pub fn Clog.is_full(self) -> Bool { @layers.size == @corner.room }
 
 // What a clod with these layers is put down to. There's nothing to say until a speck has come.

@@ -234,9 +234,6 @@ fn shares_in(layers: [Layer], sweepings: [Sweeping]) -> List<Share> {
   shares.sorted_by(share => -share.count)
 }
 
-// A clod isn't there to be seen until the first of its specks has come.
-pub fn Diary.has_formed(self) -> Bool { @size > 0 or @cause is :lost(_) }
-
 // A clog's only stripe has to be plucked.
 pub fn Diary.can_be_raked(self) -> Bool { @stripes.size > 1 }
 

@@ -11,7 +11,8 @@ pub type Flow {
   pub readonly drains: Drains,
   pub readonly now: Time = 0,
   pub readonly sweepings: List<Sweeping> = [],
-  pub readonly clogs: Map<Size, Clog> = Map(),  // The key is the corner's junction.
+  // The key is the corner's junction. Some may be clods that have yet to form (`Clog.has_formed`).
+  pub readonly clogs: Map<Size, Clog> = Map(),
 }
   // Every speck that was swept in is moving, stuck or washed out, and still counts to its own
   // source.
@@ -121,7 +122,21 @@ pub fn Flow.run_until(edit self, time: Time) {
   for edit sweeping in @sweepings { sweeping.wash_out(@now) }
 }
 
-// Starts a clog, unless the corner has one already.
+// Nothing is stuck at the corner, and no lost thing lies there. So it has no clog, or just a clod
+// that has yet to form.
+pub spec fn Flow.is_clear(self, junction: Size) -> Bool {
+  if @clogs.get(junction) is some(clog) { clog.layers.is_empty() and clog.cause is not :lost(_) }
+}
+
+// Every clog starts here, so none can take the place of a speck or a lost thing.
+fn Flow.start_clog(edit self, corner: Corner, cause: Cause) {
+  proved require @is_clear(corner.junction)
+
+  @clogs[corner.junction] = Clog(corner, cause)
+}
+
+// Starts a clog that comes about by itself, from a lost thing or a clod. These never take another's
+// place, so the corner must have no clog at all.
 pub fn Flow.block(edit self, corner: Corner, cause: Cause) -> ignorable Bool {
   claim result == not (old @clogs).has(corner.junction)
   claim if result {
@@ -136,16 +151,12 @@ pub fn Flow.block(edit self, corner: Corner, cause: Cause) -> ignorable Bool {
   claim identical(self, Flow { ..old self, clogs: @clogs })
 
   if @clogs.has(corner.junction) { return false }
-  @clogs[corner.junction] = Clog(corner, cause)
+  @start_clog(corner, cause)
   true
 }
 
-// Nothing is stuck at the corner, and no lost thing lies there.
-pub spec fn Flow.is_clear(self, junction: Size) -> Bool {
-  if @clogs.get(junction) is some(clog) { clog.layers.is_empty() and clog.cause is not :lost(_) }
-}
-
-// Starts a clog at a clear corner. It takes the place of any clod that has yet to form there.
+// Starts a clog with a visitor's find, at any clear corner. They can't see a clod that has yet to
+// form, so that gives way.
 pub fn Flow.drop_in(edit self, thing: Thing, corner: Corner) -> Bool {
   claim result == old @is_clear(corner.junction)
   claim has_only_dropped(old self, self, corner)
@@ -157,11 +168,8 @@ pub fn Flow.drop_in(edit self, thing: Thing, corner: Corner) -> Bool {
     identical(self, old self)
   }
 
-  if @clogs.get(corner.junction) is some(clog) and (clog.cause != :clod or clog.layers.size > 0) {
-    return false
-  }
-
-  @clogs[corner.junction] = Clog(corner, :lost(thing))
+  if @clogs.get(corner.junction) is some(clog) and clog.has_formed() { return false }
+  @start_clog(corner, :lost(thing))
   true
 }
 

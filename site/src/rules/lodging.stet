@@ -129,8 +129,8 @@ pub fn overflow(edit flow: Flow, were_full: [Size], corners: [Corner]) {
   }
 }
 
-// Returns the next corner where the caked specks that go by this junction could lodge. If it's
-// clear, a clod is left there for them to cling to.
+// Returns the next corner where the caked specks that go by this junction could lodge. If it has
+// no clog, a clod is left there for them to cling to.
 fn pass_on(edit flow: Flow, junction: Size, corners: [Corner]) -> ignorable Corner? {
   claim has_only_left_clods(old flow, flow, corners)
   claim flow.clogs.has(junction) == (old flow.clogs).has(junction)

@@ -13,7 +13,7 @@ test "an old diary reads as its clog did, even once its specks have been plucked
     town.run_for(minute)
     kept = town.old_diaries[0]
     expect (kept.diary.size, kept.diary.stripes.size, kept.freed_at) == (7048, 24, before.now)
-    expect before.diaries.has(kept.diary)
+    expect before.blockages.has(kept.diary)
   }
 
   expect town.old_diaries.map(kept => kept.diary.size) == [7048, 2350, 784]

@@ -5,7 +5,7 @@ import ./visits { after_plucking, pluck, with_a_mixed_clog }
 
 test "every stripe lights its own layers, their houses, and just the drains between them" {
   opening = town.at_opening()
-  for clog in Survey(opening).diaries {
+  for clog in Survey(opening).blockages {
     (junction, flow) = (clog.corner.junction, opening.flow)
     sources = flow.clogs[junction].layers.map(layer => flow.sweepings[layer.sweeping].source)
     for stripe in clog.stripes {

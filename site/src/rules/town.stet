@@ -160,7 +160,7 @@ proof fn yards_are_distant(house: Size) {
   claim lowest_start(city.houses[house].yard) - fastest_pace * longest_step > highest_clogs[house]
 }
 
-// If a thing's corner is taken on its day, it's lost once the corner is clear.
+// If a thing's corner has a clog on its day, it's lost once that's gone.
 fn Town.lose_things(edit self) {
   claim @flow.now == old @flow.now and keeps_the_past(old @flow, @flow)
 

@@ -1,6 +1,7 @@
 // What the panel says while a plucked clog unravels.
 import icons { Icon }
 import ../reading { Plucked }
+import ../rules/diary { Diary }
 import ../sifting
 import ../world
 import ./blockages { Blockage }
@@ -10,7 +11,11 @@ import ./tracing { WhereNow }
 import ./wording
 
 pub view Aftermath(plucked: Plucked) {
-  live next = world.survey.diaries.first_where(clog => clog.corner == plucked.next)
+  live next: Diary? = if plucked.next is some(corner) {
+    world.survey.diary_at(corner)
+  } else {
+    none
+  }
 
   <div class="sheet">
     <button class="ghost back" autofocus on.click={reading.close()}>

@@ -10,8 +10,6 @@ import ./sweepers { FeastButton }
 import ./wording
 
 pub view Blockages() {
-  live clogs = world.survey.diaries.filter(clog => clog.has_formed())
-
   <div class="sheet">
     <p class="lede">
       "Each blockage is a diary. It catches only a share of what comes down the drain, and nothing once it's full. "
@@ -24,9 +22,11 @@ pub view Blockages() {
         "."
       }
     </p>
-    if @clogs.is_empty() { <p class="hint">"Every drain is running clear."</p> }
+    if world.survey.blockages.is_empty() { <p class="hint">"Every drain is running clear."</p> }
     <ul class="blockages">
-      for clog in @clogs key clog.corner.junction { <li><Blockage clog={clog}/></li> }
+      for clog in world.survey.blockages key clog.corner.junction {
+        <li><Blockage clog={clog}/></li>
+      }
     </ul>
     <FeastButton/>
     <Finds/>

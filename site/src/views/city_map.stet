@@ -72,5 +72,9 @@ pub view CityMap() {
 }
 
 fn target_under(spot: Point) -> Target {
-  target.at(viewpoint.camera.to_plan(spot.x, spot.y), world.survey.diaries, viewpoint.shows_stripes)
+  target.at(
+    viewpoint.camera.to_plan(spot.x, spot.y),
+    world.survey.blockages,
+    viewpoint.shows_stripes,
+  )
 }

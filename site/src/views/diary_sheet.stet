@@ -73,7 +73,7 @@ pub view DiarySheet(id: DiaryId, clog: Diary) {
       }
     </div>
     if id is :clog(_) {
-      <button class="primary" disabled={not clog.has_formed()} on.click={reading.pluck()}>
+      <button class="primary" disabled={reading.blockage is none} on.click={reading.pluck()}>
         <Icon name={icons.hand_grab}/>"Pluck it out"
       </button>
     }

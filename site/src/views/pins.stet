@@ -110,17 +110,17 @@ fn clear_side(corner: Corner, clog: Area, old_corner: Corner) -> (Point, Side) {
 }
 
 view ClogTags() {
-  for clog in world.survey.diaries key clog.corner.junction {
+  for clog in world.survey.blockages key clog.corner.junction {
     area = course.area_of(clog.corner, 0, clog.size)
     if viewpoint.shows_stripes and area.overlaps(viewpoint.camera.seen()) { <Ruler clog={clog}/> }
-    if clog.has_formed() and clog.corner != reading.corner {
+    if clog.corner != reading.corner {
       <ClogPin corner={clog.corner} part={area}>
         <button class="plain tag" on.click={reading.open(clog.corner)}>{clog.corner.name}</button>
       </ClogPin>
     }
   }
 
-  if reading.blockage is some(clog) and clog.has_formed() and viewpoint.shows_stripes {
+  if reading.blockage is some(clog) and viewpoint.shows_stripes {
     <ClogPin corner={clog.corner} part={course.snag_at(clog.corner)}>
       <button class="plain tag urgent" on.click={reading.pluck()}>"Pluck"</button>
     </ClogPin>
@@ -129,7 +129,7 @@ view ClogTags() {
 
 view ClearCorners() {
   for corner in city.corners key corner.junction {
-    if not world.survey.diaries.any(clog => clog.corner == corner and clog.has_formed()) {
+    if world.survey.blockage_at(corner) is none {
       <Pin at={course.snag_at(corner).middle()}>
         <button
           class="plain tag drop"
