@@ -3,24 +3,24 @@ import ./paint/course
 import ./paint/target { Target }
 import ./rules/city { city }
 import ./rules/clog { Corner, Layer }
-import ./rules/diary { Diary }
+import ./rules/diary { Diary, Stripe }
 import ./rules/drains { outfall }
 import ./rules/geometry { Area }
 import ./rules/old_diary { OldDiary }
 import ./rules/spotlight { Spotlight }
-import ./rules/things { Cause, Thing }
+import ./rules/things { Thing }
 import ./sifting
 import ./viewpoint
-import ./world
+import ./world { Plucked }
 
-// `kept` is the clog's old diary, if it held anything, and `next` is where some of that will lodge.
-pub data Plucked { cause: Cause, kept: Size?, next: Corner? }
-
-// The diary of the clog that's at a corner, or one of the old diaries.
-pub type DiaryId = clog(Corner) | kept(Size)
+// The diary of the clog that's at a corner, or the old diary with this number.
+pub type DiaryId = clog(Corner) | old_diary(Size)
 
 // A picked stripe is known by its first layer, which stays the same as the clog grows.
 pub type Subject = city | diary(id: DiaryId, picked: Size?) | plucked(Plucked) | holding(Thing)
+
+// All that there is to show of the diary that's open.
+pub type Sheet = clog(diary: Diary, layers: List<Layer>) | old_diary(number: Size, kept: OldDiary)
 
 pub table Tab | label: Str {
   blockages   | "Blockages"
@@ -30,48 +30,51 @@ pub table Tab | label: Str {
 pub var subject = Subject.city
 pub var tab = Tab.blockages
 
-pub live opened: DiaryId? = if @subject is :diary(id, _) { id } else { none }
-live picked: Size? = if @subject is :diary(_, from) { from } else { none }
+live opened: DiaryId? = if @subject is :diary(id, _) { id } else { none }
+pub live picked: Size? = if @subject is :diary(_, from) { from } else { none }
+pub live sheet: Sheet? = if @opened is some(id) { sheet_for(id) } else { none }
 
-// These two are only for a clog that's still in its drain.
-pub live corner: Corner? = if @opened is some(:clog(place)) { place } else { none }
-
-pub live blockage: Diary? = if @corner is some(place) {
-  world.survey.blockage_at(place)
-} else {
-  none
-}
-
-pub live diary: Diary? = if @opened is some(:kept(id)) {
-  world.old_diaries[id].diary
-} else if @corner is some(place) {
-  world.survey.diary_at(place)
-} else {
-  none
-}
-
-pub live stripe = @diary?.stripes.first_where(band => band.from == @picked)
-
-pub live layers: List<Layer> = match @opened {
-  some(:clog(place)) => world.surveyed.flow.clogs.get(place.junction)?.layers else []
-  some(:kept(id)) => world.old_diaries[id].layers
+live stripes: List<Stripe> = match @sheet {
+  some(:clog(diary, _)) => diary.stripes
+  some(:old_diary(_, kept)) => kept.diary.stripes
   none => []
 }
 
-// The old diary that's open, or that the news is of.
+pub live picked_stripe = @stripes.first_where(stripe => stripe.from == @picked)
+
+// The corner of the open clog, unless that's a clod that has yet to form. Plucks and rakes act
+// on this.
+pub live pluckable: Corner? = if @opened is some(:clog(corner)) {
+  world.survey.blockage_at(corner)?.corner
+} else {
+  none
+}
+
+// The old diary whose specks are being followed, because it's open or the news is of its pluck.
 pub live followed: OldDiary? = match @subject {
-  :diary(:kept(id), _) | :plucked(Plucked { kept: some(id), .. }) => world.old_diaries[id]
+  :diary(:old_diary(number), _) | :plucked(Plucked { diary_number: some(number), .. }) =>
+    world.old_diaries[number]
   else => none
 }
 
 pub live lit: Spotlight = if @followed is some(kept) {
-  spotlight.on_old(kept, @stripe, world.surveyed.flow.sweepings, sifting.filter)
-} else if (@corner, @stripe) is (some(corner), some(stripe)) {
+  spotlight.on_old(kept, @picked_stripe, world.surveyed.flow.sweepings, sifting.filter)
+} else if (@pluckable, @picked_stripe) is (some(corner), some(stripe)) {
   :stripe(corner, stripe)
 } else if sifting.is_on {
   :sifted(sifting.filter, sifting.sweepers.map(sweeper => sweeper.house).sorted())
 } else {
   :everything
+}
+
+fn sheet_for(id: DiaryId) -> Sheet? {
+  match id {
+    :clog(corner) => {
+      clog = try world.surveyed.flow.clogs.get(corner.junction)
+      :clog(try world.survey.diary_at(corner), clog.layers)
+    }
+    :old_diary(number) => :old_diary(number, world.old_diaries[number])
+  }
 }
 
 pub fn show_tab(chosen: Tab) { @tab = chosen }
@@ -85,7 +88,7 @@ pub fn read(id: DiaryId, from: Size? = none) {
   turn_to(:diary(id, from))
   var area = match id {
     :clog(place) => course.surroundings(place)
-    :kept(kept) => course.way_to_river(world.old_diaries[kept].diary.corner)
+    :old_diary(number) => course.way_to_river(world.old_diaries[number].diary.corner)
   }
 
   if from is none { return viewpoint.look_at(area) }
@@ -105,10 +108,9 @@ pub fn toggle_stripe(id: DiaryId, from: Size) {
 
 // Picks the next stripe up or down. With none picked, it starts from the other end.
 pub fn step_through(step: Int) {
-  clog = copy (@diary else return)
-  start = if step < 0 { clog.stripes.size } else { -1 }
-  current = clog.stripes.find_where(band => band.from == @picked) else start
-  next = clog.stripes.get(current + step) else return
+  start = if step < 0 { @stripes.size } else { -1 }
+  current = @stripes.find_where(stripe => stripe.from == @picked) else start
+  next = copy (@stripes.get(current + step) else return)
   read(copy (@opened else return), from: next.from)
 }
 
@@ -118,23 +120,20 @@ pub fn unpick() {
 
 // Plucks the open clog, and draws back to watch it go down the street.
 pub fn pluck() {
-  // The clog may have grown since the last survey.
-  world.take_survey()
-  clog = copy (@blockage else return)
-  next = world.pluck(clog.corner)
-  kept: Size? = if clog.size > 0 { world.old_diaries.size - 1 } else { none }
-  turn_to(:plucked(Plucked { cause: clog.cause, kept, next }))
-  if kept is not none { return viewpoint.look_at(course.way_to_river(clog.corner)) }
-  end = city.drains.junctions[next?.junction else outfall].at
-  viewpoint.look_at(course.surroundings(clog.corner).joined(Area(end, end).grown(70.0)).grown(20.0))
+  corner = copy (@pluckable else return)
+  plucked = world.pluck(corner)
+  turn_to(:plucked(plucked))
+  if plucked.diary_number is not none { return viewpoint.look_at(course.way_to_river(corner)) }
+  end = city.drains.junctions[plucked.next?.junction else outfall].at
+  viewpoint.look_at(course.surroundings(corner).joined(Area(end, end).grown(70.0)).grown(20.0))
 }
 
-// Rakes out the open clog's picked stripe, and returns its old diary.
+// Rakes out the open clog's picked stripe, and returns the number of its old diary.
 pub fn rake() -> Size? {
-  place = copy (try @corner)
-  kept = try world.rake(place, try @picked)
-  open(place)
-  kept
+  corner = copy (try @pluckable)
+  number = try world.rake(corner, try @picked)
+  open(corner)
+  number
 }
 
 pub fn toggle_holding(thing: Thing) {
@@ -149,7 +148,7 @@ pub fn drop_at(chosen: Corner) {
 // Acts on a click or a tap on the map.
 pub fn choose(chosen: Target) {
   match chosen {
-    :cause(place) if place == @corner => pluck()
+    :cause(place) if place == @pluckable => pluck()
     :clog(place) | :cause(place) => open(place)
     :stripe(place, band) => toggle_stripe(:clog(place), band.from)
     :house(house) => sifting.toggle_house(house)

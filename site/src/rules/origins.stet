@@ -3,7 +3,7 @@ import ./clog { Layer }
 import ./old_diary { OldDiary }
 import ./speck { Speck }
 
-pub data Origin { old_diary: Size, count: Int }
+pub data Origin { diary_number: Size, count: Int }
 
 pub data Origins { old_silt: List<Origin>, fresh: Int }
 
@@ -19,9 +19,9 @@ spec fn count_from(id: Size, layers: [Layer], old_diaries: [OldDiary]) -> Int {
 pub fn of(layers: [Layer], old_diaries: [OldDiary]) -> Origins {
   claim never panics
   claim every origin in result.old_silt {
-    origin.old_diary < old_diaries.size
+    origin.diary_number < old_diaries.size
       and origin.count > 0
-      and origin.count == count_from(origin.old_diary, layers, old_diaries)
+      and origin.count == count_from(origin.diary_number, layers, old_diaries)
   }
 
   claim result.fresh == layers.count(layer => last_diary_of(layer.speck, old_diaries) is none)
@@ -30,14 +30,15 @@ pub fn of(layers: [Layer], old_diaries: [OldDiary]) -> Origins {
   // The diary with most is first, and of two with as many, the latest.
   claim every i in 1..result.old_silt.size {
     (above, below) = (result.old_silt[i - 1], result.old_silt[i])
-    above.count > below.count or (above.count == below.count and above.old_diary > below.old_diary)
+    above.count > below.count
+      or (above.count == below.count and above.diary_number > below.diary_number)
   }
 
-  var old_silt = List.filled_by(old_diaries.size, old_diary => Origin { old_diary, count: 0 })
+  var old_silt = List.filled_by(old_diaries.size, diary_number => Origin { diary_number, count: 0 })
   var fresh = 0
   for at, layer in layers {
     invariant old_silt.size == old_diaries.size and every id, origin in old_silt {
-      origin.old_diary == id and origin.count == count_from(id, layers[..at], old_diaries)
+      origin.diary_number == id and origin.count == count_from(id, layers[..at], old_diaries)
     }
 
     match last_diary_of(layer.speck, old_diaries) {
@@ -47,6 +48,6 @@ pub fn of(layers: [Layer], old_diaries: [OldDiary]) -> Origins {
   }
 
   old_silt.retain(origin => origin.count > 0)
-  old_silt.sort_by(origin => (-origin.count, -origin.old_diary))
+  old_silt.sort_by(origin => (-origin.count, -origin.diary_number))
   Origins { old_silt, fresh }
 }

@@ -4,7 +4,7 @@ import ./visits { after_plucking, layers_at, minute, pluck, rake, wander, with_a
 fn told(layers: [Layer], town: Town) -> Text {
   found = of(layers, town.old_diaries)
   old_silt = found.old_silt.map(
-    origin => "{origin.count} {town.old_diaries[origin.old_diary].diary.corner.name}, "
+    origin => "{origin.count} {town.old_diaries[origin.diary_number].diary.corner.name}, "
   )
   "{old_silt.join("")}{found.fresh} fresh"
 }
@@ -43,7 +43,7 @@ test "a raked diary and a plucked one from the same corner are told apart" {
   pluck(edit town, "Fish Lane")
   town.run_for(minute)
   expect of(layers_at(town, "Ferry Street"), town.old_diaries) == Origins {
-    old_silt: [Origin { old_diary: 1, count: 2736 }, Origin { old_diary: 0, count: 80 }],
+    old_silt: [Origin { diary_number: 1, count: 2736 }, Origin { diary_number: 0, count: 80 }],
     fresh: 0,
   }
 }
@@ -54,7 +54,7 @@ test "two like stripes that are raked from one place at one instant both lodge, 
   expect town.old_diaries.map(kept => kept.diary.size) == [336, 336]
   town.run_for(minute)
   expect of(layers_at(town, "Ferry Street"), town.old_diaries).old_silt
-    == [Origin { old_diary: 1, count: 112 }, Origin { old_diary: 0, count: 112 }]
+    == [Origin { diary_number: 1, count: 112 }, Origin { diary_number: 0, count: 112 }]
 }
 
 // A plain model, which looks for the speck itself among the layers of each earlier diary.

@@ -42,7 +42,7 @@ const losses: List<Loss> = [
 
 pub type Town {
   pub readonly flow: Flow,
-  // They're in the order of their plucks and rakes, and each is known by its place here.
+  // They're in the order of their plucks and rakes, and each one's number is its place here.
   pub readonly old_diaries: List<OldDiary> = [],
   losses_to_come: List<Loss> = losses,
 }

@@ -1,9 +1,9 @@
 // What the panel says while a plucked clog unravels.
 import icons { Icon }
-import ../reading { Plucked }
+import ../reading
 import ../rules/diary { Diary }
 import ../sifting
-import ../world
+import ../world { Plucked }
 import ./blockages { Blockage }
 import ./finds { Finds }
 import ./picture { Picture }
@@ -24,20 +24,20 @@ pub view Aftermath(plucked: Plucked) {
     <div class="prize"><Picture cause={plucked.cause}/></div>
     <h2>"Out comes the {wording.name_of(plucked.cause).lower_ascii()}"</h2>
     <p class="lede" role="status">{outcome(plucked)}</p>
-    if plucked.kept is some(id) {
-      <button on.click={reading.read(:kept(id))}>
+    if plucked.diary_number is some(number) {
+      <button on.click={reading.read(:old_diary(number))}>
         <Icon name={icons.book_open}/>"Read its old diary"
       </button>
     }
     if reading.followed is some(kept) { <WhereNow layers={kept.layers} filter={sifting.filter}/> }
-    if @next is some(clog) { <Blockage clog={clog}/> }
+    if @next is some(diary) { <Blockage diary={diary}/> }
     <Finds/>
   </div>
 }
 
 fn outcome(plucked: Plucked) -> Text {
-  id = plucked.kept else return "Nothing had stuck to it yet."
-  size = world.old_diaries[id].diary.size
+  number = plucked.diary_number else return "Nothing had stuck to it yet."
+  size = world.old_diaries[number].diary.size
   freed = "That set {size.with_noun("speck", "specks")} loose, oldest first."
   match plucked.next {
     some(_) => "{freed} Some are caked together, and will lodge further down while there's room."

@@ -24,8 +24,8 @@ pub view Blockages() {
     </p>
     if world.survey.blockages.is_empty() { <p class="hint">"Every drain is running clear."</p> }
     <ul class="blockages">
-      for clog in world.survey.blockages key clog.corner.junction {
-        <li><Blockage clog={clog}/></li>
+      for diary in world.survey.blockages key diary.corner.junction {
+        <li><Blockage diary={diary}/></li>
       }
     </ul>
     <FeastButton/>
@@ -34,22 +34,22 @@ pub view Blockages() {
   </div>
 }
 
-pub view Blockage(clog: Diary) {
+pub view Blockage(diary: Diary) {
   <button
     class="plain blockage"
-    aria-label="Read {clog.corner.name}"
-    aria-description={matches_in(clog)}
-    on.click={reading.open(clog.corner)}
+    aria-label="Read {diary.corner.name}"
+    aria-description={matches_in(diary)}
+    on.click={reading.open(diary.corner)}
   >
-    <strong>{clog.corner.name}</strong>
+    <strong>{diary.corner.name}</strong>
     <small>
-      if clog.stripes.first() is some(oldest) {
-        "{clog.size.with_commas()} stuck since day {calendar.day_of(oldest.arrived)}"
+      if diary.stripes.first() is some(oldest) {
+        "{diary.size.with_commas()} stuck since day {calendar.day_of(oldest.arrived)}"
       } else {
         "nothing stuck yet"
       }
     </small>
-    <Core clog={clog}/>
+    <Core diary={diary}/>
   </button>
 }
 
@@ -60,32 +60,38 @@ view OldDiaries() {
     <p class="hint">"Each diary that you pluck is kept here."</p>
   }
   <ul class="old-diaries">
-    for id, kept in reverse world.old_diaries key id { <li><OldEntry id={id} kept={kept}/></li> }
+    for number, kept in reverse world.old_diaries key number {
+      <li><OldEntry number={number} kept={kept}/></li>
+    }
   </ul>
 }
 
-view OldEntry(id: Size, kept: OldDiary) {
-  <button id="old-diary-{id}" class="plain old-diary" on.click={reading.read(:kept(id))}>
+view OldEntry(number: Size, kept: OldDiary) {
+  <button
+    id="old-diary-{number}"
+    class="plain old-diary"
+    on.click={reading.read(:old_diary(number))}
+  >
     <strong>{kept.diary.corner.name}</strong>
     <small>{kept.diary.size.with_noun("speck", "specks")}</small>
     <small>{wording.what_came_out(kept)}</small>
     <small>{wording.freed(kept)}</small>
-    <Core clog={kept.diary}/>
+    <Core diary={kept.diary}/>
   </button>
 }
 
-view Core(clog: Diary) {
+view Core(diary: Diary) {
   <span class="core">
-    for stripe in clog.stripes key stripe.from {
+    for stripe in diary.stripes key stripe.from {
       <i
         class="of-{stripe.materials().0.name}"
-        style.width="{F64(stripe.size()) * 100.0 / F64(clog.corner.room)}%"
+        style.width="{F64(stripe.size()) * 100.0 / F64(diary.corner.room)}%"
       ></i>
     }
   </span>
-  if matches_in(clog) is some(words) { <span class="matches">{words}</span> }
+  if matches_in(diary) is some(words) { <span class="matches">{words}</span> }
 }
 
-fn matches_in(clog: Diary) -> Text? {
-  if sifting.is_on { wording.matches(clog, sifting.filter) } else { none }
+fn matches_in(diary: Diary) -> Text? {
+  if sifting.is_on { wording.matches(diary, sifting.filter) } else { none }
 }

@@ -62,7 +62,7 @@ pub view CityMap() {
       on.keydown={press_key(event)}
     ></canvas>
     <Pins pointed={@pointed}/>
-    if sifting.is_on and reading.stripe is none { <Sifted/> }
+    if sifting.is_on and reading.picked_stripe is none { <Sifted/> }
     <buttons.Buttons
       can_zoom_in={viewpoint.camera.scale < max_scale * 0.99}
       can_zoom_out={viewpoint.is_zoomed_in}

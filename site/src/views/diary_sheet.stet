@@ -5,8 +5,11 @@ import ../reading { DiaryId }
 import ../rules/calendar
 import ../rules/census { Filter }
 import ../rules/city { city }
+import ../rules/clog { Layer }
 import ../rules/diary { Diary, Stripe }
+import ../rules/old_diary { OldDiary }
 import ../rules/origins
+import ../rules/things { Cause }
 import ../sifting
 import ../world
 import ./picture { Picture }
@@ -14,81 +17,127 @@ import ./raking { Rake, Raked }
 import ./tracing { WhereBefore, WhereNow }
 import ./wording
 
-pub view DiarySheet(id: DiaryId, clog: Diary) {
-  // The old diary of the stripe that was last raked out, since this clog was opened.
-  var raked: Size? = none
-  live past = origins.of(reading.layers, world.old_diaries)
+// `picked` is the first layer of the picked stripe.
+pub view ClogSheet(diary: Diary, layers: [Layer], picked: Size?, can_pluck: Bool) {
+  // The number of the old diary that was last raked out, since this clog was opened.
+  var last_raked: Size? = none
+  live past = origins.of(layers, world.old_diaries)
   live has_old_silt = not @past.old_silt.is_empty()
 
   // The button goes with its stripe, so the focus moves to the news.
   fn rake() {
-    @raked = reading.rake() else return
+    @last_raked = reading.rake() else return
     Window.focus("raked")
   }
 
-  <header>
-    <button
-      class="ghost icon"
-      aria-label="All blockages"
-      data-tip="All blockages"
-      autofocus
-      on.click={reading.close()}
-    >
-      <Icon name={icons.arrow_left}/>
-    </button>
-    <div>
-      <h2>{clog.corner.name}</h2>
-      <p class="hint summary">{wording.summary(clog)}</p>
-    </div>
-    if id is :kept(_) { <strong class="stamp">"Old diary"</strong> }
-  </header>
-  if @raked is some(kept) { <Raked id={kept}/> }
+  <header><Heading diary={diary}/></header>
+  if @last_raked is some(number) { <Raked number={number}/> }
   <div class="traces">
-    if id is :kept(_) {
-      <WhereNow layers={reading.layers} filter={sifting.filter}/>
-    }
     if @has_old_silt { <WhereBefore found={@past}/> }
   </div>
-  <ol class="stripes" aria-label="Stripes, oldest first">
-    for stripe in clog.stripes key stripe.from {
-      <StripeRow
-        stripe={stripe}
-        looks_back={@has_old_silt}
-        on.pick={reading.toggle_stripe(id, stripe.from)}
-      >
-        if id is :clog(_) { <Rake clog={clog} on.rake={rake()}/> }
-      </StripeRow>
+  <Stripes id={:clog(diary.corner)} stripes={diary.stripes} picked={picked}>
+    view details(stripe) {
+      <Rake diary={diary} on.rake={rake()}/>
+      <Shares stripe={stripe}/>
+      <div class="traces">
+        if @has_old_silt {
+          <WhereBefore found={origins.of(layers[stripe.from..stripe.to], world.old_diaries)}/>
+        }
+      </div>
     }
-  </ol>
+  </Stripes>
   <footer>
-    <Picture cause={clog.cause}/>
-    <div>
-      <p class="hint">{reading.followed.map(wording.freed) else "At the bottom of it all"}</p>
-      if reading.followed is some(kept) and kept.is_raked() {
-        <h3>{wording.what_came_out(kept)}</h3>
-        <p>"The rake took just this stripe, and left the rest."</p>
-      } else {
-        <h3>{wording.name_of(clog.cause)}</h3>
-        <p>{wording.story_of(clog.cause, reading.layers)}</p>
-      }
-    </div>
-    if id is :clog(_) {
-      <button class="primary" disabled={reading.blockage is none} on.click={reading.pluck()}>
-        <Icon name={icons.hand_grab}/>"Pluck it out"
-      </button>
-    }
+    <Bottom
+      cause={diary.cause}
+      hint="At the bottom of it all"
+      name={wording.name_of(diary.cause)}
+      story={wording.story_of(diary.cause, layers)}
+    />
+    <button class="primary" disabled={not can_pluck} on.click={reading.pluck()}>
+      <Icon name={icons.hand_grab}/>"Pluck it out"
+    </button>
   </footer>
 }
 
+pub view OldDiarySheet(number: Size, kept: OldDiary, picked: Size?) {
+  live past = origins.of(kept.layers, world.old_diaries)
+  live has_old_silt = not @past.old_silt.is_empty()
+
+  <header><Heading diary={kept.diary}/><strong class="stamp">"Old diary"</strong></header>
+  <div class="traces">
+    <WhereNow layers={kept.layers} filter={sifting.filter}/>
+    if @has_old_silt { <WhereBefore found={@past}/> }
+  </div>
+  <Stripes id={:old_diary(number)} stripes={kept.diary.stripes} picked={picked}>
+    view details(stripe) {
+      layers = kept.layers[stripe.from..stripe.to]
+      <Shares stripe={stripe}/>
+      <div class="traces">
+        <WhereNow layers={layers}/>
+        if @has_old_silt {
+          <WhereBefore found={origins.of(layers, world.old_diaries)}/>
+        }
+      </div>
+    }
+  </Stripes>
+  <footer>
+    <Bottom
+      cause={kept.diary.cause}
+      hint={wording.freed(kept)}
+      name={wording.what_came_out(kept)}
+      story={wording.old_story(kept)}
+    />
+  </footer>
+}
+
+view Heading(diary: Diary) {
+  <button
+    class="ghost icon"
+    aria-label="All blockages"
+    data-tip="All blockages"
+    autofocus
+    on.click={reading.close()}
+  >
+    <Icon name={icons.arrow_left}/>
+  </button>
+  <div>
+    <h2>{diary.corner.name}</h2>
+    <p class="hint summary">{wording.summary(diary)}</p>
+  </div>
+}
+
+view Bottom(cause: Cause, hint: Str, name: Str, story: Str) {
+  <Picture cause={cause}/>
+  <div>
+    <p class="hint">{hint}</p>
+    <h3>{name}</h3>
+    <p>{story}</p>
+  </div>
+}
+
+// `details` is shown under the picked stripe.
+view Stripes(id: DiaryId, stripes: [Stripe], picked: Size?, details: view(Stripe)) {
+  <ol class="stripes" aria-label="Stripes, oldest first">
+    for stripe in stripes key stripe.from {
+      <StripeRow
+        stripe={stripe}
+        is_picked={stripe.from == picked}
+        on.pick={reading.toggle_stripe(id, stripe.from)}
+      >
+        details(stripe)
+      </StripeRow>
+    }
+  </ol>
+}
+
 // The children are shown while it's picked.
-view StripeRow(stripe: Stripe, looks_back: Bool, children: view(), on.pick) {
+view StripeRow(stripe: Stripe, is_picked: Bool, children: view(), on.pick) {
   live materials = stripe.materials()
   live is_sifted_out = admits_none(sifting.filter, stripe)
-  live is_picked = reading.stripe?.from == stripe.from
 
   // A stripe that's picked on the map may be out of sight in the list.
   task come_into_view {
-    run while @is_picked
+    run while is_picked
 
     await next_draw()
     Window.scroll_into_view("stripe-{stripe.from}")
@@ -96,13 +145,13 @@ view StripeRow(stripe: Stripe, looks_back: Bool, children: view(), on.pick) {
 
   <li
     id="stripe-{stripe.from}"
-    class.picked={@is_picked}
-    class.dimmed={@is_sifted_out and not @is_picked}
+    class.picked={is_picked}
+    class.dimmed={@is_sifted_out and not is_picked}
   >
     <span class="band of-{@materials.0.name}">
       if @materials.1 is some(second) { <i class="of-{second.name}"></i> }
     </span>
-    <button class="plain entry" aria-expanded={@is_picked} on.click={on.pick()}>
+    <button class="plain entry" aria-expanded={is_picked} on.click={on.pick()}>
       <span>
         <strong>{wording.title(stripe)}</strong>
         if stripe.is_after_feast() { <em>"after a feast"</em> }
@@ -111,17 +160,7 @@ view StripeRow(stripe: Stripe, looks_back: Bool, children: view(), on.pick) {
       <small class="who">{wording.sweepers(stripe)}</small>
       <small class="when">{calendar.describe(stripe.arrived)}</small>
     </button>
-    if @is_picked {
-      children()
-      <Shares stripe={stripe}/>
-      layers = reading.layers[stripe.from..stripe.to]
-      <div class="traces">
-        if reading.followed is not none { <WhereNow layers={layers}/> }
-        if looks_back {
-          <WhereBefore found={origins.of(layers, world.old_diaries)}/>
-        }
-      </div>
-    }
+    if is_picked { children() }
   </li>
 }
 

@@ -2,7 +2,7 @@ import widgets/tabs
 import ../reading { Tab }
 import ./aftermath { Aftermath }
 import ./blockages { Blockages }
-import ./diary_sheet { DiarySheet }
+import ./diary_sheet { ClogSheet, OldDiarySheet }
 import ./sweepers { Sweepers }
 
 pub view Panel() {
@@ -19,8 +19,16 @@ pub view Panel() {
     <tabs.Panel id="panel">
       if reading.tab == :sweepers {
         <Sweepers/>
-      } else if (reading.opened, reading.diary) is (some(id), some(clog)) {
-        <DiarySheet key={id} id={id} clog={clog}/>
+      } else if reading.sheet is some(:clog(diary, layers)) {
+        <ClogSheet
+          key={diary.corner.junction}
+          diary={diary}
+          layers={layers}
+          picked={reading.picked}
+          can_pluck={reading.pluckable is not none}
+        />
+      } else if reading.sheet is some(:old_diary(number, kept)) {
+        <OldDiarySheet key={number} number={number} kept={kept} picked={reading.picked}/>
       } else if reading.subject is :plucked(plucked) {
         <Aftermath plucked={plucked}/>
       } else {

@@ -9,6 +9,7 @@ import ../rules/city { city }
 import ../rules/clog { Corner }
 import ../rules/diary { Stripe }
 import ../rules/geometry { Area, Point }
+import ../rules/old_diary { OldDiary }
 import ../rules/whereabouts
 import ../sifting
 import ../viewpoint
@@ -27,14 +28,14 @@ pub view Pins(pointed: Target) {
     for house in doorsteps.with_room_for_tags(stripe.houses(), viewpoint.camera) {
       <HouseTag house={house} note={stripe.count(source => source.house == house).with_commas()}/>
     }
-    if reading.lit is :stripe(_, _) {
+    if reading.followed is some(kept) {
+      <LodgedTags kept={kept} stripe={stripe}/>
+    } else {
       <StripeTag
         corner={corner}
         stripe={stripe}
         words={stripe.size().with_noun("speck", "specks")}
       />
-    } else {
-      <LodgedTags old_corner={corner} stripe={stripe}/>
     }
   } else if reading.subject is :holding(_) {
     <ClearCorners/>
@@ -49,7 +50,7 @@ pub view Pins(pointed: Target) {
       <Outline area={city.houses[house].plot}/>
       <HouseTag house={house} note={city.houses[house].trade.label}/>
     }
-    :stripe(corner, stripe) if stripe != reading.stripe => {
+    :stripe(corner, stripe) if stripe != reading.picked_stripe => {
       <StripeTag
         corner={corner}
         stripe={stripe}
@@ -86,13 +87,13 @@ view StripeTag(corner: Corner, stripe: Stripe, words: Str) {
 }
 
 // The corners where an old stripe's specks are stuck. Like the stripe, they aren't filtered.
-view LodgedTags(old_corner: Corner, stripe: Stripe) {
-  live found =
-    whereabouts.of(reading.layers[stripe.from..stripe.to], world.surveyed.flow, Filter {})
+view LodgedTags(kept: OldDiary, stripe: Stripe) {
+  live found = whereabouts.of(kept.layers[stripe.from..stripe.to], world.surveyed.flow, Filter {})
 
   for lodged in @found.stuck key lodged.corner.junction {
     size = world.surveyed.flow.clogs[lodged.corner.junction].layers.size
-    (at, side) = clear_side(lodged.corner, course.area_of(lodged.corner, 0, size), old_corner)
+    (at, side) =
+      clear_side(lodged.corner, course.area_of(lodged.corner, 0, size), kept.diary.corner)
     <Pin at={at} side={side}>
       <button class="plain tag lodged" on.click={reading.open(lodged.corner)}>
         <span>{lodged.corner.name}</span><small>{lodged.count.with_commas()}</small>
@@ -103,25 +104,25 @@ view LodgedTags(old_corner: Corner, stripe: Stripe) {
 
 // The houses' tags are west of a street, and a street's tag is on the old corner's bank of the
 // Great Drain. So each corner is tagged from the other side.
-fn clear_side(corner: Corner, clog: Area, old_corner: Corner) -> (Point, Side) {
-  if not course.runs_east(corner) { return (clog.spot(1.0, 0.5), :right) }
-  if course.snag_at(old_corner).top < clog.top { return (clog.spot(0.5, 1.0), :below) }
-  (clog.spot(0.5, 0.0), :above)
+fn clear_side(corner: Corner, area: Area, old_corner: Corner) -> (Point, Side) {
+  if not course.runs_east(corner) { return (area.spot(1.0, 0.5), :right) }
+  if course.snag_at(old_corner).top < area.top { return (area.spot(0.5, 1.0), :below) }
+  (area.spot(0.5, 0.0), :above)
 }
 
 view ClogTags() {
-  for clog in world.survey.blockages key clog.corner.junction {
-    area = course.area_of(clog.corner, 0, clog.size)
-    if viewpoint.shows_stripes and area.overlaps(viewpoint.camera.seen()) { <Ruler clog={clog}/> }
-    if clog.corner != reading.corner {
-      <ClogPin corner={clog.corner} part={area}>
-        <button class="plain tag" on.click={reading.open(clog.corner)}>{clog.corner.name}</button>
+  for diary in world.survey.blockages key diary.corner.junction {
+    area = course.area_of(diary.corner, 0, diary.size)
+    if viewpoint.shows_stripes and area.overlaps(viewpoint.camera.seen()) { <Ruler diary={diary}/> }
+    if diary.corner != reading.pluckable {
+      <ClogPin corner={diary.corner} part={area}>
+        <button class="plain tag" on.click={reading.open(diary.corner)}>{diary.corner.name}</button>
       </ClogPin>
     }
   }
 
-  if reading.blockage is some(clog) and viewpoint.shows_stripes {
-    <ClogPin corner={clog.corner} part={course.snag_at(clog.corner)}>
+  if reading.pluckable is some(corner) and viewpoint.shows_stripes {
+    <ClogPin corner={corner} part={course.snag_at(corner)}>
       <button class="plain tag urgent" on.click={reading.pluck()}>"Pluck"</button>
     </ClogPin>
   }

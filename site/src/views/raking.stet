@@ -4,9 +4,9 @@ import ../reading
 import ../rules/diary { Diary }
 import ../world
 
-pub view Rake(clog: Diary, on.rake) {
+pub view Rake(diary: Diary, on.rake) {
   <div class="rake">
-    if clog.can_be_raked() {
+    if diary.can_be_raked() {
       <button on.click={on.rake()}><Icon name={icons.shovel}/>"Rake it out"</button>
     } else {
       <p class="hint">"A clog's only stripe can't be raked. Pluck it out instead."</p>
@@ -14,9 +14,9 @@ pub view Rake(clog: Diary, on.rake) {
   </div>
 }
 
-pub view Raked(id: Size) {
+pub view Raked(number: Size) {
   <p id="raked" class="raked" role="status" tabindex="-1">
-    "Raked out {world.old_diaries[id].diary.size.with_noun("speck", "specks")}. "
-    <button class="link" on.click={reading.read(:kept(id))}>"Read their old diary"</button>
+    "Raked out {world.old_diaries[number].diary.size.with_noun("speck", "specks")}. "
+    <button class="link" on.click={reading.read(:old_diary(number))}>"Read their old diary"</button>
   </p>
 }

@@ -3,11 +3,11 @@ import ../paint/course
 import ../rules/diary { Diary }
 import ../viewpoint
 
-pub view Ruler(clog: Diary) {
-  for span in clog.days key span.day {
-    box = viewpoint.camera.area_on_screen(course.area_of(clog.corner, span.from, span.to))
+pub view Ruler(diary: Diary) {
+  for span in diary.days key span.day {
+    box = viewpoint.camera.area_on_screen(course.area_of(diary.corner, span.from, span.to))
     wall = 4.0 * viewpoint.camera.scale
-    if course.runs_east(clog.corner) {
+    if course.runs_east(diary.corner) {
       <div
         class="mark"
         aria-hidden="true"

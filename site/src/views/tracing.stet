@@ -38,10 +38,10 @@ pub view WhereBefore(found: Origins) {
   <section class="where-before">
     <h3>"Where they last lay"</h3>
     <ul>
-      for origin in found.old_silt key origin.old_diary {
-        kept = world.old_diaries[origin.old_diary]
+      for origin in found.old_silt key origin.diary_number {
+        kept = world.old_diaries[origin.diary_number]
         <li>
-          <button class="link" on.click={reading.read(:kept(origin.old_diary))}>
+          <button class="link" on.click={reading.read(:old_diary(origin.diary_number))}>
             "{origin.count.with_commas()} in the {kept.diary.corner.name} diary"
           </button>
           <small>{wording.freed(kept)}</small>

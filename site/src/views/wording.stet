@@ -7,11 +7,10 @@ import ../rules/diary { Diary, Stripe }
 import ../rules/old_diary { OldDiary }
 import ../rules/things { Cause }
 
-pub fn summary(clog: Diary) -> Text {
-  if clog.size == 0 { return "Nothing has stuck here yet." }
-  count =
-    "{clog.size.with_noun("speck", "specks")} in {clog.stripes.size.with_noun("stripe", "stripes")}"
-  if clog.size == clog.corner.room {
+pub fn summary(diary: Diary) -> Text {
+  if diary.size == 0 { return "Nothing has stuck here yet." }
+  count = "{diary.size.with_noun("speck", "specks")} in {diary.stripes.size.with_noun("stripe", "stripes")}"
+  if diary.size == diary.corner.room {
     "{count}, and packed full."
   } else {
     "{count}, newest on top."
@@ -26,6 +25,11 @@ pub fn freed(kept: OldDiary) -> Text {
 pub fn what_came_out(kept: OldDiary) -> Text {
   name = name_of(kept.diary.cause)
   if kept.is_raked() { "A stripe from above the {name.lower_ascii()}" } else { name }
+}
+
+pub fn old_story(kept: OldDiary) -> Text {
+  if kept.is_raked() { return "The rake took just this stripe, and left the rest." }
+  story_of(kept.diary.cause, kept.layers)
 }
 
 pub fn title(stripe: Stripe) -> Text {
@@ -70,8 +74,8 @@ pub fn sifted(filter: Filter) -> Text {
   words
 }
 
-pub fn matches(clog: Diary, filter: Filter) -> Text {
-  count = clog.count(source => filter.admits(source))
+pub fn matches(diary: Diary, filter: Filter) -> Text {
+  count = diary.count(source => filter.admits(source))
   "{count.with_noun("speck matches", "specks match")} the filter"
 }
 
