@@ -5,5 +5,5 @@
 #specks.pointing { cursor: pointer }
 
 @media (max-width: 56rem) {
-  .map { position: sticky; top: 0; z-index: 5; grid-row: map / sieve; height: 40svh; border-bottom: 1px solid var(--rule) }
+  .map { position: sticky; top: 0; z-index: 5; grid-row: map / sieve; height: var(--narrow-map); border-bottom: 1px solid var(--rule) }
 }

@@ -10,7 +10,7 @@ p { margin: 0 }
   flex: 1;
   display: flex;
   flex-direction: column-reverse;
-  min-height: 136px;
+  min-height: var(--least-stripes);
   contain: size;
   margin: 0;
   padding: 0;
@@ -69,10 +69,10 @@ footer button { grid-column: 1 / -1 }
 .shares .count { margin-left: auto; font-variant-numeric: tabular-nums }
 
 /* However many old diaries are named, the stripes keep most of the room. */
-.traces { flex: none; display: grid; gap: 0.3rem; max-height: max(27.75svh, 7rem); padding: 0 1.1rem 0.4rem; overflow-y: auto }
+.traces { flex: none; display: grid; gap: 0.3rem; max-height: var(--most-wide-traces); padding: 0 1.1rem 0.4rem; overflow-y: auto }
 .traces:empty { display: none }
 .picked .traces { max-height: none; padding-left: 5.5rem }
 
 @media (max-width: 56rem) {
-  .traces { max-height: 12rem }
+  .traces { max-height: var(--most-narrow-traces) }
 }

@@ -5,6 +5,8 @@
 /* Only a diary can make the page taller. The other sheets scroll in the room that there is. */
 .panel:not(:has(:global(.stripes))) { contain: size }
 
+/* It fills the screen below the map, and has more room if anything in it is marked as a trace. */
 @media (max-width: 56rem) {
-  .panel { border-left: 0 }
+  .panel { --least: var(--least-narrow-panel); min-height: max(100svh - var(--narrow-map), var(--least)); border-left: 0 }
+  .panel:has(:global(.trace)) { --least: var(--least-traced-panel) }
 }

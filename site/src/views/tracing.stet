@@ -1,4 +1,5 @@
-// Where a diary's specks have gone, and which old diaries they came from.
+// Where a diary's specks have gone, and which old diaries they came from. Each is marked as a
+// trace, for which a narrow panel makes room.
 import ../reading
 import ../rules/census { Filter }
 import ../rules/clog { Layer }
@@ -10,7 +11,7 @@ import ./wording
 pub view WhereNow(layers: [Layer], filter: Filter = Filter {}) {
   live found = whereabouts.of(layers, world.surveyed.flow, filter)
 
-  <section class="where-now">
+  <section class="trace where-now">
     <h3>
       "Where they are now"
       if filter != Filter {} {
@@ -35,7 +36,7 @@ pub view WhereNow(layers: [Layer], filter: Filter = Filter {}) {
 }
 
 pub view WhereBefore(found: Origins) {
-  <section class="where-before">
+  <section class="trace where-before">
     <h3>"Where they last lay"</h3>
     <ul>
       for origin in found.old_silt key origin.diary_number {
