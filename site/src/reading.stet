@@ -42,8 +42,8 @@ live stripes: List<Stripe> = match @sheet {
 
 pub live picked_stripe = @stripes.first_where(stripe => stripe.from == @picked)
 
-// The corner of the open clog, unless that's a clod that has yet to form. Plucks and rakes act
-// on this.
+// The corner of the open clog, unless that's a clod that has yet to form. Plucks and rakes act on
+// this.
 pub live pluckable: Corner? = if @opened is some(:clog(corner)) {
   world.survey.blockage_at(corner)?.corner
 } else {

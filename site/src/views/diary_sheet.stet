@@ -17,8 +17,7 @@ import ./raking { Rake, Raked }
 import ./tracing { WhereBefore, WhereNow }
 import ./wording
 
-// `picked` is the first layer of the picked stripe.
-pub view ClogSheet(diary: Diary, layers: [Layer], picked: Size?, can_pluck: Bool) {
+pub view ClogSheet(diary: Diary, layers: [Layer], can_pluck: Bool) {
   // The number of the old diary that was last raked out, since this clog was opened.
   var last_raked: Size? = none
   live past = origins.of(layers, world.old_diaries)
@@ -35,7 +34,7 @@ pub view ClogSheet(diary: Diary, layers: [Layer], picked: Size?, can_pluck: Bool
   <div class="traces">
     if @has_old_silt { <WhereBefore found={@past}/> }
   </div>
-  <Stripes id={:clog(diary.corner)} stripes={diary.stripes} picked={picked}>
+  <Stripes id={:clog(diary.corner)} stripes={diary.stripes}>
     view details(stripe) {
       <Rake diary={diary} on.rake={rake()}/>
       <Shares stripe={stripe}/>
@@ -59,7 +58,7 @@ pub view ClogSheet(diary: Diary, layers: [Layer], picked: Size?, can_pluck: Bool
   </footer>
 }
 
-pub view OldDiarySheet(number: Size, kept: OldDiary, picked: Size?) {
+pub view OldDiarySheet(number: Size, kept: OldDiary) {
   live past = origins.of(kept.layers, world.old_diaries)
   live has_old_silt = not @past.old_silt.is_empty()
 
@@ -68,7 +67,7 @@ pub view OldDiarySheet(number: Size, kept: OldDiary, picked: Size?) {
     <WhereNow layers={kept.layers} filter={sifting.filter}/>
     if @has_old_silt { <WhereBefore found={@past}/> }
   </div>
-  <Stripes id={:old_diary(number)} stripes={kept.diary.stripes} picked={picked}>
+  <Stripes id={:old_diary(number)} stripes={kept.diary.stripes}>
     view details(stripe) {
       layers = kept.layers[stripe.from..stripe.to]
       <Shares stripe={stripe}/>
@@ -116,14 +115,10 @@ view Bottom(cause: Cause, hint: Str, name: Str, story: Str) {
 }
 
 // `details` is shown under the picked stripe.
-view Stripes(id: DiaryId, stripes: [Stripe], picked: Size?, details: view(Stripe)) {
+view Stripes(id: DiaryId, stripes: [Stripe], details: view(Stripe)) {
   <ol class="stripes" aria-label="Stripes, oldest first">
     for stripe in stripes key stripe.from {
-      <StripeRow
-        stripe={stripe}
-        is_picked={stripe.from == picked}
-        on.pick={reading.toggle_stripe(id, stripe.from)}
-      >
+      <StripeRow stripe={stripe} on.pick={reading.toggle_stripe(id, stripe.from)}>
         details(stripe)
       </StripeRow>
     }
@@ -131,13 +126,14 @@ view Stripes(id: DiaryId, stripes: [Stripe], picked: Size?, details: view(Stripe
 }
 
 // The children are shown while it's picked.
-view StripeRow(stripe: Stripe, is_picked: Bool, children: view(), on.pick) {
+view StripeRow(stripe: Stripe, children: view(), on.pick) {
   live materials = stripe.materials()
   live is_sifted_out = admits_none(sifting.filter, stripe)
+  live is_picked = reading.picked == stripe.from
 
   // A stripe that's picked on the map may be out of sight in the list.
   task come_into_view {
-    run while is_picked
+    run while @is_picked
 
     await next_draw()
     Window.scroll_into_view("stripe-{stripe.from}")
@@ -145,13 +141,13 @@ view StripeRow(stripe: Stripe, is_picked: Bool, children: view(), on.pick) {
 
   <li
     id="stripe-{stripe.from}"
-    class.picked={is_picked}
-    class.dimmed={@is_sifted_out and not is_picked}
+    class.picked={@is_picked}
+    class.dimmed={@is_sifted_out and not @is_picked}
   >
     <span class="band of-{@materials.0.name}">
       if @materials.1 is some(second) { <i class="of-{second.name}"></i> }
     </span>
-    <button class="plain entry" aria-expanded={is_picked} on.click={on.pick()}>
+    <button class="plain entry" aria-expanded={@is_picked} on.click={on.pick()}>
       <span>
         <strong>{wording.title(stripe)}</strong>
         if stripe.is_after_feast() { <em>"after a feast"</em> }
@@ -160,7 +156,7 @@ view StripeRow(stripe: Stripe, is_picked: Bool, children: view(), on.pick) {
       <small class="who">{wording.sweepers(stripe)}</small>
       <small class="when">{calendar.describe(stripe.arrived)}</small>
     </button>
-    if is_picked { children() }
+    if @is_picked { children() }
   </li>
 }
 

@@ -24,11 +24,10 @@ pub view Panel() {
           key={diary.corner.junction}
           diary={diary}
           layers={layers}
-          picked={reading.picked}
           can_pluck={reading.pluckable is not none}
         />
       } else if reading.sheet is some(:old_diary(number, kept)) {
-        <OldDiarySheet key={number} number={number} kept={kept} picked={reading.picked}/>
+        <OldDiarySheet key={number} number={number} kept={kept}/>
       } else if reading.subject is :plucked(plucked) {
         <Aftermath plucked={plucked}/>
       } else {
