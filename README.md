@@ -1,46 +1,81 @@
 # What Blocked the Drain
 
-About a hundred thousand specks wash through the drains of an imagined Mohenjo-daro, and settle into striped clogs that you can read layer by layer and then pull loose. The streets and households are invented, and the page says so.
+This page shows about a hundred thousand specks of clay, chaff, bead dust and ash washing through the drains of an imagined Mohenjo-daro. They settle in layers behind things that people have lost. You can read the layers to learn who swept what, and then pull them loose and watch where they go. The streets and households are invented, and the page says so.
 
-It's written in Stet, whose pages are experimental, and has been tried only in Chromium.
+## The words that it uses
+
+- A **clog**, or blockage, is the specks that are stuck at one corner of a drain, and whatever they're stuck on.
+- A **diary** is a clog read in the order that its specks arrived, with the oldest at the bottom.
+- A **stripe** is one band of a diary. It's mostly one material, swept on one day.
+- To **pluck** is to pull out what's at the bottom of a clog, which frees all its specks. To **rake** is to free just one stripe.
+- An **old diary** is the record that's kept of what one pluck or rake freed.
+- A **find** is a lost thing that you've plucked out, such as a toy cart's wheel.
+- **Old silt** is any speck that has been freed from a clog. The rest are fresh.
+- A **caked speck** is old silt that clings to the next clog that it meets. Every third speck that's freed is caked.
+- A **clod** is a clog of caked specks, with no lost thing under it. Until its first speck comes, it has **yet to form**.
+
+## Running it
+
+It's written in Stet, and needs Node 22.15 or later. The tests need Chromium too.
 
     stet run --watch    # serves it at http://127.0.0.1:8080
     stet prove          # proves the claims
-    stet test           # runs the tests, which need Node 22.15 or later and Chromium
+    stet test           # runs the tests
+
+Here is a first visit.
+
+1. Choose Fish Lane from the list of blockages. Its diary has 8,208 specks in 26 stripes, with a clay die at the bottom.
+2. Pick any stripe. The city fades, leaving those specks and the routes back to their houses.
+3. Press "Pluck it out". The die is now a find, and the specks go down the street.
+4. Within a minute, the panel says that 2,736 of them are stuck at Ferry Street. Choose "2,736 at Ferry Street" to read the clod that they've made.
 
 ## Using it
 
-- **Open a blockage** from the map or the list. Drag to move, and scroll or pinch to zoom.
-- **Pick a stripe.** The city fades, leaving its specks and the routes back to their houses. J and K step through the stripes, and Escape steps back.
-- **Filter** by material, house or day. "Who swept" ranks the households, and marks those who cooked for a feast.
-- **Pluck out** what lies at the bottom. The diary unravels, and its caked specks lodge at the next corner that has room. If that fills up, they go on to the one after. Drop what you found at any corner with no stuck speck and no lost thing, to start another. Caked specks that are on their way there then lodge on it.
-- **Rake out** a picked stripe. All of it unravels as a plucked diary does, whatever the filter. The layers above it slide down, and the clog has that much room again. The clog stays open, the speed stays as it was, and there's no find. A clog's only stripe has to be plucked.
-- **Read an old diary.** Each rake, and each pluck that frees any specks, is kept for the visit under "Old diaries", latest first. It reads as it did then, and can't be plucked or raked. A raked one says that it's just a stripe, and what it lay above.
-- **Follow its specks.** An old diary, its picked stripe and the news of a pluck light just their own specks, and count them as moving, stuck or washed out. The corners where they're stuck are listed upstream first. A picked stripe also shows its routes to the old corner, and the map tags each corner where its specks are stuck with their count.
-- **Look back.** A clog or an old diary that holds old silt says which old diaries that last lay in, most first and then latest first, and how much came fresh. So does its picked stripe.
+**Getting about.** Open a clog from the map or the list. Drag to move the map, and scroll or pinch to zoom. A double click on the map counts as one click. J and K step through the stripes, and Escape steps back. On any screen from 360 by 340 up, the map and a diary's stripes are each at least 130 pixels high. The page scrolls up and down if it has to, and never sideways.
 
-A filter narrows an old diary's lit specks and the figures for where they are, but a picked stripe always shows whole. While a filter is on, each entry in the lists says how many of its specks match. The filter's card, the day bars and "Who swept" always count the whole city, and looking back isn't filtered. A speck that seeps through a clog is out of sight, unless it's one that's being followed.
+**Time.** Every visit begins on the same morning of day 13, and nothing is saved. A day lasts 12 seconds at the usual speed. P pauses, and holding it counts as one press. If you've asked your device for less motion, the page opens paused. A pluck always sets time going at its usual speed, and a rake leaves the speed alone.
 
-On any screen from 360 by 340 up, the map and a diary's stripes are each at least 130 pixels high. The page scrolls up and down if it has to, and never sideways.
+**Filters.** You can filter by material, house or day. The day is when a speck was swept, though a diary is dated by when its specks arrived. "Who swept" ranks the households, and marks those who cooked for a feast. The day bars follow today, unless you've paged back, chosen a day, or have the pointer or the focus on them.
 
-A day lasts 12 seconds. P pauses, and holding it counts as one press. The day bars follow today, unless you've paged back, chosen a day, or have the pointer or the focus on them. Every visit begins on the same morning of day 13, and nothing is saved. If you've asked your device for less motion, the page opens paused. A pluck always sets time going at its usual speed, and a rake doesn't. A double click on the map counts as one click.
+A filter narrows the specks that an old diary lights and the figures for where they are, and each entry in the lists says how many of its specks match. It doesn't narrow a picked stripe, a rake, or where specks last lay. The filter's card, the day bars and "Who swept" always count the whole city.
 
-A clog catches only a share of what reaches it, and stops growing when its stretch of drain is full. The rest seeps through, and so does a speck that's too close behind another to land on top of it. The clod that a pluck or a rake leaves catches only old silt, and what's plucked or raked slips past whatever blocks its own corner. A clod is put down to the pluck or the rake that broke its bottom speck loose, so that can change if its bottom stripe is raked out. Plucking a clod doesn't count, and its specks keep the blame that they had. A diary is dated by when specks arrived, and the day filter goes by when they were swept.
+**What a clog catches.** A clog catches only a share of what reaches it, and stops growing when its stretch of drain is full. The rest seeps through, and so does a speck that's too close behind another to land on top of it. A speck that's seeping through a clog is out of sight, unless it's being followed.
 
-After a rake the clog's stripes are read afresh, so two like ones that now touch may join. Raked specks are out of sight while they seep through the rest of their clog. They go a little faster the more they leave behind.
+**Plucking and raking.** Freed specks slip past whatever blocks their own corner. The caked ones lodge at the next corner that has room, on a clod if nothing else is there. If that corner fills up, they go on to the one after.
 
-Like stripes or clogs that are freed together both lodge, whichever corners they leave: the later one is hurried just enough that they don't travel side by side. What comes down together can still be crowded, and then some caked specks seep through. Raking Fish Lane's oldest stripe 25 times at one instant loses 296 of 2,656, or a ninth. Two large clogs that were plucked together from facing streets lost up to 7% each. In 260 random bursts of up to 50 rakes and two plucks at one instant, the worst lost an eighth in all, and the worst stripe lost 6 of its 16. Those are the worst that were found, and not limits.
+A rake frees the picked stripe, and gives no find. The layers above it slide down, and the clog stays open with that much room again. Its stripes are read afresh, so two like ones that now touch may join. A clog's only stripe has to be plucked.
 
-Every day is kept, so that any of them can be filtered, and the page slows over hours. With an hour's sweepings a frame took an eighth longer, and with eight hours' half as long again. Every old diary is kept too, but only the open one is followed. With 23 of them, a frame took 14 to 17 ms, where it took 14 after the same plucks with none kept. With the largest open, it took 15 to 18. After the 160 rakes that the opening city allows, it took 13.
+Like stripes or clogs that are freed together both lodge, whichever corners they leave. Raked specks go a little faster the more they leave behind, and whatever is freed later is hurried just enough that the two don't travel side by side.
 
-## The rules that it keeps
+**Clods.** A clod is put down to the pluck or the rake that last broke its bottom speck loose, so that can change if its bottom stripe is raked out. Plucking a clod doesn't count, and its specks keep the blame that they had. A clod that has yet to form isn't in the list or on the map, and can't be plucked, though the news of a pluck can open it.
+
+**Finds.** To start a clog of your own, drop a find at any corner with no stuck speck and no lost thing. Caked specks that are on their way there then lodge on it.
+
+**Old diaries.** Each rake, and each pluck that frees any specks, is kept for the visit under "Old diaries", latest first. An old diary reads as it did then, and can't be plucked or raked. A raked one says that it's just a stripe, and what it lay above.
+
+An old diary, its picked stripe and the news of a pluck each follow their own specks. They light just those, count them as moving, stuck or washed out, and list the corners where they're stuck, upstream first. A picked stripe also shows its routes to the old corner, and the map tags each corner where its specks are stuck with their count.
+
+A clog or an old diary that holds old silt also looks back, and so does its picked stripe. It says which old diaries that silt last lay in, most first and then latest first, and how much came fresh.
+
+## Limits and measurements
+
+- **Browsers.** Stet's pages are experimental, and this one has been tried only in Chromium, with phones emulated.
+- **Crowding.** When much is freed at one instant, some caked specks seep through. Raking Fish Lane's oldest stripe 25 times loses 296 of 2,656, or a ninth. Two large clogs from facing streets lost up to 7% each. In 260 random bursts of up to 50 rakes and two plucks, the worst lost an eighth in all, and the worst stripe lost 6 of its 16. Worse may be possible.
+- **Frame rate.** With no GPU, the whole city ran at about 48 frames a second in Stet's profiler, and at about half that while the camera glided or the city faded.
+- **Long visits.** Every day is kept so that it can be filtered, and the page slows over hours. A frame took an eighth longer after one hour, and half as long again after eight.
+- **Many old diaries.** Only the open one is followed. A frame took 14 ms with none kept, 14 to 17 with 23 of them, and 15 to 18 with the largest open. After the 160 rakes that the opening city allows, it took 13.
+- **Tags.** On a small map, some tags and drop buttons overlap until you zoom, and the map's edge can cut off a house's tag.
+- **Forced colors.** With forced colors, the day bars, the stripes' bands and the materials' dots are blank.
+- **Apostrophes.** Typing Carters’ with a curly apostrophe, as some phones do, finds no house.
+
+## What's proved, and what's only tested
 
 The proofs are about site/src/rules/. They take three one-line definitions as given: a moving speck's height (`Speck.height_at`), a stuck one's (`Corner.height_of`), and which day it is (`day_of`).
 
-Three things are only tested, for all the rules below:
-- **What the page shows.** The proofs stop at the figures and lists that the rules hand to it. They don't cover what's drawn or worded, or that the page asks about the filter, diary and stripe that you chose.
-- **That specks stick at all.** The proofs would allow a clog that caught nothing. What clogs catch, before and after a rake, is compared with a plain model.
-- **Where one stripe ends and the next begins.** The proofs hold wherever those lines are drawn.
+Three things lie outside the proofs, for all the rules below:
+- **What the page shows is only tested.** The proofs stop at the figures and lists that the rules hand to it. They don't cover what's drawn or worded, or that the page asks about the filter, diary and stripe that you chose.
+- **That specks stick at all is only tested.** The proofs would allow a clog that caught nothing. What clogs catch, before and after a rake, is compared with a plain model.
+- **Where one stripe ends and the next begins is only tested.** The proofs hold wherever those lines are drawn.
 
 **Every speck keeps its true source.**
 - Proved: each sweeping (the specks that a house sweeps in at one time) starts in that house's yard, and its house, material, day and size never change. A speck keeps that source when it sticks and when it comes loose, and can only be stuck downstream of its own yard.
@@ -90,17 +125,19 @@ Three things are only tested, for all the rules below:
 - Proved: every drain falls toward the river and never changes, time never runs backward, and a moving speck only sinks. Sticking doesn't lift a speck, and a pluck or a rake starts it from just where it lay. The layers that a rake leaves stay put or slide down.
 - Only tested: that a clog's heights lie within the drain above its corner, and turning a speck's height into a place on the canvas. A test also follows every speck through five plucks, and another through three rakes.
 
-**Panics.**
+**The rules don't panic.**
 - Proved: opening the city, running its time, plucking, raking, dropping a find, and surveying the clogs and sweepings all end without a panic. That assumes enough memory, and that Stet's library works as it says.
 - Proved: counting where an old diary's specks are, and where they last lay, doesn't panic.
 - Checked at run time: that a find is dropped at one of the city's corners, and that the specks to be counted were really swept.
 - Only tested: that the rest doesn't panic, which includes the filters' totals, the painting and the views.
 
-The page tests read back the ledger, a diary, a rake, the old diaries, the filters, the table and some pixels. They also try the wheel, a pinch, a canceled drag, double clicks, a held key, a pause, a half-typed name, forty sizes of screen and random clicking. With no GPU, the whole city ran at about 48 frames a second in Stet's profiler, and at about half that while the camera glided or the city faded.
+The page tests read back the ledger, a diary, a rake, the old diaries, the filters, the table and some pixels. They also try the wheel, a pinch, a canceled drag, double clicks, a held key, a pause, a half-typed name, forty sizes of screen and random clicking.
 
 ## The code
 
-In site/src/, rules/ has the city and its specks, with no vars or views. Start with flow.stet. paint/ draws the two canvases, views/ has the markup, and the files beside them hold the page's state.
+In site/src/, rules/ has the city and its specks, with no vars or views. Start with flow.stet, which holds everything that's in the drains. Then silting.stet works out what each clog catches, loosening.stet says how specks come loose, lodging.stet finds caked specks somewhere to lodge, and town.stet runs them all.
+
+paint/ draws the two canvases, views/ has the markup, and the files beside them hold the page's state. The heights for small screens are explained in site/style.css. The tests of the rules share rules/visits.tests and rules/helpers.tests, and the page tests share visitor.tests.
 
 It uses Stet's look, icons, tabs, combobox, dialog, tooltips, shortcuts, data table, gestures and zoom buttons. It leaves three parts that might have fitted:
 - `Zoomable` enlarges a finished picture, and the specks have to be drawn afresh at each zoom.

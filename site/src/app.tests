@@ -1,7 +1,7 @@
 import test_tabs { css, open_tab, wait }
 import ./rules/town
 import ./visitor {
-  adds_up, ground_at, ledger, on_canvas, open_paused, pluck, rake, run_for, settle, water,
+  adds_up, ground_at, ledger, on_canvas, open_paused, pluck, rake, run_for, settle, summary, water,
 }
 
 with test_tabs
@@ -11,6 +11,19 @@ test "the page draws the city, and says that it's invented" {
   expect tab.is_visible("An imagined Mohenjo-daro. The streets and households are invented.")
   (x, y) = on_canvas(tab, 640.0, 560.0)
   expect ground_at(tab, x, y) == water and ground_at(tab, x, y + 40.0) != water
+}
+
+test "the first visit in README.md goes as it says" {
+  set_time_limit(120s)
+  tab = open_paused()
+  tab.click("Read Fish Lane")
+  expect summary(tab) == "8,208 specks in 26 stripes, and packed full."
+    and tab.is_visible("Clay die")
+  tab.press("j")
+  tab.click("Pluck it out")
+  run_for(tab, 60s)
+  tab.click("2,736 at Ferry Street")
+  expect summary(tab).starts_with("2,736 specks") and tab.is_visible("Clod of old silt")
 }
 
 test "specks move along the Great Drain" {
