@@ -284,6 +284,7 @@ pub fn Flow.rake(edit self, junction: Size, from: Size, to: Size) {
   claim identical(self, Flow { ..old self, sweepings: @sweepings, clogs: @clogs })
   claim every other, _ in @clogs { (old @clogs).has(other) }
   claim has_raked(old self, self, junction, from, to)
+  claim if have_arrived_by(old @clogs, @now) { have_arrived_by(@clogs, @now) }
 
   edit clog = @clogs[junction]
   loosen(clog, Loosening { deed: :rake, from, to, time: @now }, edit @sweepings)

@@ -2,7 +2,7 @@
 // up, they need a berth: the nearest corner below that has room. If it has no clog, it gets a clod.
 import ./calendar { Time }
 import ./clog { Clog, Corner }
-import ./flow { Flow, has_raked, has_set_loose, keeps_sources }
+import ./flow { Flow, has_raked, has_set_loose, have_arrived_by, keeps_sources }
 import ./silting
 
 // The corner is below the junction and has room, and a caked speck from that way has yet to pass
@@ -68,6 +68,7 @@ pub fn rake(edit flow: Flow, junction: Size, from: Size, to: Size, corners: [Cor
   claim never panics
   claim identical(flow.drains, old flow.drains) and flow.now == old flow.now
   claim has_raked(old flow, flow, junction, from, to)
+  claim if have_arrived_by(old flow.clogs, flow.now) { have_arrived_by(flow.clogs, flow.now) }
   claim every other, clog in flow.clogs {
     match (old flow.clogs).get(other) {
       some(was) => clog.corner == was.corner and clog.cause == was.cause
